@@ -1,0 +1,33 @@
+# Notes
+
+## Open questions for the owner
+SPEC.md leaves these open. Each says what the program does today.
+
+1. **Does spending that lands exactly on a threshold pass it?** Yes.
+2. **When deals overlap, which one pays?** Each deal says whether it's `exclusive` or paid `on_top`.
+   A booking counts toward all that cover it, and earns under only one exclusive deal: the first
+   listed that pays anything. That needn't be the one with the best rate.
+3. **May free space ever replace cash?** Only if the client's contract gives a percentage for it. The
+   agency then keeps the replaced cash, as part of its permitted share.
+4. **Is a client that can't use free space owed cash for it?** No. It gets its full share of the
+   cash, and the space goes to the clients that can use it.
+5. **Is there a growth bonus if nothing was spent in the baseline period?** No. Growth from nothing
+   has no percentage, and the likeliest cause is that last year's bookings were left out.
+6. **May a statement show the clients' combined spending?** It does, so that a client can check its
+   share. It names no other client, but if a deal has only two, each can work out the other's.
+
+## Rules that must always hold
+1. What clients are paid and what the agency keeps add up to each cash rebate, to the cent.
+2. The agency never keeps more than my contract permits.
+3. My share of a base rebate follows my spending, and my share of a growth bonus follows my increase.
+   If my spending fell, I get no growth bonus.
+4. A canceled booking earns nothing, and helps nobody over a threshold.
+5. I'm never given free space in place of cash that my contract requires.
+6. I'm never given more free space than I can use, and none goes missing.
+7. No booking earns under two exclusive deals.
+
+## Other rules
+- A rebate is rounded once, to the nearest cent, with half a cent going up.
+- Shares are rounded down, and the spare cents go to the clients that lost the most by that. In a
+  tie, they go to the client that's listed first.
+- The agency's fee, and the cash that space may replace, are rounded down for each rebate.
