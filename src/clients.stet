@@ -1,0 +1,11 @@
+// Clients, and what their contracts say about rebates.
+import ./money { Percent }
+
+pub type Name = Text where not it.is_blank(), "can't be blank"
+
+// The default is a contract that requires the client's whole share in cash.
+pub data Contract {
+  agency_percent: Percent = 0,  // The part of the client's share that the agency may keep.
+}
+
+pub data Client { name: Name, contract: Contract }
