@@ -1,0 +1,38 @@
+// Bookings, and adding up the spending in them.
+import time { Date }
+import ./clients { Contract, Name }
+import ./money { Amount }
+
+pub type Status = delivered | canceled
+
+pub data Booking {
+  id: Name,
+  client: Name,
+  publisher: Name,
+  channel: Name,
+  date: Date,
+  amount: Amount,
+  status: Status,
+}
+
+// Both days are included.
+pub data Period { from: Date, to: Date } where from <= to, "ends before it begins"
+
+// None stands for every channel.
+pub type Channels = List<Name>?
+
+// Says whether the booking is spending in this period and on one of these channels.
+pub fn Booking.is_spending_in(self, period: Period, channels: Channels) -> Bool {
+  claim if @status is :canceled or @date < period.from or @date > period.to { not result }
+
+  @status is :delivered
+    and period.from <= @date <= period.to
+    and (channels is not some(listed) or listed.has(@channel))
+}
+
+// One client's bookings with one publisher.
+pub data Account { client: Text, contract: Contract, bookings: List<Booking> }
+
+pub inline fn Account.spending(self, is_included: fn(Booking) -> Bool) -> Amount {
+  @bookings.sum(booking => if is_included(booking) { booking.amount } else { 0 })
+}

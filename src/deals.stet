@@ -1,0 +1,80 @@
+// Tiered deals: which spending counts toward a threshold, and which earns money.
+import ./bookings { Account, Booking, Channels, Period }
+import ./clients { Name }
+import ./money { Amount }
+import ./tiers { Method, Reward, Tiers }
+
+pub type Overlap =
+  | exclusive  // It doesn't pay on a booking that earns under an earlier exclusive deal.
+  | on_top     // It pays whatever else a booking earns.
+
+pub data Deal {
+  name: Name,
+  period: Period,
+  channels: Channels = none,
+  count_only_channels: List<Name> = [],  // These count toward thresholds, and never earn.
+  overlap: Overlap,
+  method: Method,
+  tiers: Tiers,
+}
+
+pub fn Deal.counts(self, booking: Booking) -> Bool {
+  booking.is_spending_in(@period, @channels)
+    or (booking.is_spending_in(@period, none) and @count_only_channels.has(booking.channel))
+}
+
+fn Deal.may_pay_on(self, booking: Booking) -> Bool {
+  booking.is_spending_in(@period, @channels) and not @count_only_channels.has(booking.channel)
+}
+
+// How far the clients' combined spending got in a deal. No other deal affects that.
+pub data Standing { deal: Deal, counted: Amount, is_paying: Bool }
+
+pub fn standing(deal: Deal, accounts: [Account]) -> Standing {
+  counted: Amount = accounts.sum(account => account.spending(booking => deal.counts(booking)))
+  is_paying = tiers.reward(deal.tiers, deal.method, counted, counted) != Reward {}
+  Standing { deal, counted, is_paying }
+}
+
+fn Standing.takes_exclusively(self, booking: Booking) -> Bool {
+  @is_paying and @deal.overlap is :exclusive and @deal.may_pay_on(booking)
+}
+
+// What a booking does in one deal. In every case but the first, it counts toward the thresholds.
+pub type Role =
+  | not_covered
+  | count_only_channel
+  | below_threshold
+  | earns_elsewhere  // An earlier exclusive deal pays on it.
+  | earns
+
+// Returns the booking's role in the deal at position `at`, among all of its publisher's deals.
+pub fn role(standings: [Standing], at: Size, booking: Booking) -> Role {
+  require at < standings.size
+
+  claim if booking.status is :canceled { result is :not_covered }
+  claim (result is not :not_covered) == standings[at].deal.counts(booking)
+  claim if standings[at].deal.count_only_channels.has(booking.channel) { result is not :earns }
+
+  Standing { deal, is_paying, .. } = standings[at]
+  if not deal.counts(booking) { return :not_covered }
+  if not deal.may_pay_on(booking) { return :count_only_channel }
+  if not is_paying { return :below_threshold }
+  if deal.overlap is :on_top { return :earns }
+
+  is_taken = standings[..at].any(earlier => earlier.takes_exclusively(booking))
+  if is_taken { :earns_elsewhere } else { :earns }
+}
+
+pub proof fn no_booking_earns_under_two_exclusive_deals(
+  standings: [Standing],
+  first: Size,
+  second: Size,
+  booking: Booking,
+) {
+  require first < second < standings.size
+  require standings[first].deal.overlap is :exclusive, standings[second].deal.overlap is :exclusive
+
+  claim role(standings, first, booking) is not :earns
+    or role(standings, second, booking) is not :earns
+}
