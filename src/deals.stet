@@ -2,6 +2,7 @@
 import ./bookings { Account, Booking, Channels, Period }
 import ./clients { Name }
 import ./money { Amount }
+import ./payouts { Distribution, Stake, distribute }
 import ./tiers { Method, Reward, Tiers }
 
 pub type Overlap =
@@ -31,6 +32,11 @@ fn Deal.may_pay_on(self, booking: Booking) -> Bool {
 pub data Standing { deal: Deal, counted: Amount, is_paying: Bool }
 
 pub fn standing(deal: Deal, accounts: [Account]) -> Standing {
+  claim result.deal == deal
+  claim result.counted.units == accounts.sum(account => account.bookings.sum(booking => {
+    if booking.status is :delivered and deal.counts(booking) { booking.amount.units } else { 0 }
+  }))
+
   counted: Amount = accounts.sum(account => account.spending(booking => deal.counts(booking)))
   is_paying = tiers.reward(deal.tiers, deal.method, counted, counted) != Reward {}
   Standing { deal, counted, is_paying }
@@ -77,4 +83,47 @@ pub proof fn no_booking_earns_under_two_exclusive_deals(
 
   claim role(standings, first, booking) is not :earns
     or role(standings, second, booking) is not :earns
+}
+
+pub data BaseRebate {
+  standing: Standing,
+  counted_by_client: List<Amount>,  // In the same order as the payouts.
+  earning: Amount,
+  distribution: Distribution,
+}
+
+// Works out the rebate of the deal at position `at`, and shares it by the spending that earned it.
+pub fn base_rebate(standings: [Standing], at: Size, accounts: [Account]) -> BaseRebate {
+  require at < standings.size
+
+  spec paid = result.distribution.payouts
+  claim paid.size == accounts.size
+  claim every i, account in accounts {
+    paid[i].stake.client == account.client
+      and paid[i].stake.contract == account.contract
+      and paid[i].stake.basis.units == account.bookings.sum(booking => {
+        if role(standings, at, booking) is :earns { booking.amount.units } else { 0 }
+      })
+  }
+
+  // A client that canceled everything gets nothing.
+  claim every i, account in accounts {
+    if account.bookings.all(booking => booking.status is :canceled) { paid[i].share == 0 }
+  }
+
+  Standing { deal, counted, .. } = standings[at]
+  stakes = accounts.map(account => Stake {
+    client: account.client,
+    contract: account.contract,
+    basis: account.spending(booking => role(standings, at, booking) is :earns),
+  })
+
+  earning: Amount = stakes.sum(stake => stake.basis)
+  earned = tiers.reward(deal.tiers, deal.method, counted, earning)
+  BaseRebate {
+    standing: standings[at],
+    counted_by_client: accounts.map(account => account.spending(booking => deal.counts(booking))),
+    earning,
+    distribution: distribute(earned.cash, stakes),
+  }
 }

@@ -44,3 +44,17 @@ test "a booking that only counts in one exclusive deal can earn in the next" {
   first = Deal { ..deal(1, 5), count_only_channels: ["tv"] }
   expect roles([first, deal(1, 2)], [booking("Ann", 100)]) == [:count_only_channel, :earns]
 }
+
+test "a base rebate is shared by the spending that earned it" {
+  tv = Deal { ..deal(1000, 10), count_only_channels: ["barter"] }
+  accounts = [
+    account([booking("Ann", 300), canceled(booking("Ann", 5000))]),
+    account([booking("Bo", 100), booking("Bo", 200, "barter")]),
+    account([booking("Cy", 400, "barter")]),
+  ]
+
+  rebate = base_rebate([standing(tv, accounts)], 0, accounts)
+  expect rebate.counted_by_client == [300, 300, 400]
+  expect rebate.earning == 400 and rebate.distribution.cash == 40
+  expect rebate.distribution.payouts.map(payout => payout.payment) == [30, 10, 0]
+}
