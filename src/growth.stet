@@ -1,0 +1,125 @@
+// Growth bonuses, which pay on the rise in the clients' combined spending.
+import ./bookings { Account, Channels, Period }
+import ./clients { Name }
+import ./money { Amount, Money, Percent, hundred_percent }
+import ./payouts { Distribution, Stake, distribute }
+import ./tiers { Reward }
+
+pub type GrowthPercent = Decimal(4) where it >= 0, "can't be negative"
+
+pub data GrowthTier {
+  from_growth_percent: GrowthPercent,
+  cash_percent: Percent = 0,
+  space_percent: Percent = 0,
+}
+
+pub type GrowthTiers = List<GrowthTier>
+  where not it.is_empty(), "must have a tier",
+    every i in 1..it.size { it[i - 1].from_growth_percent < it[i].from_growth_percent },
+    "must go from lowest to highest"
+
+// A bonus is always paid on top of the deals, and of other bonuses.
+pub data Bonus {
+  name: Name,
+  baseline: Period,
+  period: Period,
+  channels: Channels = none,
+  tiers: GrowthTiers,
+} where baseline.to < period.from, "the baseline must end before the period begins"
+
+// Spending in a bonus's baseline, and in its period.
+pub data Change { before: Amount, after: Amount }
+
+pub fn Change.increase(self) -> Amount {
+  if @after > @before { @after - @before } else { 0 }
+}
+
+// Growth from nothing has no percentage, so it reaches no tier.
+fn tier_reached(ladder: GrowthTiers, combined: Change) -> GrowthTier? {
+  if combined.before == 0 or combined.increase() == 0 { return none }
+
+  // Comparing products keeps a growth of 9.99999% from being rounded up to 10%.
+  growth = i128(combined.increase().units) * hundred_percent
+  ladder.last_where(tier => growth >= i128(combined.before.units) * tier.from_growth_percent.units)
+}
+
+fn GrowthTier.reward(self, increase: Amount) -> Reward {
+  Reward {
+    cash: rounded_part(increase, @cash_percent),
+    space: rounded_part(increase, @space_percent),
+  }
+}
+
+fn rounded_part(amount: Amount, percent: Percent) -> Amount {
+  Money.units(amount.units.mul_div(percent.units, hundred_percent, :half_up) else never)
+}
+
+pub data GrowthRebate {
+  bonus: Bonus,
+  combined: Change,
+  change_by_client: List<Change>,  // In the same order as the payouts.
+  tier: GrowthTier?,
+  distribution: Distribution,
+}
+
+// The account's spending in a period, as the rules define it.
+spec fn spent(account: Account, period: Period, channels: Channels) -> Int {
+  account.bookings.sum(booking => {
+    is_included = booking.status is :delivered
+      and period.from <= booking.date <= period.to
+      and (channels is not some(listed) or listed.has(booking.channel))
+    if is_included { booking.amount.units } else { 0 }
+  })
+}
+
+spec fn rise(account: Account, bonus: Bonus) -> Int {
+  spent(account, bonus.period, bonus.channels) - spent(account, bonus.baseline, bonus.channels)
+}
+
+fn Bonus.change(self, account: Account) -> Change {
+  claim result.before.units == spent(account, @baseline, @channels)
+  claim result.after.units == spent(account, @period, @channels)
+
+  Change {
+    before: account.spending(booking => booking.is_spending_in(@baseline, @channels)),
+    after: account.spending(booking => booking.is_spending_in(@period, @channels)),
+  }
+}
+
+// Works out the bonus on the net increase, and shares it among the clients whose spending rose.
+pub fn growth_rebate(bonus: Bonus, accounts: [Account]) -> GrowthRebate {
+  spec paid = result.distribution.payouts
+  claim paid.size == accounts.size
+  claim every i, account in accounts {
+    paid[i].stake.client == account.client
+      and paid[i].stake.contract == account.contract
+      and paid[i].stake.basis.units == max(rise(account, bonus), 0)
+  }
+
+  // A client whose spending fell, or stayed the same, gets nothing.
+  claim every i, account in accounts {
+    if rise(account, bonus) <= 0 { paid[i].share == 0 }
+  }
+
+  changes = accounts.map(account => bonus.change(account))
+  combined = Change {
+    before: changes.sum(change => change.before),
+    after: changes.sum(change => change.after),
+  }
+
+  tier = tier_reached(bonus.tiers, combined)
+  earned = tier.map(reached => reached.reward(combined.increase())) else Reward {}
+  stakes = List.filled_by(accounts.size, i => Stake {
+    client: accounts[i].client,
+    contract: accounts[i].contract,
+    basis: changes[i].increase(),
+  })
+
+  GrowthRebate {
+    bonus,
+    combined,
+    change_by_client: changes,
+    tier,
+    distribution: distribute(earned.cash, stakes),
+  }
+}

@@ -1,0 +1,52 @@
+import ./samples { account, booking, canceled, year }
+
+fn bonus() -> Bonus {
+  Bonus {
+    name: "Growth",
+    baseline: year(2025),
+    period: year(2026),
+    channels: ["tv"],
+    tiers: [
+      GrowthTier { from_growth_percent: 10, cash_percent: 5 },
+      GrowthTier { from_growth_percent: 50, cash_percent: 10 },
+    ],
+  }
+}
+
+fn spender(client: Str, before: Amount, after: Amount) -> Account {
+  account([booking(client, before, date: "2025-06-01"), booking(client, after)])
+}
+
+fn shares(accounts: [Account]) -> List<Amount> {
+  growth_rebate(bonus(), accounts).distribution.payouts.map(payout => payout.share)
+}
+
+test "the bonus is on the net increase, and is shared only by the clients that grew" {
+  accounts = [
+    spender("Grew", 1000, 1600),
+    spender("New", 0, 200),
+    spender("Flat", 500, 500),
+    spender("Fell", 2500, 2100),
+  ]
+
+  expect shares(accounts) == [15, 5, 0, 0]
+}
+
+test "growth isn't rounded up to a threshold" {
+  expect shares([spender("Ann", 1_000_000, 1_099_999.99)]) == [0]
+  expect shares([spender("Ann", 1_000_000, 1_100_000)]) == [5000]
+  expect shares([spender("Ann", 1_000_000, 1_500_000)]) == [50_000]
+}
+
+test "there's no bonus if combined spending fell, or there was none before" {
+  expect shares([spender("Ann", 100, 900), spender("Bo", 1000, 0)]) == [0, 0]
+  expect shares([spender("Ann", 0, 900)]) == [0]
+}
+
+test "canceled bookings and other channels are left out of both periods" {
+  var ann = spender("Ann", 100, 120)
+  date = each("2025-06-01", "2026-06-01")
+  ann.bookings.push(canceled(booking("Ann", 900, "tv", date)))
+  ann.bookings.push(booking("Ann", 900, "radio", date))
+  expect shares([ann]) == [1]
+}
