@@ -30,4 +30,6 @@ SPEC.md leaves these open. Each says what the program does today.
 - A rebate is rounded once, to the nearest cent, with half a cent going up.
 - Shares are rounded down, and the spare cents go to the clients that lost the most by that. In a
   tie, they go to the client that's listed first.
+- Free space goes only to clients that earned some of that rebate, in the same proportions as the
+  cash. What one has no room for goes to the others. It replaces cash only within the same rebate.
 - The agency's fee, and the cash that space may replace, are rounded down for each rebate.

@@ -93,11 +93,17 @@ pub data BaseRebate {
 }
 
 // Works out the rebate of the deal at position `at`, and shares it by the spending that earned it.
-pub fn base_rebate(standings: [Standing], at: Size, accounts: [Account]) -> BaseRebate {
-  require at < standings.size
+pub fn base_rebate(
+  standings: [Standing],
+  at: Size,
+  accounts: [Account],
+  room: [Amount],
+) -> BaseRebate {
+  require at < standings.size, room.size == accounts.size
 
   spec paid = result.distribution.payouts
   claim paid.size == accounts.size
+  claim every i, payout in paid { payout.space <= room[i] }
   claim every i, account in accounts {
     paid[i].stake.client == account.client
       and paid[i].stake.contract == account.contract
@@ -108,7 +114,9 @@ pub fn base_rebate(standings: [Standing], at: Size, accounts: [Account]) -> Base
 
   // A client that canceled everything gets nothing.
   claim every i, account in accounts {
-    if account.bookings.all(booking => booking.status is :canceled) { paid[i].share == 0 }
+    if account.bookings.all(booking => booking.status is :canceled) {
+      paid[i].share == 0 and paid[i].space == 0
+    }
   }
 
   Standing { deal, counted, .. } = standings[at]
@@ -124,6 +132,6 @@ pub fn base_rebate(standings: [Standing], at: Size, accounts: [Account]) -> Base
     standing: standings[at],
     counted_by_client: accounts.map(account => account.spending(booking => deal.counts(booking))),
     earning,
-    distribution: distribute(earned.cash, stakes),
+    distribution: distribute(earned, stakes, room),
   }
 }

@@ -53,8 +53,8 @@ test "a base rebate is shared by the spending that earned it" {
     account([booking("Cy", 400, "barter")]),
   ]
 
-  rebate = base_rebate([standing(tv, accounts)], 0, accounts)
+  rebate = base_rebate([standing(tv, accounts)], 0, accounts, [0, 0, 0])
   expect rebate.counted_by_client == [300, 300, 400]
-  expect rebate.earning == 400 and rebate.distribution.cash == 40
+  expect rebate.earning == 400 and rebate.distribution.earned.cash == 40
   expect rebate.distribution.payouts.map(payout => payout.payment) == [30, 10, 0]
 }

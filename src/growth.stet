@@ -87,9 +87,12 @@ fn Bonus.change(self, account: Account) -> Change {
 }
 
 // Works out the bonus on the net increase, and shares it among the clients whose spending rose.
-pub fn growth_rebate(bonus: Bonus, accounts: [Account]) -> GrowthRebate {
+pub fn growth_rebate(bonus: Bonus, accounts: [Account], room: [Amount]) -> GrowthRebate {
+  require room.size == accounts.size
+
   spec paid = result.distribution.payouts
   claim paid.size == accounts.size
+  claim every i, payout in paid { payout.space <= room[i] }
   claim every i, account in accounts {
     paid[i].stake.client == account.client
       and paid[i].stake.contract == account.contract
@@ -98,7 +101,7 @@ pub fn growth_rebate(bonus: Bonus, accounts: [Account]) -> GrowthRebate {
 
   // A client whose spending fell, or stayed the same, gets nothing.
   claim every i, account in accounts {
-    if rise(account, bonus) <= 0 { paid[i].share == 0 }
+    if rise(account, bonus) <= 0 { paid[i].share == 0 and paid[i].space == 0 }
   }
 
   changes = accounts.map(account => bonus.change(account))
@@ -120,6 +123,6 @@ pub fn growth_rebate(bonus: Bonus, accounts: [Account]) -> GrowthRebate {
     combined,
     change_by_client: changes,
     tier,
-    distribution: distribute(earned.cash, stakes),
+    distribution: distribute(earned, stakes, room),
   }
 }

@@ -2,6 +2,8 @@
 // module can make a Payout or a Distribution, so their claims hold of everything that's reported.
 import ./clients { Contract }
 import ./money { Amount, divide, hundred_percent, is_proportional, percent_of }
+import ./space { place }
+import ./tiers { Reward }
 
 // A client's stake in a rebate. `basis` is its spending, or for a growth bonus its increase.
 pub data Stake { client: Text, contract: Contract, basis: Amount }
@@ -11,40 +13,68 @@ pub type Payout {
   pub readonly stake: Stake,
   pub readonly share: Amount,  // Its share of the cash, before its contract is applied.
   pub readonly fee: Amount,
+  pub readonly replaced: Amount,  // Cash that the agency keeps because free space took its place.
   pub readonly payment: Amount,
+  pub readonly space: Amount,
 }
-  claim @payment.units + @fee.units == @share.units
+  claim @payment.units + @fee.units + @replaced.units == @share.units
 
-  // The agency never keeps more than the contract permits.
+  // The agency's fee is never more than the contract permits.
   claim @fee.units * hundred_percent <= @share.units * @stake.contract.agency_percent.units
 
-fn Payout.new(stake: Stake, share: Amount) -> Payout {
-  claim result.stake == stake and result.share == share
+  // The part that the contract requires in cash is paid in cash, however much space there is.
+  claim @payment.units * hundred_percent
+    >= (@share.units - @fee.units)
+      * (hundred_percent - @stake.contract.space_may_replace_percent.units)
+
+  // Cash is only replaced by space that the client really gets.
+  claim @replaced <= @space
+
+fn Payout.new(stake: Stake, share: Amount, space: Amount) -> Payout {
+  claim result.stake == stake and result.share == share and result.space == space
 
   fee = percent_of(share, stake.contract.agency_percent)
-  Payout { stake, share, fee, payment: share - fee }
+  due: Amount = share - fee
+  replaced = min(space, percent_of(due, stake.contract.space_may_replace_percent))
+  Payout { stake, share, fee, replaced, payment: due - replaced, space }
 }
 
 // A whole rebate, and where it goes.
-pub type Distribution { pub readonly cash: Amount, pub readonly payouts: List<Payout> }
-  // What clients are paid and what the agency keeps add up to the rebate.
-  claim @payouts.sum(payout => payout.payment.units + payout.fee.units) == @cash.units
+pub type Distribution {
+  pub readonly earned: Reward,
+  pub readonly payouts: List<Payout>,
+  pub readonly unplaced_space: Amount,
+}
+  // What clients are paid and what the agency keeps add up to the cash rebate.
+  claim @payouts.sum(payout => payout.payment.units + payout.fee.units + payout.replaced.units)
+    == @earned.cash.units
 
-// Returns a payout for each stake, in the same order.
-pub fn distribute(cash: Amount, stakes: [Stake]) -> Distribution {
-  require cash == 0 or stakes.any(stake => stake.basis > 0)
+  // No free space goes missing.
+  claim @payouts.sum(payout => payout.space.units) + @unplaced_space.units == @earned.space.units
 
-  spec whole = stakes.sum(stake => stake.basis.units)
-  claim result.cash == cash and result.payouts.size == stakes.size
-  claim every i, payout in result.payouts { payout.stake == stakes[i] }
-  claim every payout in result.payouts {
-    if payout.stake.basis == 0 { payout.share == 0 }
+  // A client with no stake gets nothing.
+  claim every payout in @payouts {
+    if payout.stake.basis == 0 { payout.share == 0 and payout.space == 0 }
   }
 
-  claim every payout in result.payouts {
-    whole == 0 or is_proportional(payout.share.units, cash.units, payout.stake.basis.units, whole)
+  // Shares of the cash follow the stakes, whoever can use free space.
+  claim every payout in @payouts {
+    whole = @payouts.sum(other => other.stake.basis.units)
+    whole == 0
+      or is_proportional(payout.share.units, @earned.cash.units, payout.stake.basis.units, whole)
   }
 
-  shares = divide(cash, stakes.map(stake => stake.basis))
-  Distribution { cash, payouts: List.filled_by(stakes.size, i => Payout.new(stakes[i], shares[i])) }
+// Returns a payout for each stake, in the same order. `room` is how much space each can still use.
+pub fn distribute(earned: Reward, stakes: [Stake], room: [Amount]) -> Distribution {
+  require room.size == stakes.size
+  require earned.cash == 0 or stakes.any(stake => stake.basis > 0)
+
+  claim result.earned == earned and result.payouts.size == stakes.size
+  claim every i, payout in result.payouts { payout.stake == stakes[i] and payout.space <= room[i] }
+
+  weights = stakes.map(stake => stake.basis)
+  shares = divide(earned.cash, weights)
+  placement = place(earned.space, weights, room)
+  payouts = List.filled_by(stakes.size, i => Payout.new(stakes[i], shares[i], placement.given[i]))
+  Distribution { earned, payouts, unplaced_space: placement.unplaced }
 }

@@ -4,11 +4,26 @@ fn stake(client: Str, basis: Amount, contract: Contract = Contract {}) -> Stake 
 
 test "each contract applies only to its own client's share" {
   stakes = [stake("Ann", 600), stake("Bo", 400, Contract { agency_percent: 25 })]
-  payouts = distribute(100, stakes).payouts
+  payouts = distribute(Reward { cash: 100 }, stakes, [0, 0]).payouts
   expect payouts.map(payout => (payout.payment, payout.fee)) == [(60, 0), (30, 10)]
 }
 
 test "a fraction of a cent goes to the client, and not to the agency" {
-  payout = distribute(0.01, [stake("Ann", 1, Contract { agency_percent: 99.9999 })]).payouts[0]
+  contract = Contract { agency_percent: 99.9999, space_may_replace_percent: 99.9999 }
+  payout = distribute(Reward { cash: 0.01, space: 5 }, [stake("Ann", 1, contract)], [5]).payouts[0]
   expect payout.payment == 0.01 and payout.fee == 0
+}
+
+test "free space comes on top of the cash that a contract requires" {
+  stakes = [stake("Ann", 1), stake("Bo", 1)]
+  payouts = distribute(Reward { cash: 100, space: 80 }, stakes, [500, 0]).payouts
+  expect payouts.map(payout => (payout.payment, payout.space)) == [(50, 80), (50, 0)]
+}
+
+test "space replaces no more cash than the contract allows, or than the space is worth" {
+  stakes = [stake("Ann", 1, Contract { agency_percent: 20, space_may_replace_percent: 50 })]
+  earned = Reward { cash: 100, space: 90 }
+  expect distribute(earned, stakes, [90]).payouts[0].payment == 40
+  expect distribute(earned, stakes, [15]).payouts[0].payment == 65
+  expect distribute(earned, stakes, [0]).payouts[0].payment == 80
 }
