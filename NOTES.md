@@ -27,6 +27,12 @@ SPEC.md leaves these open. Each says what the program does today.
 7. No booking earns under two exclusive deals.
 
 ## Other rules
+- Names are matched exactly. Two clients, publishers or channels whose names differ only in case or
+  in surrounding spaces are refused, as a likely mistake.
+- Every booking needs a unique id and a listed client, even if it's canceled or only in a baseline.
+  Its publisher needn't be listed.
+- Input is refused if its delivered bookings, times the most deals and bonuses that one publisher
+  has, come to over 92,233,720,368,547,758.07, since a total might then not fit.
 - A rebate is rounded once, to the nearest cent, with half a cent going up.
 - Shares are rounded down, and the spare cents go to the clients that lost the most by that. In a
   tie, they go to the client that's listed first.

@@ -1,5 +1,5 @@
 // Clients, and what their contracts say about rebates.
-import ./money { Percent }
+import ./money { Amount, Percent }
 
 pub type Name = Text where not it.is_blank(), "can't be blank"
 
@@ -9,4 +9,10 @@ pub data Contract {
   space_may_replace_percent: Percent = 0,  // The part of the rest that free space may replace.
 }
 
-pub data Client { name: Name, contract: Contract }
+pub data Client {
+  name: Name,
+  contract: Contract,
+
+  // The value of free space that it can use from each publisher, over all of that one's rebates.
+  usable_space: Map<Text, Amount> = Map(),
+}

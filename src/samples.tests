@@ -1,8 +1,9 @@
 // Short ways for tests to write their inputs.
 import time { Date }
 import ./bookings { Account, Booking, Period }
-import ./clients { Contract }
+import ./clients { Client, Contract }
 import ./deals { Deal, Overlap }
+import ./ledger { Publisher, Terms }
 import ./money { Amount, Percent }
 import ./tiers { Tier }
 
@@ -44,4 +45,11 @@ pub fn deal(from: Amount, cash_percent: Percent, overlap: Overlap = :exclusive) 
     method: :retroactive,
     tiers: [Tier { from, cash_percent }],
   }
+}
+
+pub fn client(name: Str) -> Client { Client { name, contract: Contract {} } }
+
+// Returns terms with one publisher, Northcast.
+pub fn terms(take all_clients: List<Client>, take all_deals: List<Deal>) -> Terms {
+  Terms { clients: all_clients, publishers: [Publisher { name: "Northcast", deals: all_deals }] }
 }

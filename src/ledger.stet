@@ -1,0 +1,136 @@
+// Everything that Finance supplies, checked for the mistakes that would send money astray.
+import unicode
+import ./bookings { Booking }
+import ./clients { Client, Name }
+import ./deals { Deal }
+import ./growth { Bonus }
+
+// The order of the deals decides which exclusive one pays on a booking.
+pub data Publisher { name: Name, deals: List<Deal> = [], growth_bonuses: List<Bonus> = [] }
+
+pub data Terms { clients: List<Client>, publishers: List<Publisher> }
+
+pub type Problem =
+  | repeated_client(Text)
+  | repeated_publisher(Text)
+  | repeated_rebate(publisher: Text, name: Text)
+  | repeated_booking(Text)
+  | unknown_client(booking: Text, client: Text)
+  | space_from_unknown_publisher(client: Text, publisher: Text)
+  | channel_earns_and_only_counts(deal: Text, channel: Text)
+  | two_spellings(Text, Text)
+  | too_large
+
+Problem is Shown {
+  fn text(self) -> Text {
+    match self {
+      :repeated_client(name) => "client \"{name}\" is listed twice"
+      :repeated_publisher(name) => "publisher \"{name}\" is listed twice"
+      :repeated_rebate(publisher, name) =>
+        "\"{publisher}\" has two deals or bonuses named \"{name}\""
+      :repeated_booking(id) => "booking \"{id}\" is listed twice"
+      :unknown_client(id, client) => "booking \"{id}\" is for \"{client}\", which has no contract"
+      :space_from_unknown_publisher(client, publisher) =>
+        "\"{client}\" can use space from \"{publisher}\", which isn't a listed publisher"
+      :channel_earns_and_only_counts(deal, channel) =>
+        "deal \"{deal}\" has \"{channel}\" in both channels and count_only_channels"
+      :two_spellings(first, second) => "\"{first}\" is also spelled \"{second}\""
+      :too_large => "the bookings are too large for their rebates to be added up"
+    }
+  }
+}
+
+// Terms and bookings that have passed the checks.
+pub type Ledger { pub readonly terms: Terms, pub readonly bookings: List<Booking> }
+
+pub fn Ledger.new(take terms: Terms, take booked: List<Booking>) -> Ledger fails Problem {
+  check_terms(terms)
+  check_bookings(terms, booked)
+  check_spellings(terms, booked)
+  check_size(terms, booked)
+  Ledger { terms, bookings: booked }
+}
+
+fn check_terms(terms: Terms) fails Problem {
+  var publishers = Set<Text>()
+  for publisher in terms.publishers {
+    if not publishers.add(publisher.name) { fail :repeated_publisher(publisher.name) }
+    check_publisher(publisher)
+  }
+
+  var names = Set<Text>()
+  for client in terms.clients {
+    if not names.add(unicode.name_key(client.name)) { fail :repeated_client(client.name) }
+    for publisher, _ in client.usable_space {
+      if not publishers.has(publisher) {
+        fail :space_from_unknown_publisher(client.name, publisher)
+      }
+    }
+  }
+}
+
+fn check_publisher(publisher: Publisher) fails Problem {
+  var names = Set<Text>()
+  for name in publisher.rebate_names() {
+    if not names.add(name) { fail :repeated_rebate(publisher.name, name) }
+  }
+
+  for deal in publisher.deals {
+    for channel in deal.channels else [] {
+      if deal.count_only_channels.has(channel) {
+        fail :channel_earns_and_only_counts(deal.name, channel)
+      }
+    }
+  }
+}
+
+fn Publisher.rebate_names(self) -> List<Name> {
+  @deals.map(deal => deal.name) + @growth_bonuses.map(bonus => bonus.name)
+}
+
+fn check_bookings(terms: Terms, booked: [Booking]) fails Problem {
+  names = Set.of(terms.clients.map(client => client.name))
+  var ids = Set<Text>()
+  for booking in booked {
+    if not ids.add(booking.id) { fail :repeated_booking(booking.id) }
+    if not names.has(booking.client) { fail :unknown_client(booking.id, booking.client) }
+  }
+}
+
+// Names are matched exactly, so a booking for "TV" would silently miss a deal for "tv".
+fn check_spellings(terms: Terms, booked: [Booking]) fails Problem {
+  var publishers = Set<Name>(), channels = Set<Name>()
+  for publisher in terms.publishers {
+    _ = publishers.add(publisher.name)
+    for deal in publisher.deals {
+      channels.extend((deal.channels else []) + deal.count_only_channels)
+    }
+
+    for bonus in publisher.growth_bonuses { channels.extend(bonus.channels else []) }
+  }
+
+  for booking in booked {
+    _ = publishers.add(booking.publisher)
+    _ = channels.add(booking.channel)
+  }
+
+  check_one_spelling_each(publishers)
+  check_one_spelling_each(channels)
+}
+
+fn check_one_spelling_each(names: Set<Name>) fails Problem {
+  var spellings = Map<Text, Text>()
+  for name in names {
+    first = spellings.get_or_insert(unicode.name_key(name), name)
+    if first != name { fail :two_spellings(first, name) }
+  }
+}
+
+// No rate is over 100%, so a booking earns at most its own amount from each deal and bonus. If that
+// much fits in an amount, so does every total that's worked out later.
+fn check_size(terms: Terms, booked: [Booking]) fails Problem {
+  most_rebates = terms.publishers.map(publisher => publisher.rebate_names().size).max() else 0
+  total =
+    booked.sum(booking => if booking.status is :delivered { i128(booking.amount.units) } else { 0 })
+  if total > Int.max_value() / max(most_rebates, 1) { fail :too_large }
+}
