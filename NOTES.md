@@ -38,4 +38,6 @@ SPEC.md leaves these open. Each says what the program does today.
   tie, they go to the client that's listed first.
 - Free space goes only to clients that earned some of that rebate, in the same proportions as the
   cash. What one has no room for goes to the others. It replaces cash only within the same rebate.
+- A client's room for space is used up by a publisher's deals in their listed order, and then by its
+  bonuses. Space isn't moved afterward to make more of it fit.
 - The agency's fee, and the cash that space may replace, are rounded down for each rebate.

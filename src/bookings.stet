@@ -31,7 +31,7 @@ pub fn Booking.is_spending_in(self, period: Period, channels: Channels) -> Bool 
 }
 
 // One client's bookings with one publisher.
-pub data Account { client: Text, contract: Contract, bookings: List<Booking> }
+pub data Account { client: Text, contract: Contract, usable_space: Amount, bookings: List<Booking> }
 
 pub inline fn Account.spending(self, is_included: fn(Booking) -> Bool) -> Amount {
   @bookings.sum(booking => if is_included(booking) { booking.amount } else { 0 })

@@ -33,7 +33,7 @@ pub fn booking(
 pub fn canceled(original: Booking) -> Booking { Booking { ..original, status: :canceled } }
 
 pub fn account(take bookings: List<Booking>) -> Account {
-  Account { client: bookings[0].client, contract: Contract {}, bookings }
+  Account { client: bookings[0].client, contract: Contract {}, usable_space: 0, bookings }
 }
 
 // Returns a deal for 2026, on every channel, with one tier.

@@ -1,0 +1,117 @@
+// Works out every rebate in a ledger. Publishers don't affect each other, so each is settled alone.
+import ./bookings { Account, Booking }
+import ./clients { Client }
+import ./deals { BaseRebate, Standing, base_rebate, standing }
+import ./growth { GrowthRebate, growth_rebate }
+import ./ledger { Ledger, Publisher }
+import ./money { Amount }
+import ./payouts { Distribution, Payout }
+
+pub type Rebate = base(BaseRebate) | growth(GrowthRebate)
+
+pub fn Rebate.name(self) -> Str {
+  match self {
+    :base(rebate) => rebate.standing.deal.name
+    :growth(rebate) => rebate.bonus.name
+  }
+}
+
+pub fn Rebate.distribution(self) -> read Distribution {
+  match self {
+    :base(rebate) => rebate.distribution
+    :growth(rebate) => rebate.distribution
+  }
+}
+
+// One publisher's deals, and then its bonuses. Each has a payout for each name in `clients`.
+pub data Settlement {
+  publisher: Text,
+  clients: List<Text>,
+  standings: List<Standing>,
+  rebates: List<Rebate>,
+}
+
+// Returns a settlement for each publisher, in the order of the terms.
+pub fn settle(books: Ledger) -> List<Settlement> {
+  by_publisher = books.bookings.group_by(booking => booking.publisher)
+  books.terms.publishers.map(publisher => {
+    booked = by_publisher.get(publisher.name) else []
+    settle_publisher(publisher, open_accounts(books.terms.clients, publisher.name, booked))
+  })
+}
+
+// Returns an account for each client that has any of this publisher's bookings.
+fn open_accounts(all_clients: [Client], publisher: Str, booked: [Booking]) -> List<Account> {
+  // An account has all of its client's bookings and no others, under that client's contract.
+  claim every account in result {
+    account.bookings == booked.filter(booking => booking.client == account.client)
+      and any client in all_clients {
+        client.name == account.client
+          and client.contract == account.contract
+          and account.usable_space == (client.usable_space.get(publisher) else 0)
+      }
+  }
+
+  // Nobody is left out.
+  claim every client in all_clients {
+    if booked.any(booking => booking.client == client.name) {
+      result.any(account => account.client == client.name)
+    }
+  }
+
+  by_client = booked.group_by(booking => booking.client)
+  all_clients.filter_map(client => Account {
+    client: client.name,
+    contract: client.contract,
+    usable_space: client.usable_space.get(publisher) else 0,
+    bookings: try by_client.get(client.name),
+  })
+}
+
+fn settle_publisher(publisher: Publisher, accounts: [Account]) -> Settlement {
+  claim result.rebates.size == publisher.deals.size + publisher.growth_bonuses.size
+
+  // However the rebates overlap, together they give no client more space than it can use.
+  claim every i, account in accounts {
+    space_given(result.rebates, i) <= account.usable_space.units
+  }
+
+  standings = publisher.deals.map(deal => standing(deal, accounts))
+  var rebates = List<Rebate>(), room = accounts.map(account => account.usable_space)
+  for at in 0..standings.size {
+    invariant rebates.size == at and is_room_left(room, accounts, rebates)
+
+    rebate = base_rebate(standings, at, accounts, room)
+    room = room_after(room, rebate.distribution.payouts)
+    rebates.push(:base(rebate))
+  }
+
+  for at, bonus in publisher.growth_bonuses {
+    invariant rebates.size == standings.size + at and is_room_left(room, accounts, rebates)
+
+    rebate = growth_rebate(bonus, accounts, room)
+    room = room_after(room, rebate.distribution.payouts)
+    rebates.push(:growth(rebate))
+  }
+
+  Settlement {
+    publisher: publisher.name,
+    clients: accounts.map(account => account.client),
+    standings,
+    rebates,
+  }
+}
+
+fn room_after(room: [Amount], paid: [Payout]) -> List<Amount> {
+  List.filled_by(room.size, i => room[i] - paid[i].space)
+}
+
+spec fn space_given(rebates: [Rebate], at: Int) -> Int {
+  rebates.sum(rebate => rebate.distribution().payouts.get(at)?.space.units else 0)
+}
+
+spec fn is_room_left(room: [Amount], accounts: [Account], rebates: [Rebate]) -> Bool {
+  room.size == accounts.size and every i, account in accounts {
+    room[i].units == account.usable_space.units - space_given(rebates, i)
+  }
+}

@@ -1,0 +1,31 @@
+import ./deals { Deal }
+import ./samples { booking, client, deal, terms }
+import ./tiers { Tier }
+
+fn payments(rebate: Rebate) -> List<(Text, Amount)> {
+  rebate.distribution().payouts.map(payout => (payout.stake.client, payout.payment))
+}
+
+test "clients reach a threshold together, without another publisher's bookings" {
+  agreed =
+    terms([client("Ann"), client("Bo"), client("Cy")], [deal(1000, 10), deal(1001, 1, :on_top)])
+  elsewhere = Booking { ..booking("Cy", 5000), publisher: "Other" }
+  rebates =
+    settle(Ledger.new(agreed, [booking("Bo", 400), booking("Ann", 600), elsewhere]))[0].rebates
+  expect payments(rebates[0]) == [("Ann", 60), ("Bo", 40)]
+  expect payments(rebates[1]) == [("Ann", 0), ("Bo", 0)]
+}
+
+test "overlapping deals share a client's room for space" {
+  first = Deal { ..deal(0, 0, :on_top), tiers: [Tier { from: 0, space_percent: 10 }] }
+  ann = Client { ..client("Ann"), usable_space: Map.of_pairs([("Northcast", 150)]) }
+  agreed = terms([ann], [first, Deal { ..first, name: "Second" }])
+  rebates = settle(Ledger.new(agreed, [booking("Ann", 1000)]))[0].rebates
+  expect rebates.map(rebate => rebate.distribution().payouts[0].space) == [100, 50]
+  expect rebates.map(rebate => rebate.distribution().unplaced_space) == [0, 50]
+}
+
+test "a deal with no bookings pays nothing" {
+  rebates = settle(Ledger.new(terms([client("Ann")], [deal(0, 10)]), []))[0].rebates
+  expect rebates.size == 1 and payments(rebates[0]).is_empty()
+}
