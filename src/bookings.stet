@@ -1,4 +1,5 @@
 // Bookings, and adding up the spending in them.
+import csv
 import time { Date }
 import ./clients { Contract, Name }
 import ./money { Amount }
@@ -14,6 +15,8 @@ pub data Booking {
   amount: Amount,
   status: Status,
 }
+
+pub Booking is csv.Csv
 
 // Both days are included.
 pub data Period { from: Date, to: Date } where from <= to, "ends before it begins"

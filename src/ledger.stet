@@ -1,4 +1,5 @@
 // Everything that Finance supplies, checked for the mistakes that would send money astray.
+import json { Json }
 import unicode
 import ./bookings { Booking }
 import ./clients { Client, Name }
@@ -9,6 +10,8 @@ import ./growth { Bonus }
 pub data Publisher { name: Name, deals: List<Deal> = [], growth_bonuses: List<Bonus> = [] }
 
 pub data Terms { clients: List<Client>, publishers: List<Publisher> }
+
+pub Terms is Json
 
 pub type Problem =
   | repeated_client(Text)

@@ -1,0 +1,63 @@
+import ./samples { booking, canceled }
+
+const example_terms: [u8] = embed "../example/terms.json"
+const header = "id,client,publisher,channel,date,amount,status\n"
+
+// Returns why the example's terms are refused after an edit.
+fn terms_error(original: Str, replacement: Str) -> Text {
+  _ = read_terms(example_terms.replace(original, replacement)) catch e { return "{e}" }
+  "accepted"
+}
+
+fn bookings_error(source: Str) -> Text {
+  _ = read_bookings(source) catch e { return "{e}" }
+  "accepted"
+}
+
+test "the example's terms are read exactly" {
+  agreed = read_terms(example_terms)
+  expect agreed.clients.map(client => client.contract.agency_percent) == [0, 10, 15]
+  expect agreed.clients[1].usable_space.get("Northcast") == 5000
+  expect agreed.publishers[0].deals[1].tiers[1].cash_percent == 2.5
+}
+
+test "a mistake in the terms is refused, with its place" {
+  expect terms_error(`"agency_percent": 15`, `"agency_pct": 15`)
+    == `"clients[2].contract": line 9: the name at column 45 isn't allowed here. Did you mean agency_percent?`
+  expect terms_error(`"agency_percent": 15`, `"agency_percent": 101`)
+    == `"clients[2].contract.agency_percent": must be from 0 to 100`
+  expect terms_error(`"from": 500000`, `"from": 1000000`)
+    == `"publishers[0].deals[0].tiers": must go from lowest to highest`
+  expect terms_error(`"from_growth_percent": 10`, `"from_growth_percent": -1`)
+    == `"publishers[0].growth_bonuses[0].tiers[0].from_growth_percent": can't be negative`
+  expect terms_error(`"from": "2025-01-01"`, `"from": "2026-01-01"`)
+    == `"publishers[0].growth_bonuses[0].baseline": ends before it begins`
+  expect terms_error(`"to": "2025-12-31"`, `"to": "2026-01-01"`)
+    == `"publishers[0].growth_bonuses[0]": the baseline must end before the period begins`
+  expect terms_error(`"overlap": "exclusive",`, "") == `"publishers[0].deals[0].overlap": is needed`
+  expect terms_error(`"Northcast": 3000`, `"Northcast": 3000, "Northcast": 1`)
+    == `"clients[0].usable_space.*, line 3": appears twice`
+}
+
+test "bookings may have their columns in any order, and others beside them" {
+  source = "status,note,id,client,publisher,channel,date,amount\r\n"
+    + "canceled,late,B1,\"Ann, Inc.\",Northcast,tv,2026-06-01,12.5\r\n"
+  expect read_bookings(source) == [Booking { ..canceled(booking("Ann, Inc.", 12.5)), id: "B1" }]
+}
+
+test "a mistake in a booking is refused, with its line" {
+  expect bookings_error("{header}B1,Ann,N,tv,2026-06-01,-5,delivered")
+    == "amount: can't be negative, on line 2"
+  expect bookings_error("{header}B1,Ann,N,tv,2026-06-01,1.005,delivered")
+    == "amount: must be a number with at most 2 decimal places, on line 2"
+  expect bookings_error("{header}B1,Ann,N,tv,2026-02-30,5,delivered")
+    == "date: must be a date, such as 2026-01-02, on line 2"
+  expect bookings_error("{header}B1,Ann,N,tv,2026-06-01,5,")
+    == "status: is empty, but must be one of the allowed values (delivered, canceled), on line 2"
+  expect bookings_error("{header}B1, ,N,tv,2026-06-01,5,delivered")
+    == "client: can't be blank, on line 2"
+  expect bookings_error("id,client\nB1,Ann")
+    == "publisher: there's no column with this name, on line 1"
+  expect bookings_error("") == "id: there's no column with this name, on line 1"
+  expect bookings_error("id,client\n") == "publisher: there's no column with this name, on line 1"
+}
