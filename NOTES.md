@@ -40,4 +40,5 @@ SPEC.md leaves these open. Each says what the program does today.
   cash. What one has no room for goes to the others. It replaces cash only within the same rebate.
 - A client's room for space is used up by a publisher's deals in their listed order, and then by its
   bonuses. Space isn't moved afterward to make more of it fit.
+- A statement leaves out the rebates in which its client had no spending.
 - The agency's fee, and the cash that space may replace, are rounded down for each rebate.

@@ -39,6 +39,8 @@ fn Payout.new(stake: Stake, share: Amount, space: Amount) -> Payout {
   Payout { stake, share, fee, replaced, payment: due - replaced, space }
 }
 
+pub fn Payout.kept_by_agency(self) -> Amount { @fee + @replaced }
+
 // A whole rebate, and where it goes.
 pub type Distribution {
   pub readonly earned: Reward,

@@ -1,0 +1,82 @@
+// The parts that the printed reports have in common.
+import printf
+import ./deals { BaseRebate, Deal, Standing }
+import ./growth { GrowthRebate }
+import ./money { Amount, Percent }
+import ./settlement { Rebate }
+import ./tiers { Tier, tier_reached }
+
+const label_width = 44
+const amount_width = 18
+
+pub fn amount_text(amount: Amount) -> Text { amount.text().with_commas() }
+
+pub fn percent_text(percent: Percent) -> Text { "{percent.text().without_trailing_zeros()}%" }
+
+// Names come from the input, so one could otherwise forge a line of a report.
+pub fn heading(text: Str) -> Text { "{printf.replace_control_chars(text)}\n" }
+
+pub fn amount_line(label: Str, amount: Amount) -> Text {
+  "  {label.pad_end(label_width)}{amount_text(amount).pad_start(amount_width)}\n"
+}
+
+// Shows how the whole rebate was earned. It names no client.
+pub fn workings(publisher: Str, rebate: Rebate) -> Text {
+  (period, details) = match rebate {
+    :base(base) => (base.standing.deal.period, base_workings(base))
+    :growth(grown) => (grown.bonus.period, growth_workings(grown))
+  }
+
+  earned = rebate.distribution().earned
+  var text = heading("{publisher}: {rebate.name()}, {period.from} to {period.to}") + details
+  text += amount_line("Cash rebate", earned.cash)
+  if earned.space > 0 { text += amount_line("Free space earned", earned.space) }
+  text
+}
+
+fn base_workings(rebate: BaseRebate) -> Text {
+  Standing { deal, counted, .. } = rebate.standing
+  tiers_text(deal, counted)
+    + amount_line("Combined spending that counted", counted)
+    + amount_line("Combined spending that earned", rebate.earning)
+}
+
+fn tiers_text(deal: Deal, counted: Amount) -> Text {
+  highest = tier_reached(deal.tiers, counted)
+    else return "  Didn't reach the first tier, from {amount_text(deal.tiers[0].from)}\n"
+  match deal.method {
+    :retroactive => "  Reached the tier {tier_text(highest)}\n"
+    :marginal => {
+      bands = deal.tiers.filter(tier => tier.from <= counted).map(tier => "    {tier_text(tier)}\n")
+      "  Pays the average of these rates over the spending that counted\n{bands.join("")}"
+    }
+  }
+}
+
+fn tier_text(tier: Tier) -> Text {
+  "from {amount_text(tier.from)}: {rates_text(tier.cash_percent, tier.space_percent)}"
+}
+
+fn growth_workings(rebate: GrowthRebate) -> Text {
+  outcome = if rebate.tier is some(tier) {
+    growth = tier.from_growth_percent.text().without_trailing_zeros()
+    "Reached the tier from {growth}% growth: {rates_text(tier.cash_percent, tier.space_percent)}"
+  } else if rebate.combined.before == 0 {
+    "No bonus, since nothing was spent in the baseline"
+  } else {
+    "No bonus, since combined spending didn't grow enough"
+  }
+
+  "  Compared with a baseline of {rebate.bonus.baseline.from} to {rebate.bonus.baseline.to}\n"
+    + "  {outcome}\n"
+    + amount_line("Combined spending in the baseline", rebate.combined.before)
+    + amount_line("Combined spending in the period", rebate.combined.after)
+    + amount_line(
+      "Increases of the clients that grew",
+      rebate.change_by_client.sum(change => change.increase()),
+    )
+}
+
+fn rates_text(cash: Percent, space: Percent) -> Text {
+  "{percent_text(cash)} cash" + if space > 0 { ", {percent_text(space)} space" } else { "" }
+}

@@ -1,0 +1,40 @@
+import ./bookings { Booking }
+import ./growth { Bonus, GrowthTier }
+import ./ledger { Ledger, Terms }
+import ./samples { booking, canceled, client, deal, terms, year }
+import ./settlement { settle }
+
+fn first_statement(agreed: Terms, booked: List<Booking>) -> Text {
+  settlements = settle(Ledger.new(agreed, booked))
+  for_clients(agreed.clients, settlements)[0].text()
+}
+
+test "a statement says when a threshold was missed" {
+  text = first_statement(terms([client("Ann")], [deal(1000, 5)]), [booking("Ann", 999.99)])
+  expect text.contains("Didn't reach the first tier, from 1,000.00\n")
+}
+
+test "a statement says why there's no growth bonus" {
+  var agreed = terms([client("Ann")], [])
+  agreed.publishers[0].growth_bonuses.push(Bonus {
+    name: "Growth",
+    baseline: year(2025),
+    period: year(2026),
+    tiers: [GrowthTier { from_growth_percent: 10, cash_percent: 5 }],
+  })
+
+  expect first_statement(agreed, [booking("Ann", 5)]).contains("nothing was spent in the baseline")
+  expect first_statement(agreed, [booking("Ann", 5, date: "2025-06-01")])
+    .contains("didn't grow enough")
+}
+
+test "a client isn't shown a deal that it had no spending in" {
+  agreed = terms([client("Ann"), client("Bo")], [deal(0, 5)])
+  text = first_statement(agreed, [canceled(booking("Ann", 5)), booking("Bo", 5)])
+  expect text.contains("You had no spending") and not text.contains("Northcast")
+}
+
+test "a name can't add a line to a statement" {
+  text = first_statement(terms([client("Ann\n  Payment to you")], []), [])
+  expect text.starts_with("Rebate statement for Ann\u{fffd}  Payment to you\n")
+}
