@@ -4,12 +4,14 @@ import io
 import system
 import ./input
 import ./ledger { Ledger }
+import ./reconciliation
 import ./settlement { settle }
 import ./statements
 
 // Divides publishers' volume rebates among an agency's clients.
 type Command =
   | statements(terms: cli.File, bookings: cli.File, StatementOptions)  // print client statements
+  | reconcile(terms: cli.File, bookings: cli.File)  // show where each rebate went
 
 data StatementOptions {
   client: Text?,  // print only this client's
@@ -48,9 +50,14 @@ fn print_statements(books: Ledger, client: Text?) {
   )
 }
 
+fn print_reconciliation(books: Ledger) {
+  io.with_stdout(add => add(reconciliation.text(books, settle(books))))
+}
+
 fn run(command: Command) {
   match command {
     :statements(terms, booked, options) => print_statements(load(terms, booked), options.client)
+    :reconcile(terms, booked) => print_reconciliation(load(terms, booked))
   }
 }
 

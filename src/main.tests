@@ -4,6 +4,7 @@ import server/scenarios { CommandResult, run_command, write_file }
 const example_terms: Str = embed "../example/terms.json"
 const example_bookings: Str = embed "../example/bookings.csv"
 const example_statements: Str = embed "../example/statements.txt"
+const example_reconciliation: Str = embed "../example/reconciliation.txt"
 
 with scenarios
 
@@ -19,6 +20,21 @@ fn failure(exit_code: u8, message: Str) -> CommandResult {
 test "the example's statements" {
   with_example(() => {
     expect run_command("statements terms bookings") == CommandResult { stdout: example_statements }
+  })
+}
+
+test "the example's reconciliation" {
+  with_example(() => {
+    expect run_command("reconcile terms bookings")
+      == CommandResult { stdout: example_reconciliation }
+  })
+}
+
+test "a canceled booking isn't listed as spending outside every deal" {
+  with_example(() => {
+    write_file("bookings", example_bookings.replace("18500.00,delivered", "18500.00,canceled"))
+    report = run_command("reconcile terms bookings").stdout
+    expect report.contains("In all") and not report.contains("outside every deal")
   })
 }
 

@@ -31,6 +31,9 @@ pub data Settlement {
   rebates: List<Rebate>,
 }
 
+// Returns the cash that the publisher owes.
+pub fn Settlement.cash(self) -> Amount { @rebates.sum(rebate => rebate.distribution().earned.cash) }
+
 // Returns a settlement for each publisher, in the order of the terms.
 pub fn settle(books: Ledger) -> List<Settlement> {
   by_publisher = books.bookings.group_by(booking => booking.publisher)

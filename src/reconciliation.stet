@@ -1,0 +1,101 @@
+// The agency's own report: where each rebate went, and what spending was outside every agreement.
+import unicode
+import ./bookings { Booking }
+import ./layout { amount_line, amount_text, heading, workings }
+import ./ledger { Ledger, Publisher }
+import ./money { Amount }
+import ./payouts { Distribution }
+import ./settlement { Settlement }
+import ./statements
+
+pub fn text(books: Ledger, settlements: [Settlement]) -> Text {
+  var report = heading("Rebate reconciliation")
+  for settled in settlements {
+    for rebate in settled.rebates {
+      report += "\n" + workings(settled.publisher, rebate) + destinations(rebate.distribution())
+    }
+  }
+
+  report
+    + "\n"
+    + publishers_table(settlements)
+    + "\n"
+    + clients_table(books, settlements)
+    + uncovered_table(books)
+}
+
+fn destinations(distribution: Distribution) -> Text {
+  paid = distribution.payouts
+  var lines = amount_line("Paid to clients", paid.sum(payout => payout.payment))
+    + amount_line("Kept by the agency as fees", paid.sum(payout => payout.fee))
+  if distribution.earned.space > 0 {
+    lines += amount_line(
+      "Kept by the agency in place of free space",
+      paid.sum(payout => payout.replaced),
+    )
+    lines += amount_line("Free space given to clients", paid.sum(payout => payout.space))
+    lines += amount_line("Free space that no client could use", distribution.unplaced_space)
+  }
+
+  lines
+}
+
+fn publishers_table(settlements: [Settlement]) -> Text {
+  var rows: List<List<Text>> = [["Publisher", "Cash to collect"]]
+  for settled in settlements { rows.push([settled.publisher, amount_text(settled.cash())]) }
+  rows.push(["In all", amount_text(settlements.sum(settled => settled.cash()))])
+  unicode.format_table(rows, [:left, :right])
+}
+
+fn clients_table(books: Ledger, settlements: [Settlement]) -> Text {
+  var rows: List<List<Text>> = [["Client", "Payment", "Kept by the agency", "Free space"]]
+  var totals: List<Amount> = [0, 0, 0]
+  for statement in statements.for_clients(books.terms.clients, settlements) {
+    amounts: List<Amount> = [
+      statement.total(payout => payout.payment),
+      statement.total(payout => payout.kept_by_agency()),
+      statement.total(payout => payout.space),
+    ]
+
+    for column, amount in amounts { totals[column] += amount }
+    rows.push(amounts_row(statement.client, amounts))
+  }
+
+  rows.push(amounts_row("In all", totals))
+  unicode.format_table(rows, [:left, :right, :right, :right])
+}
+
+fn amounts_row(label: Str, amounts: [Amount]) -> List<Text> {
+  var row: List<Text> = [label]
+  for amount in amounts { row.push(amount_text(amount)) }
+  row
+}
+
+// A mistyped publisher or channel, or a deal that was left out, shows up here.
+fn uncovered_table(books: Ledger) -> Text {
+  publishers = Map.of(books.terms.publishers, publisher => (publisher.name, publisher))
+  var uncovered = Map<(Str, Str), Amount>()
+  for booking in books.bookings {
+    if booking.status is :canceled { continue }
+    if publishers.get(booking.publisher) is some(publisher) and covers(publisher, booking) {
+      continue
+    }
+
+    uncovered.get_or_insert((booking.publisher, booking.channel), 0) += booking.amount
+  }
+
+  if uncovered.is_empty() { return "" }
+  var rows: List<List<Text>> = [["Publisher", "Channel", "Spending outside every deal and bonus"]]
+  for (publisher, channel), amount in uncovered {
+    rows.push([publisher, channel, amount_text(amount)])
+  }
+
+  "\n" + unicode.format_table(rows, [:left, :left, :right])
+}
+
+fn covers(publisher: Publisher, booking: Booking) -> Bool {
+  publisher.deals.any(deal => deal.counts(booking)) or publisher.growth_bonuses.any(bonus => {
+    booking.is_spending_in(bonus.baseline, bonus.channels)
+      or booking.is_spending_in(bonus.period, bonus.channels)
+  })
+}
