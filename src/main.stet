@@ -2,6 +2,7 @@
 import cli
 import io
 import system
+import ./explanation
 import ./input
 import ./ledger { Ledger }
 import ./reconciliation
@@ -12,6 +13,7 @@ import ./statements
 type Command =
   | statements(terms: cli.File, bookings: cli.File, StatementOptions)  // print client statements
   | reconcile(terms: cli.File, bookings: cli.File)  // show where each rebate went
+  | explain(terms: cli.File, bookings: cli.File)  // list what each booking did, as CSV
 
 data StatementOptions {
   client: Text?,  // print only this client's
@@ -54,10 +56,15 @@ fn print_reconciliation(books: Ledger) {
   io.with_stdout(add => add(reconciliation.text(books, settle(books))))
 }
 
+fn print_explanation(books: Ledger) {
+  io.with_stdout(add => explanation.write_csv(books.bookings, settle(books), add))
+}
+
 fn run(command: Command) {
   match command {
     :statements(terms, booked, options) => print_statements(load(terms, booked), options.client)
     :reconcile(terms, booked) => print_reconciliation(load(terms, booked))
+    :explain(terms, booked) => print_explanation(load(terms, booked))
   }
 }
 

@@ -5,6 +5,7 @@ const example_terms: Str = embed "../example/terms.json"
 const example_bookings: Str = embed "../example/bookings.csv"
 const example_statements: Str = embed "../example/statements.txt"
 const example_reconciliation: Str = embed "../example/reconciliation.txt"
+const example_explanation: Str = embed "../example/explanation.csv"
 
 with scenarios
 
@@ -35,6 +36,23 @@ test "a canceled booking isn't listed as spending outside every deal" {
     write_file("bookings", example_bookings.replace("18500.00,delivered", "18500.00,canceled"))
     report = run_command("reconcile terms bookings").stdout
     expect report.contains("In all") and not report.contains("outside every deal")
+  })
+}
+
+test "the example's explanation" {
+  with_example(() => {
+    expect run_command("explain terms bookings") == CommandResult { stdout: example_explanation }
+  })
+}
+
+test "an explanation shows a missed threshold, and holds no formula for a spreadsheet to run" {
+  with_example(() => {
+    write_file("terms", example_terms.replace("500000", "999999"))
+    write_file("bookings", example_bookings.replace("B04", "=B04").replace("barter", "print"))
+    rows = run_command("explain terms bookings").stdout
+    start = `"'=B04","Alder Foods","Northcast","450000.00"`
+    expect rows.contains(start + `,"TV volume","counts only: the deal's threshold wasn't passed"`)
+    expect rows.contains(start + `,"All media","counts and earns"`)
   })
 }
 

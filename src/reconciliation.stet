@@ -1,8 +1,9 @@
 // The agency's own report: where each rebate went, and what spending was outside every agreement.
 import unicode
 import ./bookings { Booking }
+import ./explanation { Explainer }
 import ./layout { amount_line, amount_text, heading, workings }
-import ./ledger { Ledger, Publisher }
+import ./ledger { Ledger }
 import ./money { Amount }
 import ./payouts { Distribution }
 import ./settlement { Settlement }
@@ -21,7 +22,7 @@ pub fn text(books: Ledger, settlements: [Settlement]) -> Text {
     + publishers_table(settlements)
     + "\n"
     + clients_table(books, settlements)
-    + uncovered_table(books)
+    + uncovered_table(books.bookings, settlements)
 }
 
 fn destinations(distribution: Distribution) -> Text {
@@ -72,16 +73,13 @@ fn amounts_row(label: Str, amounts: [Amount]) -> List<Text> {
 }
 
 // A mistyped publisher or channel, or a deal that was left out, shows up here.
-fn uncovered_table(books: Ledger) -> Text {
-  publishers = Map.of(books.terms.publishers, publisher => (publisher.name, publisher))
+fn uncovered_table(booked: [Booking], settlements: [Settlement]) -> Text {
+  explainer = Explainer.new(settlements)
   var uncovered = Map<(Str, Str), Amount>()
-  for booking in books.bookings {
-    if booking.status is :canceled { continue }
-    if publishers.get(booking.publisher) is some(publisher) and covers(publisher, booking) {
-      continue
+  for booking in booked {
+    if booking.status is :delivered and explainer.treatments(booking).is_empty() {
+      uncovered.get_or_insert((booking.publisher, booking.channel), 0) += booking.amount
     }
-
-    uncovered.get_or_insert((booking.publisher, booking.channel), 0) += booking.amount
   }
 
   if uncovered.is_empty() { return "" }
@@ -91,11 +89,4 @@ fn uncovered_table(books: Ledger) -> Text {
   }
 
   "\n" + unicode.format_table(rows, [:left, :left, :right])
-}
-
-fn covers(publisher: Publisher, booking: Booking) -> Bool {
-  publisher.deals.any(deal => deal.counts(booking)) or publisher.growth_bonuses.any(bonus => {
-    booking.is_spending_in(bonus.baseline, bonus.channels)
-      or booking.is_spending_in(bonus.period, bonus.channels)
-  })
 }

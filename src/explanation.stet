@@ -1,0 +1,80 @@
+// Says what each booking did in each deal and bonus, for someone who has to audit a rebate.
+import csv
+import ./bookings { Booking }
+import ./deals { Role, role }
+import ./growth { Bonus }
+import ./settlement { Settlement }
+
+pub data Treatment { rebate: Str, description: Str }
+
+// Finds a booking's publisher without searching.
+pub type Explainer { by_publisher: Map<Str, read Settlement> }
+
+pub fn Explainer.new(settlements: [Settlement]) -> Explainer {
+  var by_publisher = Map<Str, read Settlement>()
+  for settled in settlements { by_publisher[settled.publisher] = settled }
+  Explainer { by_publisher }
+}
+
+// Returns a treatment for each deal and bonus that covers the booking.
+pub fn Explainer.treatments(self, booking: Booking) -> List<Treatment> {
+  settled = @by_publisher.get(booking.publisher) else return []
+  var found = List<Treatment>()
+  for at, rebate in settled.rebates {
+    description = match rebate {
+      :base(_) => describe(role(settled.standings, at, booking))
+      :growth(grown) => describe_growth(grown.bonus, booking)
+    }
+
+    found.push(Treatment { rebate: rebate.name(), description: description else continue })
+  }
+
+  found
+}
+
+table describe(booking_role: Role) -> Str? {
+  :not_covered        => none
+  :count_only_channel => "counts only: its channel doesn't earn"
+  :below_threshold    => "counts only: the deal's threshold wasn't passed"
+  :earns_elsewhere    => "counts only: it earns under an earlier exclusive deal"
+  :earns              => "counts and earns"
+}
+
+fn describe_growth(bonus: Bonus, booking: Booking) -> Str? {
+  if booking.is_spending_in(bonus.baseline, bonus.channels) { return "in the growth baseline" }
+  if booking.is_spending_in(bonus.period, bonus.channels) { return "in the growth period" }
+  none
+}
+
+// Writes CSV with a row for each treatment, or one row for a booking that has none.
+pub fn write_csv<E>(booked: [Booking], settlements: [Settlement], add: fn([u8]) fails E) {
+  explainer = Explainer.new(settlements)
+  var writer = csv.Writer.for_people(',', line_ending: :lf)
+  writer.write_row(["booking", "client", "publisher", "amount", "rebate", "treatment"])
+  add(writer.take_text())
+  for booking in booked {
+    var found = explainer.treatments(booking)
+    if found.is_empty() {
+      description: Str = if booking.status is :canceled {
+        "canceled"
+      } else {
+        "outside every deal and bonus"
+      }
+
+      found.push(Treatment { rebate: "", description })
+    }
+
+    for Treatment { rebate, description } in found {
+      writer.write_row([
+        booking.id,
+        booking.client,
+        booking.publisher,
+        booking.amount.text(),
+        rebate,
+        description,
+      ])
+    }
+
+    add(writer.take_text())
+  }
+}
