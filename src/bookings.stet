@@ -21,8 +21,9 @@ pub Booking is csv.Csv
 // Both days are included.
 pub data Period { from: Date, to: Date } where from <= to, "ends before it begins"
 
-// None stands for every channel.
-pub type Channels = List<Name>?
+// None stands for every channel. An empty list is refused, since it could mean either all or none.
+pub type Channels = ChannelList?
+pub type ChannelList = List<Name> where not it.is_empty(), "must name a channel, or be left out"
 
 // Says whether the booking is spending in this period and on one of these channels.
 pub fn Booking.is_spending_in(self, period: Period, channels: Channels) -> Bool {

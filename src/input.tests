@@ -34,6 +34,8 @@ test "a mistake in the terms is refused, with its place" {
     == `"publishers[0].growth_bonuses[0].baseline": ends before it begins`
   expect terms_error(`"to": "2025-12-31"`, `"to": "2026-01-01"`)
     == `"publishers[0].growth_bonuses[0]": the baseline must end before the period begins`
+  expect terms_error(`["tv"]`, "[]")
+    == `"publishers[0].deals[0].channels": must name a channel, or be left out`
   expect terms_error(`"overlap": "exclusive",`, "") == `"publishers[0].deals[0].overlap": is needed`
   expect terms_error(`"Northcast": 3000`, `"Northcast": 3000, "Northcast": 1`)
     == `"clients[0].usable_space.*, line 3": appears twice`
