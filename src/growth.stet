@@ -99,6 +99,11 @@ pub fn growth_rebate(bonus: Bonus, accounts: [Account], room: [Amount]) -> Growt
       and paid[i].stake.basis.units == max(rise(account, bonus), 0)
   }
 
+  claim result.combined.before.units
+    == accounts.sum(account => spent(account, bonus.baseline, bonus.channels))
+  claim result.combined.after.units
+    == accounts.sum(account => spent(account, bonus.period, bonus.channels))
+
   // A client whose spending fell, or stayed the same, gets nothing.
   claim every i, account in accounts {
     if rise(account, bonus) <= 0 { paid[i].share == 0 and paid[i].space == 0 }

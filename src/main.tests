@@ -67,6 +67,32 @@ test "one client's statement names no other client" {
   })
 }
 
+test "the largest bookings that are accepted can be reported" {
+  // With three rebates, the bookings may come to a third of the largest amount.
+  booked = """
+    id,client,publisher,channel,date,amount,status
+    B1,Birch Bank,Northcast,tv,2025-06-01,0.01,delivered
+    B2,Birch Bank,Northcast,tv,2026-06-01,30744573456182586.01,delivered
+    """
+  command = each("statements", "reconcile", "explain")
+  with_example(() => {
+    write_file(
+      "terms",
+      example_terms
+        .replace(`"cash_percent": 5`, `"cash_percent": 100`)
+        .replace(`"cash_percent": 4`, `"cash_percent": 100`)
+        .replace("exclusive", "on_top")
+        .replace("2.5", "100"),
+    )
+    write_file("bookings", booked)
+    expect run_command("{command} terms bookings").exit_code == 0
+
+    write_file("bookings", booked.replace("586.01", "586.02"))
+    expect run_command("{command} terms bookings")
+      == failure(1, "the bookings are too large for their rebates to be added up")
+  })
+}
+
 test "bad input prints a reason, and no report" {
   with_example(() => {
     expect run_command("statements terms x") == failure(2, `"x": no such file or folder`)
