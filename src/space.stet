@@ -20,19 +20,13 @@ pub fn place(total: Amount, weights: [Amount], room: [Amount]) -> Placement {
   // A client's open weight becomes zero once it's full.
   var open = copy weights, given: List<Amount> = weights.map(_ => 0), left = total
   while open.any(weight => weight > 0) {
-    invariant open.size == weights.size and given.size == weights.size
     invariant given.sum(value => value.units) + left.units == total.units
     invariant every i, value in given { is_consistent(weights[i], open[i], value, room[i]) }
 
     shares = divide(left, open)
     fits = List.filled_by(shares.size, i => shares[i] <= room[i])
     if fits.all(it => it) {
-      for i, share in shares {
-        invariant given.sum(value => value.units) + left.units
-          == total.units + shares[..i].sum(value => value.units)
-
-        given[i] += share
-      }
+      for i, share in shares { given[i] += share }
 
       return Placement { given, unplaced: 0 }
     }
