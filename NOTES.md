@@ -13,7 +13,9 @@ SPEC.md leaves these open. Each says what the program does today.
    cash, and the space goes to the clients that can use it.
 5. **Is there a growth bonus if nothing was spent in the baseline period?** No. Growth from nothing
    has no percentage, and the likeliest cause is that last year's bookings were left out.
-6. **May a statement show the clients' combined spending?** It does, so that a client can check its
+6. **Which spending has to have fallen for a client to get no growth bonus?** Its spending with that
+   publisher, in the channels that the bonus covers. A fall elsewhere doesn't matter.
+7. **May a statement show the clients' combined spending?** It does, so that a client can check its
    share. It names no other client, but if a deal has only two, each can work out the other's.
 
 ## Rules that must always hold

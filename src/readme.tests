@@ -1,0 +1,21 @@
+// Runs the sample in README.md.
+import ./input
+import ./ledger { Ledger }
+import ./money { Amount }
+import ./settlement { settle }
+import ./statements
+
+fn payments(terms_json: Str, bookings_csv: Str) -> List<(Text, Amount)> {
+  books = Ledger.new(input.read_terms(terms_json), input.read_bookings(bookings_csv))
+  settlements = settle(books)
+  statements.for_clients(books.terms.clients, settlements)
+    .map(statement => (statement.client, statement.total(payout => payout.payment)))
+}
+
+const example_terms: Str = embed "../example/terms.json"
+const example_bookings: Str = embed "../example/bookings.csv"
+
+test "the library gives each client's payment" {
+  expect payments(example_terms, example_bookings)
+    == [("Alder Foods", 27_333.33), ("Birch Bank", 10_781.26), ("Cedar Motors", 9350)]
+}
