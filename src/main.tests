@@ -96,6 +96,7 @@ test "the largest bookings that are accepted can be reported" {
 test "bad input prints a reason, and no report" {
   with_example(() => {
     expect run_command("statements terms x") == failure(2, `"x": no such file or folder`)
+    expect run_command("statements x bookings") == failure(2, `"x": no such file or folder`)
 
     write_file("bad", example_terms.replace("15", "150"))
     expect run_command("statements bad bookings")
@@ -107,5 +108,12 @@ test "bad input prints a reason, and no report" {
 
     write_file("bad", example_bookings.replace("B11", "B10"))
     expect run_command("statements terms bad") == failure(1, `booking "B10" is listed twice`)
+  })
+}
+
+test "a wrong command line prints no report" {
+  with_example(() => {
+    outcome = run_command("statements terms")
+    expect outcome.exit_code == 2 and outcome.stdout == ""
   })
 }
