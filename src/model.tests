@@ -1,14 +1,12 @@
 // Compares `settle` with a slow model that shares no logic with it. The model counts in cents.
-import random { Rng }
+import big { Integer }
 import ./bookings { Booking, Channels, Period }
-import ./clients { Client, Contract, Name }
+import ./clients { Client }
 import ./deals { Deal }
-import ./growth { Bonus, GrowthPercent, GrowthTier }
-import ./ledger { Ledger, Publisher, Terms }
-import ./money { Amount, Money, Percent }
-import ./samples { booking, year }
+import ./growth { Bonus }
+import ./ledger { Ledger, Terms }
+import ./random_input { Scale }
 import ./settlement { settle }
-import ./tiers { Tier }
 
 data Row { publisher: Text, rebate: Text, client: Text, payment: Int, agency: Int, space: Int }
 
@@ -35,14 +33,28 @@ fn settled_rows(agreed: Terms, booked: List<Booking>) -> List<Row> {
 }
 
 test "every payout matches the model" (seed: u32) {
-  (agreed, booked) = random_input(seed)
+  (agreed, booked) = random_input.generate(seed, each(Scale.all))
   expect settled_rows(agreed, booked) == model_rows(agreed, booked)
 }
 
 test "dropping the canceled bookings, or reordering the rest, changes no payout" (seed: u32) {
-  (agreed, booked) = random_input(seed)
+  (agreed, booked) = random_input.generate(seed, each(Scale.all))
   delivered = booked.filter(one => one.status is :delivered).reversed()
   expect settled_rows(agreed, delivered) == settled_rows(agreed, booked)
+}
+
+test "the random input reaches each kind of payout, at each scale" {
+  scale = each(Scale.all)
+  var rows = List<Row>()
+  for seed in 0..30 {
+    (agreed, booked) = random_input.generate(u32(seed), scale)
+    rows.append(model_rows(agreed, booked))
+  }
+
+  for name in ["Deal 0", "Deal 3", "Bonus 0", "Bonus 1"] {
+    expect rows.any(row => row.rebate == name and row.payment > 10 * scale.step and row.agency > 0)
+    expect rows.any(row => row.rebate == name and row.space > 0)
+  }
 }
 
 // ## The model
@@ -61,9 +73,8 @@ fn model_rows(agreed: Terms, booked: [Booking]) -> List<Row> {
       spaces = fill(pool.space, pool.weights, room)
       for i, client in agreed.clients {
         room[i] -= spaces[i]
-        due = shares[i] - shares[i] * client.contract.agency_percent.units / 1_000_000
-        payment =
-          due - min(spaces[i], due * client.contract.space_may_replace_percent.units / 1_000_000)
+        due = shares[i] - part(shares[i], client.contract.agency_percent.units)
+        payment = due - min(spaces[i], part(due, client.contract.space_may_replace_percent.units))
         if shares[i] + spaces[i] == 0 { continue }
         rows.push(Row {
           publisher: publisher.name,
@@ -90,12 +101,12 @@ fn deal_pools(all_deals: [Deal], all_clients: [Client], live: [Booking]) -> List
     space = on_everything(deal, counted, deal.tiers.map(tier => tier.space_percent.units))
     var earning = within(live, deal.period, deal.channels)
     earning.retain(one => not deal.count_only_channels.has(one.channel))
-    if rounded(max(cash, space), 1_000_000) == 0 { earning.clear() }
+    if rounded(max(cash, space), 1, 1) == 0 { earning.clear() }
     if deal.overlap is :exclusive { earning.retain(one => taken.add(one.id)) }
     pools.push(Pool {
       name: deal.name,
-      cash: rounded(cash * total(earning), counted * 1_000_000),
-      space: rounded(space * total(earning), counted * 1_000_000),
+      cash: rounded(cash, total(earning), counted),
+      space: rounded(space, total(earning), counted),
       weights: by_client(all_clients, earning),
     })
   }
@@ -103,13 +114,16 @@ fn deal_pools(all_deals: [Deal], all_clients: [Client], live: [Booking]) -> List
   pools
 }
 
-// Adds up the rate that each cent earns.
-fn on_everything(deal: Deal, counted: Int, rates: [Int]) -> Int {
-  var sum = 0
-  for cent in 0..counted {
+// Adds up the rate that each cent earns, taking together the cents between two thresholds.
+fn on_everything(deal: Deal, counted: Int, rates: [Int]) -> i128 {
+  thresholds = deal.tiers.map(tier => tier.from.units)
+  var sum: i128 = 0, cent = 0
+  while cent < counted {
+    next = thresholds.first_where(from => cent < from < counted) else counted
     level = if deal.method is :marginal { cent } else { counted }
-    reached = deal.tiers.count(tier => tier.from.units <= level)
-    if reached > 0 { sum += rates[reached - 1] }
+    reached = thresholds.count(from => from <= level)
+    if reached > 0 { sum += i128(next - cent) * rates[reached - 1] }
+    cent = next
   }
 
   sum
@@ -124,9 +138,9 @@ fn bonus_pool(bonus: Bonus, all_clients: [Client], live: [Booking]) -> Pool {
   for tier in bonus.tiers {
     if before.sum() > 0
         and net > 0
-        and net * 1_000_000 / before.sum() >= tier.from_growth_percent.units {
-      pool.cash = rounded(net * tier.cash_percent.units, 1_000_000)
-      pool.space = rounded(net * tier.space_percent.units, 1_000_000)
+        and i128(net) * 1_000_000 / before.sum() >= tier.from_growth_percent.units {
+      pool.cash = rounded(i128(net) * tier.cash_percent.units, 1, 1)
+      pool.space = rounded(i128(net) * tier.space_percent.units, 1, 1)
     }
   }
 
@@ -147,15 +161,25 @@ fn by_client(all_clients: [Client], live: [Booking]) -> List<Int> {
   all_clients.map(client => total(live.filter(one => one.client == client.name)))
 }
 
-fn rounded(numerator: Int, denominator: Int) -> Int {
-  if numerator == 0 { 0 } else { (2 * numerator + denominator) / (2 * denominator) }
+fn part(cents: Int, millionths: Int) -> Int { Int(i128(cents) * millionths / 1_000_000) }
+
+// Returns `numerator / denominator` of an amount in millionths of a cent, to the nearest cent.
+fn rounded(millionths: i128, numerator: Int, denominator: Int) -> Int {
+  if numerator == 0 { return 0 }
+  product = Integer.from_i128(millionths).mul_int(numerator)
+  exact = product.div_rem_floor(Integer.from_int(denominator))?.quotient.to_i128()
+    else panic("the fraction is at most 1")
+  Int((exact + 500_000) / 1_000_000)
 }
 
-// Gives each cent in turn to the client that's furthest below its exact share.
+// Starts everyone a little short, and gives each remaining cent in turn to the client that's
+// furthest below its exact share.
 fn largest_remainders(cents: Int, weights: [Int]) -> List<Int> {
-  var shares = List.filled(weights.size, 0)
-  for _ in 0..cents {
-    excess = List.filled_by(weights.size, i => shares[i] * weights.sum() - cents * weights[i])
+  if cents == 0 { return List.filled(weights.size, 0) }
+  whole = i128(weights.sum())
+  var shares = weights.map(weight => max(Int(i128(cents) * weight / whole) - 2, 0))
+  while shares.sum() < cents {
+    excess = List.filled_by(weights.size, i => whole * shares[i] - i128(cents) * weights[i])
     shares[excess.find_min_by(it => it) else panic("there are clients")] += 1
   }
 
@@ -171,90 +195,3 @@ fn fill(cents: Int, weights: [Int], room: [Int]) -> List<Int> {
   rest = fill(cents - full.sum(), others, room)
   List.filled_by(weights.size, i => full[i] + rest[i])
 }
-
-// ## Random input
-// It has few names and small amounts, so that deals overlap, thresholds are close and cents matter.
-
-const client_names: List<Name> = ["Ann", "Bo", "Cy", "Di"]
-const publisher_names: List<Name> = ["Northcast", "Harbor"]
-const channel_names: List<Name> = ["tv", "radio", "barter"]
-
-const dates: List<Text> = [
-  "2025-01-01", "2025-12-31", "2026-01-01", "2026-06-01", "2026-12-31", "2027-01-01",
-]
-
-fn random_input(seed: u32) -> (Terms, List<Booking>) {
-  var rng = random.new(seed)
-  all_clients = client_names.map(name => Client {
-    name,
-    contract: Contract {
-      agency_percent: percent(edit rng),
-      space_may_replace_percent: percent(edit rng),
-    },
-    usable_space: Map.of(publisher_names, publisher => (publisher, amount(edit rng))),
-  })
-
-  publishers = publisher_names.map(name => Publisher {
-    name,
-    deals: List.filled_by(rng.below(5), i => random_deal(edit rng, "Deal {i}")),
-    growth_bonuses: List.filled_by(rng.below(3), i => random_bonus(edit rng, "Bonus {i}")),
-  })
-
-  booked = List.filled_by(rng.below(50), i => Booking {
-    ..booking(
-      pick(edit rng, client_names),
-      amount(edit rng),
-      pick(edit rng, channel_names),
-      pick(edit rng, dates),
-    ),
-    id: "B{i}",
-    publisher: pick(edit rng, publisher_names),
-    status: if rng.below(5) == 0 { :canceled } else { :delivered },
-  })
-
-  (Terms { clients: all_clients, publishers }, booked)
-}
-
-fn random_deal(edit rng: Rng, name: Str) -> Deal {
-  Deal {
-    name,
-    period: year(pick(edit rng, [2025, 2026, 2026])),
-    channels: random_channels(edit rng),
-    count_only_channels: if rng.below(2) == 0 { ["barter"] } else { [] },
-    overlap: if rng.below(3) == 0 { :on_top } else { :exclusive },
-    method: if rng.below(2) == 0 { :marginal } else { :retroactive },
-    tiers: List.filled_by(1 + rng.below(3), i => Tier {
-      from: Money.units(300 * i + 100 * rng.below(3)),
-      cash_percent: percent(edit rng),
-      space_percent: percent(edit rng),
-    }),
-  }
-}
-
-fn random_bonus(edit rng: Rng, name: Str) -> Bonus {
-  Bonus {
-    name,
-    baseline: year(2025),
-    period: year(2026),
-    channels: random_channels(edit rng),
-    tiers: List.filled_by(1 + rng.below(3), i => GrowthTier {
-      from_growth_percent: GrowthPercent(50 * i + 25 * rng.below(2)),
-      cash_percent: percent(edit rng),
-      space_percent: percent(edit rng),
-    }),
-  }
-}
-
-fn random_channels(edit rng: Rng) -> Channels {
-  if rng.below(3) == 0 { none } else { channel_names[rng.below(2)..2] }
-}
-
-fn amount(edit rng: Rng) -> Amount {
-  Money.units(pick(edit rng, [0, 100, rng.below(30), rng.below(300)]))
-}
-
-fn percent(edit rng: Rng) -> Percent {
-  Percent.units(pick(edit rng, [0, 100_000, 500_000, rng.below(1_000_001)]))
-}
-
-fn pick<T: Copy>(edit rng: Rng, choices: [T]) -> T { choices[rng.below(choices.size)] }
