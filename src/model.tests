@@ -3,7 +3,7 @@ import big { Integer }
 import ./bookings { Booking, Channels, Period }
 import ./clients { Client }
 import ./deals { Deal }
-import ./growth { Bonus }
+import ./growth { Bonus, GrowthTier }
 import ./ledger { Ledger, Terms }
 import ./random_input { Scale }
 import ./settlement { settle }
@@ -59,10 +59,27 @@ test "the random input reaches each kind of payout, at each scale" {
 
 // ## The model
 
-data Pool { name: Text, cash: Int, space: Int, weights: List<Int> }
+// The bookings that a rebate rests on.
+pub type Source = deal(DealSource) | bonus(BonusSource)
 
-fn model_rows(agreed: Terms, booked: [Booking]) -> List<Row> {
-  var rows = List<Row>()
+pub data DealSource { deal: Deal, counted: List<Booking>, earning: List<Booking>, pays: Bool }
+
+pub data BonusSource {
+  bonus: Bonus,
+  before: List<Booking>,
+  after: List<Booking>,
+  tier: GrowthTier?,
+}
+
+pub data Pool { name: Text, source: Source, cash: Int, space: Int, weights: List<Int> }
+
+pub data Cut { share: Int, fee: Int, replaced: Int, payment: Int, space: Int }
+
+// A rebate, with a cut for every client in the terms.
+pub data Outcome { publisher: Text, pool: Pool, cuts: List<Cut> }
+
+pub fn outcomes(agreed: Terms, booked: [Booking]) -> List<Outcome> {
+  var found = List<Outcome>()
   for publisher in agreed.publishers {
     live = booked.filter(one => one.publisher == publisher.name and one.status != :canceled)
     pools = deal_pools(publisher.deals, agreed.clients, live)
@@ -71,20 +88,41 @@ fn model_rows(agreed: Terms, booked: [Booking]) -> List<Row> {
     for pool in pools {
       shares = largest_remainders(pool.cash, pool.weights)
       spaces = fill(pool.space, pool.weights, room)
+      var cuts = List<Cut>()
       for i, client in agreed.clients {
         room[i] -= spaces[i]
-        due = shares[i] - part(shares[i], client.contract.agency_percent.units)
-        payment = due - min(spaces[i], part(due, client.contract.space_may_replace_percent.units))
-        if shares[i] + spaces[i] == 0 { continue }
-        rows.push(Row {
-          publisher: publisher.name,
-          rebate: pool.name,
-          client: client.name,
-          payment,
-          agency: shares[i] - payment,
+        fee = part(shares[i], client.contract.agency_percent.units)
+        due = shares[i] - fee
+        replaced = min(spaces[i], part(due, client.contract.space_may_replace_percent.units))
+        cuts.push(Cut {
+          share: shares[i],
+          fee,
+          replaced,
+          payment: due - replaced,
           space: spaces[i],
         })
       }
+
+      found.push(Outcome { publisher: publisher.name, pool, cuts })
+    }
+  }
+
+  found
+}
+
+fn model_rows(agreed: Terms, booked: [Booking]) -> List<Row> {
+  var rows = List<Row>()
+  for Outcome { publisher, pool, cuts } in outcomes(agreed, booked) {
+    for i, cut in cuts {
+      if cut.share + cut.space == 0 { continue }
+      rows.push(Row {
+        publisher,
+        rebate: pool.name,
+        client: agreed.clients[i].name,
+        payment: cut.payment,
+        agency: cut.share - cut.payment,
+        space: cut.space,
+      })
     }
   }
 
@@ -94,17 +132,18 @@ fn model_rows(agreed: Terms, booked: [Booking]) -> List<Row> {
 fn deal_pools(all_deals: [Deal], all_clients: [Client], live: [Booking]) -> List<Pool> {
   var pools = List<Pool>(), taken = Set<Text>()
   for deal in all_deals {
-    counted = total(
+    counting =
       within(live, deal.period, deal.channels.map(listed => listed + deal.count_only_channels))
-    )
+    counted = total(counting)
     cash = on_everything(deal, counted, deal.tiers.map(tier => tier.cash_percent.units))
     space = on_everything(deal, counted, deal.tiers.map(tier => tier.space_percent.units))
+    pays = rounded(max(cash, space), 1, 1) > 0
     var earning = within(live, deal.period, deal.channels)
-    earning.retain(one => not deal.count_only_channels.has(one.channel))
-    if rounded(max(cash, space), 1, 1) == 0 { earning.clear() }
+    earning.retain(one => pays and not deal.count_only_channels.has(one.channel))
     if deal.overlap is :exclusive { earning.retain(one => taken.add(one.id)) }
     pools.push(Pool {
       name: deal.name,
+      source: :deal(DealSource { deal, counted: counting, earning, pays }),
       cash: rounded(cash, total(earning), counted),
       space: rounded(space, total(earning), counted),
       weights: by_client(all_clients, earning),
@@ -130,21 +169,29 @@ fn on_everything(deal: Deal, counted: Int, rates: [Int]) -> i128 {
 }
 
 fn bonus_pool(bonus: Bonus, all_clients: [Client], live: [Booking]) -> Pool {
-  before = by_client(all_clients, within(live, bonus.baseline, bonus.channels))
-  after = by_client(all_clients, within(live, bonus.period, bonus.channels))
+  baseline = within(live, bonus.baseline, bonus.channels)
+  period = within(live, bonus.period, bonus.channels)
+  before = by_client(all_clients, baseline)
+  after = by_client(all_clients, period)
   net = after.sum() - before.sum()
-  weights = List.filled_by(after.size, i => max(after[i] - before[i], 0))
-  var pool = Pool { name: bonus.name, cash: 0, space: 0, weights }
+  var reached: GrowthTier? = none, cash = 0, space = 0
   for tier in bonus.tiers {
     if before.sum() > 0
         and net > 0
         and i128(net) * 1_000_000 / before.sum() >= tier.from_growth_percent.units {
-      pool.cash = rounded(i128(net) * tier.cash_percent.units, 1, 1)
-      pool.space = rounded(i128(net) * tier.space_percent.units, 1, 1)
+      reached = tier
+      cash = rounded(i128(net) * tier.cash_percent.units, 1, 1)
+      space = rounded(i128(net) * tier.space_percent.units, 1, 1)
     }
   }
 
-  pool
+  Pool {
+    name: bonus.name,
+    source: :bonus(BonusSource { bonus, before: baseline, after: period, tier: reached }),
+    cash,
+    space,
+    weights: List.filled_by(after.size, i => max(after[i] - before[i], 0)),
+  }
 }
 
 fn within(live: [Booking], period: Period, channels: Channels) -> List<Booking> {
@@ -155,7 +202,7 @@ fn within(live: [Booking], period: Period, channels: Channels) -> List<Booking> 
   })
 }
 
-fn total(live: [Booking]) -> Int { live.sum(one => one.amount.units) }
+pub fn total(live: [Booking]) -> Int { live.sum(one => one.amount.units) }
 
 fn by_client(all_clients: [Client], live: [Booking]) -> List<Int> {
   all_clients.map(client => total(live.filter(one => one.client == client.name)))
