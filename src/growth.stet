@@ -1,9 +1,9 @@
 // Growth bonuses, which pay on the rise in the clients' combined spending.
 import ./bookings { Account, Channels, Period }
 import ./clients { Name }
-import ./money { Amount, Money, Percent, hundred_percent }
+import ./money { Amount, Money, Percent, hundred_percent, nearest }
 import ./payouts { Distribution, Stake, distribute }
-import ./tiers { Reward }
+import ./tiers { Form, Reward }
 
 pub type GrowthPercent = Decimal(4) where it >= 0, "can't be negative"
 
@@ -34,8 +34,25 @@ pub fn Change.increase(self) -> Amount {
   if @after > @before { @after - @before } else { 0 }
 }
 
+// The highest tier that the growth from `before` to `after` cents reaches.
+spec fn highest_tier(ladder: [GrowthTier], before: Int, after: Int) -> GrowthTier? {
+  if not 0 < before < after { return none }
+  ladder.last_where(
+    tier => after * 1_000_000 >= before * (1_000_000 + tier.from_growth_percent.units)
+  )
+}
+
+// The cents that a bonus owes when combined spending goes from `before` to `after` cents.
+pub spec fn bonus_owed(bonus: Bonus, form: Form, before: Int, after: Int) -> Int {
+  tier = highest_tier(bonus.tiers, before, after) else return 0
+  rate = if form is :cash { tier.cash_percent } else { tier.space_percent }
+  nearest((after - before) * rate.units, 1_000_000)
+}
+
 // Growth from nothing has no percentage, so it reaches no tier.
 fn tier_reached(ladder: GrowthTiers, combined: Change) -> GrowthTier? {
+  claim result == highest_tier(ladder, combined.before.units, combined.after.units)
+
   if combined.before == 0 or combined.increase() == 0 { return none }
 
   // Comparing products keeps a growth of 9.99999% from being rounded up to 10%.
@@ -51,6 +68,9 @@ fn GrowthTier.reward(self, increase: Amount) -> Reward {
 }
 
 fn rounded_part(amount: Amount, percent: Percent) -> Amount {
+  claim result.units == nearest(amount.units * percent.units, 1_000_000)
+  claim result <= amount
+
   Money.units(amount.units.mul_div(percent.units, hundred_percent, :half_up) else never)
 }
 
@@ -103,6 +123,15 @@ pub fn growth_rebate(bonus: Bonus, accounts: [Account], room: [Amount]) -> Growt
     == accounts.sum(account => spent(account, bonus.baseline, bonus.channels))
   claim result.combined.after.units
     == accounts.sum(account => spent(account, bonus.period, bonus.channels))
+
+  spec earned_in_all = result.distribution.earned
+  spec before = result.combined.before.units
+  spec after = result.combined.after.units
+  claim earned_in_all.cash.units == bonus_owed(bonus, :cash, before, after)
+  claim earned_in_all.space.units == bonus_owed(bonus, :space, before, after)
+
+  // A publisher is never asked for more than the rise in its sales.
+  claim max(earned_in_all.cash.units, earned_in_all.space.units) <= max(after - before, 0)
 
   // A client whose spending fell, or stayed the same, gets nothing.
   claim every i, account in accounts {

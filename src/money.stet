@@ -17,6 +17,18 @@ pub fn percent_of(amount: Amount, percent: Percent) -> Amount {
   Money.units(amount.units.mul_div(percent.units, hundred_percent, :floor) else never)
 }
 
+// The whole number that's nearest to a fraction, with a half going up.
+pub spec fn nearest(numerator: Int, denominator: Int) -> Int {
+  if denominator <= 0 { 0 } else { (2 * numerator + denominator) / (2 * denominator) }
+}
+
+pub proof fn is_nearest(whole: Int, numerator: Int, denominator: Int) {
+  require numerator >= 0, denominator > 0
+  require -denominator < 2 * (whole * denominator - numerator) <= denominator
+
+  claim whole == nearest(numerator, denominator)
+}
+
 // Says whether `share` is less than a cent away from `total * weight / whole`.
 pub spec fn is_proportional(share: Int, total: Int, weight: Int, whole: Int) -> Bool {
   (share - 1) * whole < total * weight < (share + 1) * whole

@@ -1,6 +1,6 @@
 // What a deal's tiers pay for a given amount of spending.
 import big { Integer }
-import ./money { Amount, Money, Percent, hundred_percent }
+import ./money { Amount, Money, Percent, hundred_percent, is_nearest, nearest }
 
 // A tier is reached when the spending that counts is at least `from`.
 pub data Tier { from: Amount, cash_percent: Percent = 0, space_percent: Percent = 0 }
@@ -15,6 +15,31 @@ pub type Method =
 
 // A rebate, in cash and in the value of free space.
 pub data Reward { cash: Amount = 0, space: Amount = 0 }
+
+pub type Form = cash | space
+
+// The rate, in millionths, of the highest tier that `level` cents reach.
+spec fn rate_at(tiers: [Tier], form: Form, level: Int) -> Int {
+  tier = tiers.last_where(tier => tier.from.units <= level) else return 0
+  if form is :cash { tier.cash_percent.units } else { tier.space_percent.units }
+}
+
+// What `counted` cents would earn if all of them did, in millionths of a cent.
+spec fn full_rebate(tiers: [Tier], method: Method, form: Form, counted: Int) -> Int {
+  match method {
+    :retroactive => counted * rate_at(tiers, form, counted)
+    :marginal => range_list(0, counted).sum(cent => rate_at(tiers, form, cent))
+  }
+}
+
+// The cents that the tiers owe on the `earning` part of `counted` cents.
+pub spec fn owed(tiers: [Tier], method: Method, form: Form, counted: Int, earning: Int) -> Int {
+  nearest(full_rebate(tiers, method, form, counted) * earning, counted * 1_000_000)
+}
+
+fn Tier.rate(self, form: Form) -> Percent {
+  if form is :cash { @cash_percent } else { @space_percent }
+}
 
 pub fn tier_reached(tiers: Tiers, counted: Amount) -> Tier? {
   claim (result is none) == tiers.all(tier => counted < tier.from)
@@ -33,30 +58,42 @@ pub fn reward(tiers: Tiers, method: Method, counted: Amount, earning: Amount) ->
   require earning <= counted
 
   claim if earning == 0 { result.cash == 0 and result.space == 0 }
+  claim result.cash.units == owed(tiers, method, :cash, counted.units, earning.units)
+  claim result.space.units == owed(tiers, method, :space, counted.units, earning.units)
+
+  // A publisher is never asked for more than was spent with it.
+  claim result.cash <= earning and result.space <= earning
 
   if earning == 0 { return Reward {} }
-  cash = unrounded_rebate(tiers, method, counted, tier => tier.cash_percent)
-  space = unrounded_rebate(tiers, method, counted, tier => tier.space_percent)
+  cash = unrounded_rebate(tiers, method, :cash, counted)
+  space = unrounded_rebate(tiers, method, :space, counted)
   Reward { cash: prorate(cash, earning, counted), space: prorate(space, earning, counted) }
 }
 
 // Returns the rebate if all of `counted` earned, in millionths of a cent.
-fn unrounded_rebate(
-  tiers: Tiers,
-  method: Method,
-  counted: Amount,
-  rate: fn(Tier) -> Percent,
-) -> i128 {
+fn unrounded_rebate(tiers: Tiers, method: Method, form: Form, counted: Amount) -> i128 {
+  claim result == full_rebate(tiers, method, form, counted.units)
+  claim 0 <= result <= counted.units * hundred_percent
+
   match method {
     :retroactive => {
       tier = tier_reached(tiers, counted) else return 0
-      i128(counted.units) * rate(tier).units
+      i128(counted.units) * tier.rate(form).units
     }
     :marginal => {
       var total: i128 = 0, top = counted
-      for tier in reverse tiers {
+      for at, tier in reverse tiers {
+        invariant top == if at < tiers.size { min(counted, tiers[at].from) } else { counted }
+        invariant total
+          == range_list(top.units, counted.units).sum(cent => rate_at(tiers, form, cent))
+        invariant 0 <= total <= (counted.units - top.units) * hundred_percent
+
         if tier.from >= top { continue }
-        total += i128((top - tier.from).units) * rate(tier).units
+        prove every cent in tier.from.units..top.units {
+          rate_at(tiers, form, cent) == tier.rate(form).units
+        }
+
+        total += i128((top - tier.from).units) * tier.rate(form).units
         top = tier.from
       }
 
@@ -67,10 +104,14 @@ fn unrounded_rebate(
 
 // This is the only place where a deal's rebate is rounded. The product may not fit in an i128.
 fn prorate(unrounded: i128, earning: Amount, counted: Amount) -> Amount {
-  require counted > 0
+  require unrounded >= 0, counted > 0
+
+  claim result.units == nearest(unrounded * earning.units, counted.units * 1_000_000)
+  claim if unrounded <= counted.units * hundred_percent { result <= earning }
 
   numerator = Integer.from_i128(unrounded).mul_int(earning.units)
   denominator = Integer.from_int(counted.units).mul_int(hundred_percent)
   cents = numerator.div_rounded(denominator, :half_up) else panic("the denominator is positive")
+  proof is_nearest(cents.value(), numerator.value(), denominator.value())
   Money.units(cents.to_int() else panic("no rate is over 100%"))
 }
