@@ -104,6 +104,7 @@ pub fn base_rebate(
   spec paid = result.distribution.payouts
   claim paid.size == accounts.size
   claim every i, payout in paid { payout.space <= room[i] }
+  claim result.distribution.wastes_no_space(room)
   claim every i, account in accounts {
     paid[i].stake.client == account.client
       and paid[i].stake.contract == account.contract

@@ -113,6 +113,7 @@ pub fn growth_rebate(bonus: Bonus, accounts: [Account], room: [Amount]) -> Growt
   spec paid = result.distribution.payouts
   claim paid.size == accounts.size
   claim every i, payout in paid { payout.space <= room[i] }
+  claim result.distribution.wastes_no_space(room)
   claim every i, account in accounts {
     paid[i].stake.client == account.client
       and paid[i].stake.contract == account.contract

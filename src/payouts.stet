@@ -30,6 +30,13 @@ pub type Payout {
   // Cash is only replaced by space that the client really gets.
   claim @replaced <= @space
 
+  // Within those limits, the agency keeps all that the contract permits.
+  claim @fee.units == @share.units * @stake.contract.agency_percent.units / 1_000_000
+  claim @replaced.units == min(
+    @space.units,
+    (@share.units - @fee.units) * @stake.contract.space_may_replace_percent.units / 1_000_000,
+  )
+
 fn Payout.new(stake: Stake, share: Amount, space: Amount) -> Payout {
   claim result.stake == stake and result.share == share and result.space == space
 
@@ -66,6 +73,12 @@ pub type Distribution {
       or is_proportional(payout.share.units, @earned.cash.units, payout.stake.basis.units, whole)
   }
 
+// Says that space is only left over if each client that earned some got all that it had room for.
+pub spec fn Distribution.wastes_no_space(self, room: [Amount]) -> Bool {
+  @unplaced_space == 0
+    or every i, payout in @payouts { payout.stake.basis == 0 or room.get(i) == payout.space }
+}
+
 // Returns a payout for each stake, in the same order. `room` is how much space each can still use.
 pub fn distribute(earned: Reward, stakes: [Stake], room: [Amount]) -> Distribution {
   require room.size == stakes.size
@@ -73,10 +86,20 @@ pub fn distribute(earned: Reward, stakes: [Stake], room: [Amount]) -> Distributi
 
   claim result.earned == earned and result.payouts.size == stakes.size
   claim every i, payout in result.payouts { payout.stake == stakes[i] and payout.space <= room[i] }
+  claim result.wastes_no_space(room)
 
   weights = stakes.map(stake => stake.basis)
   shares = divide(earned.cash, weights)
   placement = place(earned.space, weights, room)
   payouts = List.filled_by(stakes.size, i => Payout.new(stakes[i], shares[i], placement.given[i]))
+
+  // Without these steps, the proof of the proportions takes a long search.
+  spec whole = weights.sum(weight => weight.units)
+  prove payouts.sum(payout => payout.stake.basis.units) == whole
+  prove every payout in payouts {
+    whole == 0
+      or is_proportional(payout.share.units, earned.cash.units, payout.stake.basis.units, whole)
+  }
+
   Distribution { earned, payouts, unplaced_space: placement.unplaced }
 }
