@@ -45,8 +45,22 @@ Problem is Shown {
 
 // Terms and bookings that have passed the checks.
 pub type Ledger { pub readonly terms: Terms, pub readonly bookings: List<Booking> }
+  // Nobody is paid twice, and no booking is counted twice.
+  claim @terms.clients.all_distinct(client => client.name)
+  claim @terms.publishers.all_distinct(publisher => publisher.name)
+  claim @bookings.all_distinct(booking => booking.id)
+
+  claim have_contracts(@bookings, @terms.clients)
+
+pub spec fn have_contracts(booked: [Booking], all_clients: [Client]) -> Bool {
+  every booking in booked { all_clients.any(client => client.name == booking.client) }
+}
 
 pub fn Ledger.new(take terms: Terms, take booked: List<Booking>) -> Ledger fails Problem {
+  claim if succeeds {
+    identical(result.terms, old terms) and result.bookings == old booked
+  }
+
   check_terms(terms)
   check_bookings(terms, booked)
   check_spellings(terms, booked)
@@ -55,14 +69,23 @@ pub fn Ledger.new(take terms: Terms, take booked: List<Booking>) -> Ledger fails
 }
 
 fn check_terms(terms: Terms) fails Problem {
+  claim if succeeds { terms.clients.all_distinct(client => client.name) }
+  claim if succeeds { terms.publishers.all_distinct(publisher => publisher.name) }
+
   var publishers = Set<Text>()
-  for publisher in terms.publishers {
+  for at, publisher in terms.publishers {
+    invariant terms.publishers[..at].all_distinct(earlier => earlier.name)
+    invariant every earlier in terms.publishers[..at] { publishers.has(earlier.name) }
+
     if not publishers.add(publisher.name) { fail :repeated_publisher(publisher.name) }
     check_publisher(publisher)
   }
 
   var names = Set<Text>()
-  for client in terms.clients {
+  for at, client in terms.clients {
+    invariant terms.clients[..at].all_distinct(earlier => earlier.name)
+    invariant every earlier in terms.clients[..at] { names.has(unicode.name_key(earlier.name)) }
+
     if not names.add(unicode.name_key(client.name)) { fail :repeated_client(client.name) }
     for publisher, _ in client.usable_space {
       if not publishers.has(publisher) {
@@ -92,9 +115,16 @@ fn Publisher.rebate_names(self) -> List<Name> {
 }
 
 fn check_bookings(terms: Terms, booked: [Booking]) fails Problem {
+  claim succeeds
+    == (booked.all_distinct(booking => booking.id) and have_contracts(booked, terms.clients))
+
   names = Set.of(terms.clients.map(client => client.name))
   var ids = Set<Text>()
-  for booking in booked {
+  for at, booking in booked {
+    invariant booked[..at].all_distinct(earlier => earlier.id)
+    invariant every id: Text { ids.has(id) == booked[..at].any(earlier => earlier.id == id) }
+    invariant have_contracts(booked[..at], terms.clients)
+
     if not ids.add(booking.id) { fail :repeated_booking(booking.id) }
     if not names.has(booking.client) { fail :unknown_client(booking.id, booking.client) }
   }
