@@ -85,12 +85,16 @@ pub proof fn no_booking_earns_under_two_exclusive_deals(
     or role(standings, second, booking) is not :earns
 }
 
-pub data BaseRebate {
-  standing: Standing,
-  counted_by_client: List<Amount>,  // In the same order as the payouts.
-  earning: Amount,
-  distribution: Distribution,
+pub type BaseRebate {
+  pub readonly standing: Standing,
+  pub readonly counted_by_client: List<Amount>,  // In the same order as the payouts.
+  pub readonly earning: Amount,
+  pub readonly distribution: Distribution,
 }
+  claim @counted_by_client.size == @distribution.payouts.size
+
+  // Spending only earns if it counts.
+  claim every i, payout in @distribution.payouts { payout.stake.basis <= @counted_by_client[i] }
 
 // Works out the rebate of the deal at position `at`, and shares it by the spending that earned it.
 pub fn base_rebate(

@@ -74,13 +74,17 @@ fn rounded_part(amount: Amount, percent: Percent) -> Amount {
   Money.units(amount.units.mul_div(percent.units, hundred_percent, :half_up) else never)
 }
 
-pub data GrowthRebate {
-  bonus: Bonus,
-  combined: Change,
-  change_by_client: List<Change>,  // In the same order as the payouts.
-  tier: GrowthTier?,
-  distribution: Distribution,
+pub type GrowthRebate {
+  pub readonly bonus: Bonus,
+  pub readonly combined: Change,
+  pub readonly change_by_client: List<Change>,  // In the same order as the payouts.
+  pub readonly tier: GrowthTier?,
+  pub readonly distribution: Distribution,
 }
+  claim @change_by_client.size == @distribution.payouts.size
+  claim every i, payout in @distribution.payouts {
+    payout.stake.basis == @change_by_client[i].increase()
+  }
 
 // The account's spending in a period, as the rules define it.
 spec fn spent(account: Account, period: Period, channels: Channels) -> Int {

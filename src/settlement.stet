@@ -23,12 +23,20 @@ pub fn Rebate.distribution(self) -> read Distribution {
   }
 }
 
-// One publisher's deals, and then its bonuses. Each has a payout for each name in `clients`.
-pub data Settlement {
-  publisher: Text,
-  clients: List<Text>,
-  standings: List<Standing>,
-  rebates: List<Rebate>,
+// One publisher's deals, and then its bonuses.
+pub type Settlement {
+  pub readonly publisher: Text,
+  pub readonly clients: List<Text>,
+  pub readonly standings: List<Standing>,
+  pub readonly rebates: List<Rebate>,
+}
+  // A client has one payout in each rebate, at the position that it has in `clients`.
+  claim @clients.all_distinct(name => name)
+  claim every rebate in @rebates { rebate.is_paid_to(@clients) }
+
+pub spec fn Rebate.is_paid_to(self, names: [Text]) -> Bool {
+  paid = @distribution().payouts
+  paid.size == names.size and every i, payout in paid { payout.stake.client == names[i] }
 }
 
 // Returns the cash that the publisher owes.
@@ -45,6 +53,10 @@ pub fn settle(books: Ledger) -> List<Settlement> {
 
 // Returns an account for each client that has any of this publisher's bookings.
 fn open_accounts(all_clients: [Client], publisher: Str, booked: [Booking]) -> List<Account> {
+  proved require all_clients.all_distinct(client => client.name)
+
+  claim result.all_distinct(account => account.client)
+
   // An account has all of its client's bookings and no others, under that client's contract.
   claim every account in result {
     account.bookings == booked.filter(booking => booking.client == account.client)
@@ -72,6 +84,8 @@ fn open_accounts(all_clients: [Client], publisher: Str, booked: [Booking]) -> Li
 }
 
 fn settle_publisher(publisher: Publisher, accounts: [Account]) -> Settlement {
+  proved require accounts.all_distinct(account => account.client)
+
   claim result.rebates.size == publisher.deals.size + publisher.growth_bonuses.size
 
   // However the rebates overlap, together they give no client more space than it can use.
@@ -80,9 +94,11 @@ fn settle_publisher(publisher: Publisher, accounts: [Account]) -> Settlement {
   }
 
   standings = publisher.deals.map(deal => standing(deal, accounts))
+  names = accounts.map(account => account.client)
   var rebates = List<Rebate>(), room = accounts.map(account => account.usable_space)
   for at in 0..standings.size {
     invariant rebates.size == at and is_room_left(room, accounts, rebates)
+    invariant every earlier in rebates { earlier.is_paid_to(names) }
 
     rebate = base_rebate(standings, at, accounts, room)
     room = room_after(room, rebate.distribution.payouts)
@@ -91,18 +107,14 @@ fn settle_publisher(publisher: Publisher, accounts: [Account]) -> Settlement {
 
   for at, bonus in publisher.growth_bonuses {
     invariant rebates.size == standings.size + at and is_room_left(room, accounts, rebates)
+    invariant every earlier in rebates { earlier.is_paid_to(names) }
 
     rebate = growth_rebate(bonus, accounts, room)
     room = room_after(room, rebate.distribution.payouts)
     rebates.push(:growth(rebate))
   }
 
-  Settlement {
-    publisher: publisher.name,
-    clients: accounts.map(account => account.client),
-    standings,
-    rebates,
-  }
+  Settlement { publisher: publisher.name, clients: names, standings, rebates }
 }
 
 fn room_after(room: [Amount], paid: [Payout]) -> List<Amount> {
