@@ -48,6 +48,18 @@ fn Payout.new(stake: Stake, share: Amount, space: Amount) -> Payout {
 
 pub fn Payout.kept_by_agency(self) -> Amount { @fee + @replaced }
 
+// The parts that a payout is made of.
+pub type Part = payment | fee | replaced | space
+
+pub spec fn Payout.cents(self, part: Part) -> Int {
+  match part {
+    :payment => @payment.units
+    :fee => @fee.units
+    :replaced => @replaced.units
+    :space => @space.units
+  }
+}
+
 // A whole rebate, and where it goes.
 pub type Distribution {
   pub readonly earned: Reward,

@@ -5,7 +5,7 @@ import ./deals { BaseRebate, Standing, base_rebate, standing }
 import ./growth { GrowthRebate, growth_rebate }
 import ./ledger { Ledger, Publisher }
 import ./money { Amount }
-import ./payouts { Distribution, Payout }
+import ./payouts { Distribution, Part, Payout }
 
 pub type Rebate = base(BaseRebate) | growth(GrowthRebate)
 
@@ -37,6 +37,36 @@ pub type Settlement {
 pub spec fn Rebate.is_paid_to(self, names: [Text]) -> Bool {
   paid = @distribution().payouts
   paid.size == names.size and every i, payout in paid { payout.stake.client == names[i] }
+}
+
+// What a client gets from a rebate. Its payout is found by name, and not by position.
+pub spec fn Rebate.cents_for(self, client: Str, part: Part) -> Int {
+  @distribution().payouts.sum(payout => {
+    if payout.stake.client == client { payout.cents(part) } else { 0 }
+  })
+}
+
+pub spec fn Settlement.cents_for(self, client: Str, part: Part) -> Int {
+  claim result == 0 or @clients.any(name => name == client)
+
+  prove every rebate in @rebates {
+    rebate.cents_for(client, part) == 0 or @clients.any(name => name == client)
+  }
+
+  @rebates.sum(rebate => rebate.cents_for(client, part))
+}
+
+pub proof fn position_finds_the_client(rebate: Rebate, names: [Text], at: Int, part: Part) {
+  require rebate.is_paid_to(names), names.all_distinct(name => name), 0 <= at < names.size
+
+  claim rebate.cents_for(names[at], part) == rebate.distribution().payouts[at].cents(part)
+
+  sum_differs_at(
+    rebate.distribution().payouts,
+    at,
+    payout => if payout.stake.client == names[at] { payout.cents(part) } else { 0 },
+    _ => 0,
+  )
 }
 
 // Returns the cash that the publisher owes.

@@ -2,35 +2,114 @@
 import ./clients { Client }
 import ./layout { amount_line, heading, percent_text, workings }
 import ./money { Amount }
-import ./payouts { Payout }
-import ./settlement { Rebate, Settlement }
+import ./payouts { Part, Payout }
+import ./settlement { Rebate, Settlement, position_finds_the_client }
 
 // A client's part in one rebate. `at` is the client's position in that rebate's lists.
-pub data Entry { publisher: Str, rebate: read Rebate, at: Size }
+pub type Entry {
+  pub readonly publisher: Str,
+  pub readonly rebate: read Rebate,
+  pub readonly at: Size,
+}
+  claim @at < @rebate.distribution().payouts.size
 
-pub data Statement { client: Str, entries: List<Entry> }
+pub type Statement { pub readonly client: Str, pub readonly entries: List<Entry> }
+  // A statement holds only its own client's payouts.
+  claim every entry in @entries { entry.payout().stake.client == @client }
+
+pub spec fn Statement.cents(self, part: Part) -> Int {
+  @entries.sum(entry => entry.payout().cents(part))
+}
+
+// Says that the entries add up to all that these settlements give the client.
+pub spec fn Statement.is_complete(self, settlements: [Settlement]) -> Bool {
+  every part: Part {
+    @cents(part) == settlements.sum(settled => settled.cents_for(@client, part))
+  }
+}
 
 // Returns a statement for each client, with an entry for each rebate that it had spending in.
 pub fn for_clients(all_clients: [Client], settlements: [Settlement]) -> List<Statement> {
+  claim if all_clients.all_distinct(client => client.name) {
+    result.size == all_clients.size
+      and every i, client in all_clients { result[i].client == client.name }
+  }
+
+  // No payout is left out or listed twice.
+  claim every statement in result { statement.is_complete(settlements) }
+
   var by_client = Map<Str, Statement>()
-  for client in all_clients {
+  for at, client in all_clients {
+    invariant every name, statement in by_client {
+      statement.client == name and statement.entries.size == 0
+    }
+
+    invariant if all_clients.all_distinct(one => one.name) {
+      by_client.size == at
+        and every i in 0..at { by_client.entry_list()[i].key == all_clients[i].name }
+    }
+
     by_client[client.name] = Statement { client: client.name, entries: [] }
   }
 
-  for settled in settlements {
+  spec names = by_client.keys()
+  for done, settled in settlements {
+    invariant by_client.keys() == names
+    invariant every name, statement in by_client {
+      statement.client == name and statement.is_complete(settlements[..done])
+    }
+
     for at, name in settled.clients {
-      edit statement = by_client.get(name) else panic("a settlement has only listed clients")
-      for rebate in settled.rebates {
-        entry = Entry { publisher: settled.publisher, rebate, at }
-        if entry.has_spending() { statement.entries.push(entry) }
+      invariant by_client.keys() == names
+      invariant every key, statement in by_client {
+        statement.client == key
+          and if settled.clients[..at].any(one => one == key) {
+            statement.is_complete(settlements[..done + 1])
+          } else {
+            statement.is_complete(settlements[..done])
+          }
       }
+
+      edit statement = by_client.get(name) else panic("a settlement has only listed clients")
+      statement.add_entries(settled, at)
     }
   }
 
   by_client.values()
 }
 
+fn Statement.add_entries(edit self, settled: Settlement, at: Size) {
+  from settled
+
+  proved require at < settled.clients.size and settled.clients[at] == @client
+
+  claim @client == old @client
+  claim every part: Part {
+    @cents(part) == (old self).cents(part) + settled.cents_for(@client, part)
+  }
+
+  for done, rebate in settled.rebates {
+    invariant every part: Part {
+      @cents(part)
+        == (old self).cents(part)
+          + settled.rebates[..done].sum(earlier => earlier.cents_for(@client, part))
+    }
+
+    prove every part: Part {
+      rebate.cents_for(@client, part) == rebate.distribution().payouts[at].cents(part)
+    } by {
+      position_finds_the_client(rebate, settled.clients, at, part)
+    }
+
+    entry = Entry { publisher: settled.publisher, rebate, at }
+    if entry.has_spending() { @entries.push(entry) }
+  }
+}
+
 fn Entry.has_spending(self) -> Bool {
+  // A rebate that's left out of a statement gave its client nothing.
+  claim result or every part: Part { @payout().cents(part) == 0 }
+
   match @rebate {
     :base(base) => base.counted_by_client[@at] > 0
     :growth(grown) =>
@@ -42,6 +121,21 @@ pub fn Entry.payout(self) -> read Payout { @rebate.distribution().payouts[@at] }
 
 pub fn Statement.total(self, part: fn(Payout) -> Amount) -> Amount {
   @entries.sum(entry => part(entry.payout()))
+}
+
+// The totals that clients are paid from are the ones that `is_complete` is about.
+pub proof fn totals_add_up_the_entries(statement: Statement) {
+  claim if statement.total(payout => payout.payment) returns paid {
+    paid.units == statement.cents(:payment)
+  }
+
+  claim if statement.total(payout => payout.kept_by_agency()) returns kept {
+    kept.units == statement.cents(:fee) + statement.cents(:replaced)
+  }
+
+  claim if statement.total(payout => payout.space) returns space {
+    space.units == statement.cents(:space)
+  }
 }
 
 pub fn Statement.text(self) -> Text {
