@@ -3,7 +3,8 @@ import ./bookings { Account, Booking, Channels, Period }
 import ./clients { Name }
 import ./money { Amount }
 import ./payouts { Distribution, Stake, distribute }
-import ./tiers { Method, Reward, Tiers }
+import ./rules { cents_if }
+import ./tiers { Method, Reward, Tiers, owed }
 
 pub type Overlap =
   | exclusive  // It doesn't pay on a booking that earns under an earlier exclusive deal.
@@ -31,11 +32,22 @@ fn Deal.may_pay_on(self, booking: Booking) -> Bool {
 // How far the clients' combined spending got in a deal. No other deal affects that.
 pub data Standing { deal: Deal, counted: Amount, is_paying: Bool }
 
+pub spec fn counted_in(deal: Deal, account: Account) -> Int {
+  account.bookings.sum(booking => {
+    cents_if(booking.status is :delivered and rules.counts(deal, booking), booking)
+  })
+}
+
+pub spec fn Standing.is_for(self, accounts: [Account]) -> Bool {
+  whole = @counted.units
+  cash = owed(@deal.tiers, @deal.method, :cash, whole, whole)
+  space = owed(@deal.tiers, @deal.method, :space, whole, whole)
+  whole == accounts.sum(account => counted_in(@deal, account))
+    and @is_paying == (cash != 0 or space != 0)
+}
+
 pub fn standing(deal: Deal, accounts: [Account]) -> Standing {
-  claim result.deal == deal
-  claim result.counted.units == accounts.sum(account => account.bookings.sum(booking => {
-    if booking.status is :delivered and deal.counts(booking) { booking.amount.units } else { 0 }
-  }))
+  claim result.deal == deal and result.is_for(accounts)
 
   counted: Amount = accounts.sum(account => account.spending(booking => deal.counts(booking)))
   is_paying = tiers.reward(deal.tiers, deal.method, counted, counted) != Reward {}
@@ -54,6 +66,17 @@ pub type Role =
   | earns_elsewhere  // An earlier exclusive deal pays on it.
   | earns
 
+pub spec fn Standing.would_pay_on(self, booking: Booking) -> Bool {
+  @is_paying and rules.counts(@deal, booking) and not @deal.count_only_channels.has(booking.channel)
+}
+
+pub spec fn is_earning(own: Standing, earlier: [Standing], booking: Booking) -> Bool {
+  is_taken = earlier.any(other => other.deal.overlap is :exclusive and other.would_pay_on(booking))
+  booking.status is :delivered
+    and own.would_pay_on(booking)
+    and (own.deal.overlap is :on_top or not is_taken)
+}
+
 // Returns the booking's role in the deal at position `at`, among all of its publisher's deals.
 pub fn role(standings: [Standing], at: Size, booking: Booking) -> Role {
   require at < standings.size
@@ -61,6 +84,7 @@ pub fn role(standings: [Standing], at: Size, booking: Booking) -> Role {
   claim if booking.status is :canceled { result is :not_covered }
   claim (result is not :not_covered) == standings[at].deal.counts(booking)
   claim if standings[at].deal.count_only_channels.has(booking.channel) { result is not :earns }
+  claim (result is :earns) == is_earning(standings[at], standings[..at], booking)
 
   Standing { deal, is_paying, .. } = standings[at]
   if not deal.counts(booking) { return :not_covered }
@@ -96,6 +120,25 @@ pub type BaseRebate {
   // Spending only earns if it counts.
   claim every i, payout in @distribution.payouts { payout.stake.basis <= @counted_by_client[i] }
 
+pub spec fn earning_in(own: Standing, earlier: [Standing], account: Account) -> Int {
+  account.bookings.sum(booking => cents_if(is_earning(own, earlier, booking), booking))
+}
+
+pub spec fn BaseRebate.is_for(self, earlier: [Standing], accounts: [Account]) -> Bool {
+  Standing { deal, counted, .. } = @standing
+  earned = @distribution.earned
+  paid = @distribution.payouts
+  @earning.units == accounts.sum(account => earning_in(@standing, earlier, account))
+    and earned.cash.units == owed(deal.tiers, deal.method, :cash, counted.units, @earning.units)
+    and earned.space.units == owed(deal.tiers, deal.method, :space, counted.units, @earning.units)
+    and paid.size == accounts.size
+    and every i, account in accounts {
+      paid[i].stake.client == account.client
+        and paid[i].stake.contract == account.contract
+        and paid[i].stake.basis.units == earning_in(@standing, earlier, account)
+    }
+}
+
 // Works out the rebate of the deal at position `at`, and shares it by the spending that earned it.
 pub fn base_rebate(
   standings: [Standing],
@@ -106,16 +149,9 @@ pub fn base_rebate(
   require at < standings.size, room.size == accounts.size
 
   spec paid = result.distribution.payouts
-  claim paid.size == accounts.size
+  claim result.standing == standings[at] and result.is_for(standings[..at], accounts)
   claim every i, payout in paid { payout.space <= room[i] }
   claim result.distribution.wastes_no_space(room)
-  claim every i, account in accounts {
-    paid[i].stake.client == account.client
-      and paid[i].stake.contract == account.contract
-      and paid[i].stake.basis.units == account.bookings.sum(booking => {
-        if role(standings, at, booking) is :earns { booking.amount.units } else { 0 }
-      })
-  }
 
   // A client that canceled everything gets nothing.
   claim every i, account in accounts {
@@ -132,6 +168,12 @@ pub fn base_rebate(
   })
 
   earning: Amount = stakes.sum(stake => stake.basis)
+  prove every i, account in accounts {
+    stakes[i].basis.units == earning_in(standings[at], standings[..at], account)
+  }
+
+  prove earning.units
+    == accounts.sum(account => earning_in(standings[at], standings[..at], account))
   earned = tiers.reward(deal.tiers, deal.method, counted, earning)
   BaseRebate {
     standing: standings[at],

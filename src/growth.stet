@@ -87,7 +87,7 @@ pub type GrowthRebate {
   }
 
 // The account's spending in a period, as the rules define it.
-spec fn spent(account: Account, period: Period, channels: Channels) -> Int {
+pub spec fn spent(account: Account, period: Period, channels: Channels) -> Int {
   account.bookings.sum(booking => {
     is_included = booking.status is :delivered
       and period.from <= booking.date <= period.to
@@ -98,6 +98,22 @@ spec fn spent(account: Account, period: Period, channels: Channels) -> Int {
 
 spec fn rise(account: Account, bonus: Bonus) -> Int {
   spent(account, bonus.period, bonus.channels) - spent(account, bonus.baseline, bonus.channels)
+}
+
+pub spec fn GrowthRebate.is_for(self, accounts: [Account]) -> Bool {
+  before = @combined.before.units
+  after = @combined.after.units
+  paid = @distribution.payouts
+  before == accounts.sum(account => spent(account, @bonus.baseline, @bonus.channels))
+    and after == accounts.sum(account => spent(account, @bonus.period, @bonus.channels))
+    and @distribution.earned.cash.units == bonus_owed(@bonus, :cash, before, after)
+    and @distribution.earned.space.units == bonus_owed(@bonus, :space, before, after)
+    and paid.size == accounts.size
+    and every i, account in accounts {
+      paid[i].stake.client == account.client
+        and paid[i].stake.contract == account.contract
+        and paid[i].stake.basis.units == max(rise(account, @bonus), 0)
+    }
 }
 
 fn Bonus.change(self, account: Account) -> Change {
@@ -115,28 +131,13 @@ pub fn growth_rebate(bonus: Bonus, accounts: [Account], room: [Amount]) -> Growt
   require room.size == accounts.size
 
   spec paid = result.distribution.payouts
-  claim paid.size == accounts.size
+  claim result.bonus == bonus and result.is_for(accounts)
   claim every i, payout in paid { payout.space <= room[i] }
   claim result.distribution.wastes_no_space(room)
-  claim every i, account in accounts {
-    paid[i].stake.client == account.client
-      and paid[i].stake.contract == account.contract
-      and paid[i].stake.basis.units == max(rise(account, bonus), 0)
-  }
-
-  claim result.combined.before.units
-    == accounts.sum(account => spent(account, bonus.baseline, bonus.channels))
-  claim result.combined.after.units
-    == accounts.sum(account => spent(account, bonus.period, bonus.channels))
-
-  spec earned_in_all = result.distribution.earned
-  spec before = result.combined.before.units
-  spec after = result.combined.after.units
-  claim earned_in_all.cash.units == bonus_owed(bonus, :cash, before, after)
-  claim earned_in_all.space.units == bonus_owed(bonus, :space, before, after)
 
   // A publisher is never asked for more than the rise in its sales.
-  claim max(earned_in_all.cash.units, earned_in_all.space.units) <= max(after - before, 0)
+  claim result.distribution.earned.cash <= result.combined.increase()
+  claim result.distribution.earned.space <= result.combined.increase()
 
   // A client whose spending fell, or stayed the same, gets nothing.
   claim every i, account in accounts {

@@ -1,11 +1,17 @@
 // Works out every rebate in a ledger. Publishers don't affect each other, so each is settled alone.
+part proofs/settlement
+
 import ./bookings { Account, Booking }
 import ./clients { Client }
-import ./deals { BaseRebate, Standing, base_rebate, standing }
-import ./growth { GrowthRebate, growth_rebate }
-import ./ledger { Ledger, Publisher }
+import ./deals {
+  BaseRebate, Deal, Standing, base_rebate, counted_in, earning_in, is_earning, standing,
+}
+import ./growth { Bonus, GrowthRebate, growth_rebate, spent }
+import ./ledger { Ledger, Publisher, have_contracts }
 import ./money { Amount }
 import ./payouts { Distribution, Part, Payout }
+import ./rules { cents_if, delivered_by }
+import ./sums
 
 pub type Rebate = base(BaseRebate) | growth(GrowthRebate)
 
@@ -74,11 +80,34 @@ pub fn Settlement.cash(self) -> Amount { @rebates.sum(rebate => rebate.distribut
 
 // Returns a settlement for each publisher, in the order of the terms.
 pub fn settle(books: Ledger) -> List<Settlement> {
+  claim result.size == books.terms.publishers.size
+  claim every at, publisher in books.terms.publishers {
+    live = delivered_by(publisher.name, books.bookings)
+    rules.has_rebates_of(result[at], publisher, live)
+      and rules.pays_its_clients(result[at], books.terms.clients, live)
+  }
+
   by_publisher = books.bookings.group_by(booking => booking.publisher)
   books.terms.publishers.map(publisher => {
     booked = by_publisher.get(publisher.name) else []
-    settle_publisher(publisher, open_accounts(books.terms.clients, publisher.name, booked))
+    prove booked == books.bookings.filter(booking => booking.publisher == publisher.name)
+    settle_bookings(publisher, books.terms.clients, booked)
   })
+}
+
+// `booked` is all of this publisher's bookings.
+fn settle_bookings(publisher: Publisher, all_clients: [Client], booked: [Booking]) -> Settlement {
+  proved require all_clients.all_distinct(client => client.name)
+  proved require have_contracts(booked, all_clients)
+
+  claim rules.has_rebates_of(result, publisher, delivered(booked))
+  claim rules.pays_its_clients(result, all_clients, delivered(booked))
+
+  accounts = open_accounts(all_clients, publisher.name, booked)
+  settled = settle_publisher(publisher, accounts)
+  proof settlement_follows_rules(settled, publisher, accounts, booked)
+  proof contracts_are_kept(settled, publisher, all_clients, accounts)
+  settled
 }
 
 // Returns an account for each client that has any of this publisher's bookings.
@@ -116,7 +145,7 @@ fn open_accounts(all_clients: [Client], publisher: Str, booked: [Booking]) -> Li
 fn settle_publisher(publisher: Publisher, accounts: [Account]) -> Settlement {
   proved require accounts.all_distinct(account => account.client)
 
-  claim result.rebates.size == publisher.deals.size + publisher.growth_bonuses.size
+  claim result.is_for(publisher, accounts)
 
   // However the rebates overlap, together they give no client more space than it can use.
   claim every i, account in accounts {
@@ -129,6 +158,7 @@ fn settle_publisher(publisher: Publisher, accounts: [Account]) -> Settlement {
   for at in 0..standings.size {
     invariant rebates.size == at and is_room_left(room, accounts, rebates)
     invariant every earlier in rebates { earlier.is_paid_to(names) }
+    invariant are_base_rebates(rebates, standings[..at], accounts)
 
     rebate = base_rebate(standings, at, accounts, room)
     room = room_after(room, rebate.distribution.payouts)
@@ -138,6 +168,8 @@ fn settle_publisher(publisher: Publisher, accounts: [Account]) -> Settlement {
   for at, bonus in publisher.growth_bonuses {
     invariant rebates.size == standings.size + at and is_room_left(room, accounts, rebates)
     invariant every earlier in rebates { earlier.is_paid_to(names) }
+    invariant are_base_rebates(rebates[..standings.size], standings, accounts)
+    invariant are_bonuses(rebates[standings.size..], publisher.growth_bonuses[..at], accounts)
 
     rebate = growth_rebate(bonus, accounts, room)
     room = room_after(room, rebate.distribution.payouts)

@@ -1,0 +1,227 @@
+// The code works account by account, and src/rules.stet works on a publisher's bookings as a whole.
+// These lemmas show that the two agree.
+part of settlement
+
+spec fn delivered(booked: [Booking]) -> [Booking] {
+  booked.filter(booking => booking.status is :delivered)
+}
+
+// Each booking is in exactly one account, which is its client's.
+spec fn are_accounts_of(accounts: [Account], booked: [Booking]) -> Bool {
+  accounts.all_distinct(account => account.client)
+    and every account in accounts {
+      account.bookings == booked.filter(booking => booking.client == account.client)
+    }
+    and every booking in booked { accounts.any(account => account.client == booking.client) }
+}
+
+proof fn account_adds_up(client: Str, booked: [Booking], is_included: fn(Booking) -> Bool) {
+  claim booked.filter(booking => booking.client == client).sum(booking => {
+    cents_if(booking.status is :delivered and is_included(booking), booking)
+  })
+    == delivered(booked).sum(booking => {
+      cents_if(booking.client == client and is_included(booking), booking)
+    })
+}
+
+// `of_account` adds up the delivered bookings that `is_included` chooses.
+proof fn accounts_add_up(
+  accounts: [Account],
+  booked: [Booking],
+  is_included: fn(Booking) -> Bool,
+  of_account: fn(Account) -> Int,
+) {
+  require are_accounts_of(accounts, booked)
+  require every account in accounts {
+    of_account(account) == account.bookings.sum(booking => {
+      cents_if(booking.status is :delivered and is_included(booking), booking)
+    })
+  }
+
+  claim every account in accounts {
+    of_account(account) == delivered(booked).sum(booking => {
+      cents_if(booking.client == account.client and is_included(booking), booking)
+    })
+  }
+
+  claim accounts.sum(of_account)
+    == delivered(booked).sum(booking => cents_if(is_included(booking), booking))
+
+  prove every account in accounts {
+    of_account(account) == delivered(booked).sum(booking => {
+      cents_if(booking.client == account.client and is_included(booking), booking)
+    })
+  } by {
+    account_adds_up(account.client, booked, is_included)
+  }
+
+  sums.sum_by_owner(
+    accounts,
+    delivered(booked),
+    (account, booking) => booking.client == account.client,
+    of_account,
+    booking => cents_if(is_included(booking), booking),
+  )
+}
+
+spec fn are_base_rebates(rebates: [Rebate], standings: [Standing], accounts: [Account]) -> Bool {
+  rebates.size == standings.size and every at, rebate in rebates {
+    rebate is :base(base)
+      and base.standing == standings[at]
+      and base.is_for(standings[..at], accounts)
+  }
+}
+
+spec fn are_bonuses(rebates: [Rebate], bonuses: [Bonus], accounts: [Account]) -> Bool {
+  rebates.size == bonuses.size and every at, rebate in rebates {
+    rebate is :growth(grown) and grown.bonus == bonuses[at] and grown.is_for(accounts)
+  }
+}
+
+spec fn are_standings(standings: [Standing], all_deals: [Deal], accounts: [Account]) -> Bool {
+  standings.size == all_deals.size
+    and every at, found in standings { found.deal == all_deals[at] and found.is_for(accounts) }
+}
+
+spec fn Settlement.is_for(self, publisher: Publisher, accounts: [Account]) -> Bool {
+  @publisher == publisher.name
+    and @clients == accounts.map(account => account.client)
+    and are_standings(@standings, publisher.deals, accounts)
+    and @rebates.size == publisher.deals.size + publisher.growth_bonuses.size
+    and are_base_rebates(@rebates[..@standings.size], @standings, accounts)
+    and are_bonuses(@rebates[@standings.size..], publisher.growth_bonuses, accounts)
+}
+
+proof fn standing_follows_rules(found: Standing, accounts: [Account], booked: [Booking]) {
+  require are_accounts_of(accounts, booked), found.is_for(accounts)
+
+  claim found.counted.units == rules.counted(found.deal, delivered(booked))
+  claim found.is_paying == rules.pays(found.deal, delivered(booked))
+
+  accounts_add_up(
+    accounts,
+    booked,
+    booking => rules.counts(found.deal, booking),
+    account => counted_in(found.deal, account),
+  )
+}
+
+proof fn earning_follows_rules(
+  own: Standing,
+  earlier: [Standing],
+  earlier_deals: [Deal],
+  live: [Booking],
+  booking: Booking,
+) {
+  require own.is_paying == rules.pays(own.deal, live), earlier.size == earlier_deals.size
+  require every at, other in earlier {
+    other.deal == earlier_deals[at] and other.is_paying == rules.pays(earlier_deals[at], live)
+  }
+
+  claim is_earning(own, earlier, booking)
+    == (booking.status is :delivered and rules.earns(own.deal, earlier_deals, live, booking))
+}
+
+proof fn base_rebate_follows_rules(
+  rebate: BaseRebate,
+  earlier: [Standing],
+  earlier_deals: [Deal],
+  accounts: [Account],
+  booked: [Booking],
+) {
+  require are_accounts_of(accounts, booked), are_standings(earlier, earlier_deals, accounts)
+  require rebate.standing.is_for(accounts), rebate.is_for(earlier, accounts)
+
+  claim rules.is_rebate_of(:base(rebate), rebate.standing.deal, earlier_deals, delivered(booked))
+
+  live = delivered(booked)
+  own = rebate.standing
+  standing_follows_rules(own, accounts, booked)
+  prove every at, other in earlier { other.is_paying == rules.pays(earlier_deals[at], live) } by {
+    standing_follows_rules(other, accounts, booked)
+  }
+
+  prove every booking: Booking {
+    is_earning(own, earlier, booking)
+      == (booking.status is :delivered and rules.earns(own.deal, earlier_deals, live, booking))
+  } by {
+    earning_follows_rules(own, earlier, earlier_deals, live, booking)
+  }
+
+  accounts_add_up(
+    accounts,
+    booked,
+    booking => rules.earns(own.deal, earlier_deals, live, booking),
+    account => earning_in(own, earlier, account),
+  )
+}
+
+proof fn growth_rebate_follows_rules(rebate: GrowthRebate, accounts: [Account], booked: [Booking]) {
+  require are_accounts_of(accounts, booked), rebate.is_for(accounts)
+
+  claim rules.is_bonus_of(:growth(rebate), rebate.bonus, delivered(booked))
+
+  bonus = rebate.bonus
+  accounts_add_up(
+    accounts,
+    booked,
+    booking => rules.is_in(booking, bonus.baseline, bonus.channels),
+    account => spent(account, bonus.baseline, bonus.channels),
+  )
+  accounts_add_up(
+    accounts,
+    booked,
+    booking => rules.is_in(booking, bonus.period, bonus.channels),
+    account => spent(account, bonus.period, bonus.channels),
+  )
+}
+
+proof fn settlement_follows_rules(
+  settled: Settlement,
+  publisher: Publisher,
+  accounts: [Account],
+  booked: [Booking],
+) {
+  require are_accounts_of(accounts, booked), settled.is_for(publisher, accounts)
+
+  claim rules.has_rebates_of(settled, publisher, delivered(booked))
+
+  all_deals = publisher.deals
+  prove every at, deal in all_deals {
+    rules.is_rebate_of(settled.rebates[at], deal, all_deals[..at], delivered(booked))
+  } by {
+    if settled.rebates[at] is :base(base) {
+      base_rebate_follows_rules(base, settled.standings[..at], all_deals[..at], accounts, booked)
+    }
+  }
+
+  prove every at, bonus in publisher.growth_bonuses {
+    rules.is_bonus_of(settled.rebates[all_deals.size + at], bonus, delivered(booked))
+  } by {
+    if settled.rebates[all_deals.size + at] is :growth(grown) {
+      growth_rebate_follows_rules(grown, accounts, booked)
+    }
+  }
+}
+
+proof fn contracts_are_kept(
+  settled: Settlement,
+  publisher: Publisher,
+  all_clients: [Client],
+  accounts: [Account],
+) {
+  require all_clients.all_distinct(client => client.name), settled.is_for(publisher, accounts)
+  require every account in accounts {
+    all_clients.any(client => client.name == account.client and client.contract == account.contract)
+  }
+
+  claim every rebate in settled.rebates { rules.is_under_contracts(rebate, all_clients) }
+
+  prove every at, rebate in settled.rebates {
+    every i, payout in rebate.distribution().payouts {
+      payout.stake.contract == accounts[i].contract
+    }
+  } by {
+    cases at < settled.standings.size
+  }
+}

@@ -1,0 +1,138 @@
+// What each rebate, and each client's stake in it, has to be. This is the definition that `settle`
+// is proved against, so it calls none of the code that it judges. Amounts are in cents.
+//
+// `live` is always the bookings that one publisher delivered. Nothing here sees a canceled one.
+import ./bookings { Booking, Channels, Period }
+import ./clients { Client }
+import ./deals { Deal }
+import ./growth { Bonus, bonus_owed }
+import ./ledger { Publisher }
+import ./settlement { Rebate, Settlement }
+import ./tiers { Form, owed }
+
+pub spec fn delivered_by(publisher: Str, booked: [Booking]) -> [Booking] {
+  booked
+    .filter(booking => booking.publisher == publisher)
+    .filter(booking => booking.status is :delivered)
+}
+
+pub spec fn is_in(booking: Booking, period: Period, channels: Channels) -> Bool {
+  period.from <= booking.date <= period.to
+    and (channels is not some(listed) or listed.has(booking.channel))
+}
+
+pub spec fn cents_if(is_included: Bool, booking: Booking) -> Int {
+  if is_included { booking.amount.units } else { 0 }
+}
+
+// ## Deals
+
+pub spec fn counts(deal: Deal, booking: Booking) -> Bool {
+  is_count_only = deal.count_only_channels.has(booking.channel)
+  is_in(booking, deal.period, if is_count_only { none } else { deal.channels })
+}
+
+pub spec fn counted(deal: Deal, live: [Booking]) -> Int {
+  live.sum(booking => cents_if(counts(deal, booking), booking))
+}
+
+// A deal pays if it would owe a cent when all the spending that counts earned.
+pub spec fn pays(deal: Deal, live: [Booking]) -> Bool {
+  whole = counted(deal, live)
+  owed(deal.tiers, deal.method, :cash, whole, whole) != 0
+    or owed(deal.tiers, deal.method, :space, whole, whole) != 0
+}
+
+pub spec fn would_pay_on(deal: Deal, live: [Booking], booking: Booking) -> Bool {
+  counts(deal, booking) and not deal.count_only_channels.has(booking.channel) and pays(deal, live)
+}
+
+// `earlier` is the deals that the publisher lists before this one.
+pub spec fn earns(deal: Deal, earlier: [Deal], live: [Booking], booking: Booking) -> Bool {
+  is_taken =
+    earlier.any(other => other.overlap is :exclusive and would_pay_on(other, live, booking))
+  would_pay_on(deal, live, booking) and (deal.overlap is :on_top or not is_taken)
+}
+
+pub spec fn deal_size(deal: Deal, earlier: [Deal], live: [Booking], form: Form) -> Int {
+  earning = live.sum(booking => cents_if(earns(deal, earlier, live, booking), booking))
+  owed(deal.tiers, deal.method, form, counted(deal, live), earning)
+}
+
+pub spec fn deal_stake(deal: Deal, earlier: [Deal], live: [Booking], client: Str) -> Int {
+  live.sum(booking => {
+    cents_if(booking.client == client and earns(deal, earlier, live, booking), booking)
+  })
+}
+
+pub spec fn is_rebate_of(rebate: Rebate, deal: Deal, earlier: [Deal], live: [Booking]) -> Bool {
+  :base(base) = rebate else return false
+  base.standing.deal == deal
+    and base.distribution.earned.cash.units == deal_size(deal, earlier, live, :cash)
+    and base.distribution.earned.space.units == deal_size(deal, earlier, live, :space)
+    and every payout in base.distribution.payouts {
+      payout.stake.basis.units == deal_stake(deal, earlier, live, payout.stake.client)
+    }
+}
+
+// ## Growth bonuses
+
+pub spec fn spent_in(period: Period, channels: Channels, live: [Booking]) -> Int {
+  live.sum(booking => cents_if(is_in(booking, period, channels), booking))
+}
+
+pub spec fn spent_by(client: Str, period: Period, channels: Channels, live: [Booking]) -> Int {
+  live.sum(booking => {
+    cents_if(booking.client == client and is_in(booking, period, channels), booking)
+  })
+}
+
+pub spec fn bonus_size(bonus: Bonus, live: [Booking], form: Form) -> Int {
+  before = spent_in(bonus.baseline, bonus.channels, live)
+  bonus_owed(bonus, form, before, spent_in(bonus.period, bonus.channels, live))
+}
+
+pub spec fn bonus_stake(bonus: Bonus, live: [Booking], client: Str) -> Int {
+  before = spent_by(client, bonus.baseline, bonus.channels, live)
+  max(spent_by(client, bonus.period, bonus.channels, live) - before, 0)
+}
+
+pub spec fn is_bonus_of(rebate: Rebate, bonus: Bonus, live: [Booking]) -> Bool {
+  :growth(grown) = rebate else return false
+  grown.bonus == bonus
+    and grown.distribution.earned.cash.units == bonus_size(bonus, live, :cash)
+    and grown.distribution.earned.space.units == bonus_size(bonus, live, :space)
+    and every payout in grown.distribution.payouts {
+      payout.stake.basis.units == bonus_stake(bonus, live, payout.stake.client)
+    }
+}
+
+// ## A publisher's whole settlement
+
+// There's a rebate for each deal and then each bonus, with the right size and the right stakes.
+pub spec fn has_rebates_of(settled: Settlement, publisher: Publisher, live: [Booking]) -> Bool {
+  Publisher { name, deals: all_deals, growth_bonuses } = publisher
+  settled.publisher == name
+    and settled.rebates.size == all_deals.size + growth_bonuses.size
+    and every at, deal in all_deals {
+      is_rebate_of(settled.rebates[at], deal, all_deals[..at], live)
+    }
+    and every at, bonus in growth_bonuses {
+      is_bonus_of(settled.rebates[all_deals.size + at], bonus, live)
+    }
+}
+
+// Everyone who spent is paid, nobody who isn't listed is, and each is under its own contract.
+pub spec fn pays_its_clients(settled: Settlement, all_clients: [Client], live: [Booking]) -> Bool {
+  every booking in live { settled.clients.any(name => name == booking.client) }
+    and every name in settled.clients { all_clients.any(client => client.name == name) }
+    and every rebate in settled.rebates { is_under_contracts(rebate, all_clients) }
+}
+
+pub spec fn is_under_contracts(rebate: Rebate, all_clients: [Client]) -> Bool {
+  every payout in rebate.distribution().payouts {
+    every client in all_clients {
+      if client.name == payout.stake.client { payout.stake.contract == client.contract }
+    }
+  }
+}
