@@ -136,3 +136,21 @@ pub spec fn is_under_contracts(rebate: Rebate, all_clients: [Client]) -> Bool {
     }
   }
 }
+
+pub spec fn room_for(client: Client, publisher: Str) -> Int {
+  client.usable_space.get(publisher)?.units else 0
+}
+
+// No client gets more space than it can use, and space is only left over from a rebate if each
+// client that earned it has all that it can use.
+pub spec fn places_space_for(settled: Settlement, client: Client) -> Bool {
+  given = settled.cents_for(client.name, :space)
+  is_passed_over = settled.rebates.any(rebate => has_spare_space_for(rebate, client.name))
+  room = room_for(client, settled.publisher)
+  if is_passed_over { given == room } else { given <= room }
+}
+
+pub spec fn has_spare_space_for(rebate: Rebate, client: Str) -> Bool {
+  rebate.distribution().unplaced_space > 0 and rebate.distribution().payouts
+    .any(payout => { payout.stake.client == client and payout.stake.basis > 0 })
+}

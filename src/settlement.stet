@@ -85,6 +85,7 @@ pub fn settle(books: Ledger) -> List<Settlement> {
     live = delivered_by(publisher.name, books.bookings)
     rules.has_rebates_of(result[at], publisher, live)
       and rules.pays_its_clients(result[at], books.terms.clients, live)
+      and every client in books.terms.clients { rules.places_space_for(result[at], client) }
   }
 
   by_publisher = books.bookings.group_by(booking => booking.publisher)
@@ -102,11 +103,16 @@ fn settle_bookings(publisher: Publisher, all_clients: [Client], booked: [Booking
 
   claim rules.has_rebates_of(result, publisher, delivered(booked))
   claim rules.pays_its_clients(result, all_clients, delivered(booked))
+  claim every client in all_clients { rules.places_space_for(result, client) }
 
   accounts = open_accounts(all_clients, publisher.name, booked)
   settled = settle_publisher(publisher, accounts)
   proof settlement_follows_rules(settled, publisher, accounts, booked)
   proof contracts_are_kept(settled, publisher, all_clients, accounts)
+  prove every client in all_clients { rules.places_space_for(settled, client) } by {
+    space_follows_rules(settled, accounts, client)
+  }
+
   settled
 }
 
@@ -152,6 +158,12 @@ fn settle_publisher(publisher: Publisher, accounts: [Account]) -> Settlement {
     space_given(result.rebates, i) <= account.usable_space.units
   }
 
+  claim every i, account in accounts {
+    if is_passed_over(result.rebates, i) {
+      space_given(result.rebates, i) == account.usable_space.units
+    }
+  }
+
   standings = publisher.deals.map(deal => standing(deal, accounts))
   names = accounts.map(account => account.client)
   var rebates = List<Rebate>(), room = accounts.map(account => account.usable_space)
@@ -187,8 +199,18 @@ spec fn space_given(rebates: [Rebate], at: Int) -> Int {
   rebates.sum(rebate => rebate.distribution().payouts.get(at)?.space.units else 0)
 }
 
+// Says that the client at this position earned space that nobody was given.
+spec fn is_passed_over(rebates: [Rebate], at: Int) -> Bool {
+  rebates.any(rebate => {
+    rebate.distribution().unplaced_space > 0
+      and rebate.distribution().payouts.get(at) is some(payout)
+      and payout.stake.basis > 0
+  })
+}
+
 spec fn is_room_left(room: [Amount], accounts: [Account], rebates: [Rebate]) -> Bool {
   room.size == accounts.size and every i, account in accounts {
     room[i].units == account.usable_space.units - space_given(rebates, i)
+      and (room[i] == 0 or not is_passed_over(rebates, i))
   }
 }

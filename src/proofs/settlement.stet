@@ -225,3 +225,27 @@ proof fn contracts_are_kept(
     cases at < settled.standings.size
   }
 }
+
+proof fn space_follows_rules(settled: Settlement, accounts: [Account], client: Client) {
+  spec room = rules.room_for(client, settled.publisher)
+
+  require settled.clients == accounts.map(account => account.client)
+  require every i, account in accounts {
+    if account.client == client.name {
+      space_given(settled.rebates, i) <= room
+        and (space_given(settled.rebates, i) == room or not is_passed_over(settled.rebates, i))
+    }
+  }
+
+  claim rules.places_space_for(settled, client)
+
+  if accounts.find_where(account => account.client == client.name) is some(at) {
+    prove every rebate in settled.rebates {
+      rebate.cents_for(client.name, :space) == rebate.distribution().payouts[at].space.units
+    } by {
+      position_finds_the_client(rebate, settled.clients, at, :space)
+    }
+
+    prove settled.cents_for(client.name, :space) == space_given(settled.rebates, at)
+  }
+}
