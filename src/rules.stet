@@ -54,6 +54,20 @@ pub spec fn earns(deal: Deal, earlier: [Deal], live: [Booking], booking: Booking
   would_pay_on(deal, live, booking) and (deal.overlap is :on_top or not is_taken)
 }
 
+pub proof fn no_booking_earns_twice(
+  all_deals: [Deal],
+  first: Size,
+  second: Size,
+  live: [Booking],
+  booking: Booking,
+) {
+  require first < second < all_deals.size
+  require all_deals[first].overlap is :exclusive, all_deals[second].overlap is :exclusive
+
+  claim not earns(all_deals[first], all_deals[..first], live, booking)
+    or not earns(all_deals[second], all_deals[..second], live, booking)
+}
+
 pub spec fn deal_size(deal: Deal, earlier: [Deal], live: [Booking], form: Form) -> Int {
   earning = live.sum(booking => cents_if(earns(deal, earlier, live, booking), booking))
   owed(deal.tiers, deal.method, form, counted(deal, live), earning)

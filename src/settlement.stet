@@ -10,6 +10,7 @@ import ./growth { Bonus, GrowthRebate, growth_rebate, spent }
 import ./ledger { Ledger, Publisher, have_contracts }
 import ./money { Amount }
 import ./payouts { Distribution, Part, Payout }
+import ./promises
 import ./rules { cents_if, delivered_by }
 import ./sums
 
@@ -88,11 +89,15 @@ pub fn settle(books: Ledger) -> List<Settlement> {
       and every client in books.terms.clients { rules.places_space_for(result[at], client) }
   }
 
+  claim every settled in result { promises.are_kept(settled, books.bookings) }
+
   by_publisher = books.bookings.group_by(booking => booking.publisher)
   books.terms.publishers.map(publisher => {
     booked = by_publisher.get(publisher.name) else []
     prove booked == books.bookings.filter(booking => booking.publisher == publisher.name)
-    settle_bookings(publisher, books.terms.clients, booked)
+    settled = settle_bookings(publisher, books.terms.clients, booked)
+    proof promises.follow_from_rules(settled, publisher, books.bookings)
+    settled
   })
 }
 
