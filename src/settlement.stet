@@ -63,21 +63,21 @@ pub spec fn Settlement.cents_for(self, client: Str, part: Part) -> Int {
   @rebates.sum(rebate => rebate.cents_for(client, part))
 }
 
-pub proof fn position_finds_the_client(rebate: Rebate, names: [Text], at: Int, part: Part) {
-  require rebate.is_paid_to(names), names.all_distinct(name => name), 0 <= at < names.size
+// The client's share of the cash, whether it's paid or kept by the agency.
+pub spec fn Settlement.share_for(self, client: Str) -> Int {
+  @cents_for(client, :payment) + @cents_for(client, :fee) + @cents_for(client, :replaced)
+}
 
-  claim rebate.cents_for(names[at], part) == rebate.distribution().payouts[at].cents(part)
-
-  sum_differs_at(
-    rebate.distribution().payouts,
-    at,
-    payout => if payout.stake.client == names[at] { payout.cents(part) } else { 0 },
-    _ => 0,
-  )
+pub spec fn Settlement.cents_owed(self) -> Int {
+  @rebates.sum(rebate => rebate.distribution().earned.cash.units)
 }
 
 // Returns the cash that the publisher owes.
-pub fn Settlement.cash(self) -> Amount { @rebates.sum(rebate => rebate.distribution().earned.cash) }
+pub fn Settlement.cash(self) -> Amount {
+  claim result.units == @cents_owed()
+
+  @rebates.sum(rebate => rebate.distribution().earned.cash)
+}
 
 // Returns a settlement for each publisher, in the order of the terms.
 pub fn settle(books: Ledger) -> List<Settlement> {

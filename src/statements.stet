@@ -3,7 +3,7 @@ import ./clients { Client }
 import ./layout { amount_line, heading, percent_text, workings }
 import ./money { Amount }
 import ./payouts { Part, Payout }
-import ./settlement { Rebate, Settlement, position_finds_the_client }
+import ./settlement { Rebate, Settlement, position_finds_the_client, shares_add_up }
 
 // A client's part in one rebate. `at` is the client's position in that rebate's lists.
 pub type Entry {
@@ -20,6 +20,8 @@ pub type Statement { pub readonly client: Str, pub readonly entries: List<Entry>
 pub spec fn Statement.cents(self, part: Part) -> Int {
   @entries.sum(entry => entry.payout().cents(part))
 }
+
+pub spec fn Statement.share(self) -> Int { @cents(:payment) + @cents(:fee) + @cents(:replaced) }
 
 // Says that the entries add up to all that these settlements give the client.
 pub spec fn Statement.is_complete(self, settlements: [Settlement]) -> Bool {
@@ -38,6 +40,10 @@ pub fn for_clients(all_clients: [Client], settlements: [Settlement]) -> List<Sta
   // No payout is left out or listed twice.
   claim every statement in result { statement.is_complete(settlements) }
 
+  // The statements' payments and what the agency keeps add up to what the publishers owe.
+  claim result.sum(statement => statement.share())
+    == settlements.sum(settled => settled.cents_owed())
+
   var by_client = Map<Str, Statement>()
   for at, client in all_clients {
     invariant every name, statement in by_client {
@@ -55,11 +61,17 @@ pub fn for_clients(all_clients: [Client], settlements: [Settlement]) -> List<Sta
   spec names = by_client.keys()
   for done, settled in settlements {
     invariant by_client.keys() == names
+    invariant by_client.values().sum(one => one.share())
+      == settlements[..done].sum(one => one.cents_owed())
     invariant every name, statement in by_client {
       statement.client == name and statement.is_complete(settlements[..done])
     }
 
+    proof shares_add_up(settled)
     for at, name in settled.clients {
+      invariant by_client.values().sum(one => one.share())
+        == settlements[..done].sum(one => one.cents_owed())
+          + settled.clients[..at].sum(one => settled.share_for(one))
       invariant by_client.keys() == names
       invariant every key, statement in by_client {
         statement.client == key

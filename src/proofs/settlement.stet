@@ -1,6 +1,60 @@
-// The code works account by account, and src/rules.stet works on a publisher's bookings as a whole.
-// These lemmas show that the two agree.
+// The lemmas behind the claims about settlements.
 part of settlement
+
+// ## Finding payouts by position and by name
+
+pub proof fn position_finds_the_client(rebate: Rebate, names: [Text], at: Int, part: Part) {
+  require rebate.is_paid_to(names), names.all_distinct(name => name), 0 <= at < names.size
+
+  claim rebate.cents_for(names[at], part) == rebate.distribution().payouts[at].cents(part)
+
+  sum_differs_at(
+    rebate.distribution().payouts,
+    at,
+    payout => if payout.stake.client == names[at] { payout.cents(part) } else { 0 },
+    _ => 0,
+  )
+}
+
+spec fn Rebate.share_for(self, client: Str) -> Int {
+  @cents_for(client, :payment) + @cents_for(client, :fee) + @cents_for(client, :replaced)
+}
+
+proof fn shares_add_up_in_rebate(rebate: Rebate, names: [Text]) {
+  require rebate.is_paid_to(names), names.all_distinct(name => name)
+
+  claim names.sum(name => rebate.share_for(name)) == rebate.distribution().earned.cash.units
+
+  paid = rebate.distribution().payouts
+  prove every at, name in names {
+    rebate.share_for(name) == paid[at].payment.units + paid[at].fee.units + paid[at].replaced.units
+  } by {
+    position_finds_the_client(rebate, names, at, :payment)
+    position_finds_the_client(rebate, names, at, :fee)
+    position_finds_the_client(rebate, names, at, :replaced)
+  }
+}
+
+pub proof fn shares_add_up(settled: Settlement) {
+  claim settled.clients.sum(name => settled.share_for(name)) == settled.cents_owed()
+
+  prove every rebate in settled.rebates {
+    rebate.distribution().earned.cash.units == settled.clients.sum(name => rebate.share_for(name))
+  } by {
+    shares_add_up_in_rebate(rebate, settled.clients)
+  }
+
+  sum_by_rows_or_columns(
+    settled.clients,
+    settled.rebates,
+    (name, rebate) => rebate.share_for(name),
+    name => settled.share_for(name),
+    rebate => rebate.distribution().earned.cash.units,
+  )
+}
+
+// ## Following the rules
+// The code works account by account, and src/rules.stet works on a publisher's bookings as a whole.
 
 spec fn delivered(booked: [Booking]) -> [Booking] {
   booked.filter(booking => booking.status is :delivered)
