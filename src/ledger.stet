@@ -83,7 +83,6 @@ fn check_terms(terms: Terms) fails Problem {
 
   var names = Set<Text>()
   for at, client in terms.clients {
-    invariant terms.clients[..at].all_distinct(earlier => earlier.name)
     invariant every earlier in terms.clients[..at] { names.has(unicode.name_key(earlier.name)) }
 
     if not names.add(unicode.name_key(client.name)) { fail :repeated_client(client.name) }
@@ -123,7 +122,6 @@ fn check_bookings(terms: Terms, booked: [Booking]) fails Problem {
   for at, booking in booked {
     invariant booked[..at].all_distinct(earlier => earlier.id)
     invariant every id: Text { ids.has(id) == booked[..at].any(earlier => earlier.id == id) }
-    invariant have_contracts(booked[..at], terms.clients)
 
     if not ids.add(booking.id) { fail :repeated_booking(booking.id) }
     if not names.has(booking.client) { fail :unknown_client(booking.id, booking.client) }

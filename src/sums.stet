@@ -23,19 +23,6 @@ pub proof fn sum_by_owner<O: Exact, T: Exact>(
 
   claim owners.sum(owned) == items.sum(value)
 
-  prove every item in items {
-    value(item) == owners.sum(owner => if is_owner(owner, item) { value(item) } else { 0 })
-  } by {
-    if owners.find_where(owner => is_owner(owner, item)) is some(at) {
-      sum_differs_at(
-        owners,
-        at,
-        owner => if is_owner(owner, item) { value(item) } else { 0 },
-        _ => 0,
-      )
-    }
-  }
-
   sum_by_rows_or_columns(
     owners,
     items,

@@ -57,15 +57,6 @@ pub proof fn follow_from_rules(settled: Settlement, publisher: Publisher, booked
       <= spending(booked, settled.publisher, client, _ => true)
   } by {
     exclusive_stakes_are_taken(settled, publisher, live, position)
-    spending_is_delivered(booked, publisher.name, client, _ => true)
-    sum_le(
-      live,
-      booking => cents_if(
-        booking.client == client and is_taken(publisher.deals, live, booking),
-        booking,
-      ),
-      booking => cents_if(booking.client == client, booking),
-    )
   }
 }
 
@@ -114,15 +105,7 @@ proof fn canceled_are_unseen_by_all(publishers: [Publisher], one: [Booking], oth
 
   claim every publisher in publishers {
     delivered_by(publisher.name, one) == delivered_by(publisher.name, other)
-  } by {
-    canceled_are_unseen(publisher.name, one)
-    canceled_are_unseen(publisher.name, other)
   }
-}
-
-proof fn canceled_are_unseen(publisher: Str, booked: [Booking]) {
-  claim delivered_by(publisher, booked)
-    == not_canceled(booked).filter(booking => booking.publisher == publisher)
 }
 
 proof fn rules_decide_everything(
@@ -136,17 +119,6 @@ proof fn rules_decide_everything(
   require has_rebates_of(one, publisher, live), has_rebates_of(other, publisher, live)
 
   claim are_alike(one, other)
-
-  prove every at, rebate in one.rebates { have_same_stakes(rebate, other.rebates[at]) } by {
-    if at < publisher.deals.size {
-      prove rules.is_rebate_of(rebate, publisher.deals[at], publisher.deals[..at], live)
-      prove rules.is_rebate_of(other.rebates[at], publisher.deals[at], publisher.deals[..at], live)
-    } else {
-      bonus = publisher.growth_bonuses[at - publisher.deals.size]
-      prove rules.is_bonus_of(rebate, bonus, live)
-      prove rules.is_bonus_of(other.rebates[at], bonus, live)
-    }
-  }
 }
 
 // ## Spending that fell
@@ -158,6 +130,8 @@ proof fn bonus_stakes_are_growth(rebate: Rebate, bonus: Bonus, publisher: Str, b
     payout.stake.basis == 0 or has_grown(booked, publisher, payout.stake.client, bonus)
   } by {
     spending_is_spent_by(booked, publisher, payout.stake.client, bonus, bonus.baseline)
+
+    // Growth compares two periods, and the same holds of the second.
     spending_is_spent_by(booked, publisher, payout.stake.client, bonus, bonus.period)
   }
 }
@@ -208,11 +182,6 @@ proof fn exclusive_stakes_are_taken(
     settled.clients[position],
     count,
   )
-  prove every at in 0..publisher.growth_bonuses.size {
-    exclusive_stake(settled.rebates[count + at], position) == 0
-  }
-
-  prove settled.rebates[count..].sum(rebate => exclusive_stake(rebate, position)) == 0
 }
 
 proof fn first_stakes_are_taken(
@@ -239,7 +208,6 @@ proof fn first_stakes_are_taken(
   if count > 0 {
     first_stakes_are_taken(rebates, position, all_deals, live, client, count - 1)
     one_more_deal(all_deals[..count - 1], all_deals[count - 1], live, client)
-    prove all_deals[..count] == all_deals[..count - 1] + [all_deals[count - 1]]
   }
 }
 

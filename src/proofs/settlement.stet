@@ -7,13 +7,6 @@ pub proof fn position_finds_the_client(rebate: Rebate, names: [Text], at: Int, p
   require rebate.is_paid_to(names), names.all_distinct(name => name), 0 <= at < names.size
 
   claim rebate.cents_for(names[at], part) == rebate.distribution().payouts[at].cents(part)
-
-  sum_differs_at(
-    rebate.distribution().payouts,
-    at,
-    payout => if payout.stake.client == names[at] { payout.cents(part) } else { 0 },
-    _ => 0,
-  )
 }
 
 spec fn Rebate.share_for(self, client: Str) -> Int {
@@ -28,10 +21,6 @@ proof fn shares_add_up_in_rebate(rebate: Rebate, names: [Text]) {
   paid = rebate.distribution().payouts
   prove every at, name in names {
     rebate.share_for(name) == paid[at].payment.units + paid[at].fee.units + paid[at].replaced.units
-  } by {
-    position_finds_the_client(rebate, names, at, :payment)
-    position_finds_the_client(rebate, names, at, :fee)
-    position_finds_the_client(rebate, names, at, :replaced)
   }
 }
 
@@ -270,14 +259,6 @@ proof fn contracts_are_kept(
   }
 
   claim every rebate in settled.rebates { rules.is_under_contracts(rebate, all_clients) }
-
-  prove every at, rebate in settled.rebates {
-    every i, payout in rebate.distribution().payouts {
-      payout.stake.contract == accounts[i].contract
-    }
-  } by {
-    cases at < settled.standings.size
-  }
 }
 
 proof fn space_follows_rules(settled: Settlement, accounts: [Account], client: Client) {
@@ -296,10 +277,6 @@ proof fn space_follows_rules(settled: Settlement, accounts: [Account], client: C
   if accounts.find_where(account => account.client == client.name) is some(at) {
     prove every rebate in settled.rebates {
       rebate.cents_for(client.name, :space) == rebate.distribution().payouts[at].space.units
-    } by {
-      position_finds_the_client(rebate, settled.clients, at, :space)
     }
-
-    prove settled.cents_for(client.name, :space) == space_given(settled.rebates, at)
   }
 }
