@@ -41,6 +41,13 @@ test "a mistake in the terms is refused, with its place" {
     == `"clients[0].usable_space.*, line 3": appears twice`
 }
 
+test "a bonus needs tiers that rise" {
+  tier = `{ "from_growth_percent": 10, "cash_percent": 4 }`
+  place = `"publishers[0].growth_bonuses[0].tiers"`
+  expect terms_error(tier, "") == "{place}: must have a tier"
+  expect terms_error(tier, "{tier}, {tier}") == "{place}: must go from lowest to highest"
+}
+
 test "bookings may have their columns in any order, and others beside them" {
   source = "status,note,id,client,publisher,channel,date,amount\r\n"
     + "canceled,late,B1,\"Ann, Inc.\",Northcast,tv,2026-06-01,12.5\r\n"

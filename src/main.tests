@@ -64,6 +64,8 @@ test "one client's statement names no other client" {
     expect not statement.contains("Alder") and not statement.contains("Cedar")
     expect run_command("statements terms bookings --client Birch")
       == failure(1, `there's no client named "Birch"`)
+    expect run_command("statements terms bookings --client 'birch bank'")
+      == failure(1, `there's no client named "birch bank"`)
   })
 }
 

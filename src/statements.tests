@@ -1,4 +1,5 @@
 import ./bookings { Booking }
+import ./deals { Deal }
 import ./growth { Bonus, GrowthTier }
 import ./ledger { Ledger, Terms }
 import ./samples { booking, canceled, client, deal, terms, year }
@@ -37,4 +38,10 @@ test "a client isn't shown a deal that it had no spending in" {
 test "a name can't add a line to a statement" {
   text = first_statement(terms([client("Ann\n  Payment to you")], []), [])
   expect text.starts_with("Rebate statement for Ann\u{fffd}  Payment to you\n")
+}
+
+test "nor can a deal's name" {
+  forged = Deal { ..deal(0, 5), name: "Deal\n  Payment to you" }
+  text = first_statement(terms([client("Ann")], [forged]), [booking("Ann", 5)])
+  expect text.contains("Northcast: Deal\u{fffd}  Payment to you, 2026-01-01")
 }

@@ -1,0 +1,80 @@
+// Plants one mistake at each position of a valid input, since a check that looked only at the first
+// publisher, deal or booking would pass the plain tests in ledger.tests.
+import ./bookings { Booking }
+import ./deals { Deal }
+import ./growth { Bonus, GrowthTier }
+import ./ledger { Ledger, Publisher, Terms }
+import ./money { Money }
+import ./samples { booking, canceled, client, deal, year }
+
+fn tv_deal(name: Str) -> Deal { Deal { ..deal(1, 5), name, channels: ["tv"] } }
+
+fn tv_bonus(name: Str) -> Bonus {
+  tiers: List<GrowthTier> = [GrowthTier { from_growth_percent: 10, cash_percent: 5 }]
+  Bonus { name, baseline: year(2025), period: year(2026), channels: ["tv"], tiers }
+}
+
+// It has two of everything.
+fn valid() -> Terms {
+  Terms {
+    clients: [client("Ann"), client("Bo")],
+    publishers: ["Northcast", "Harbor"].map(name => Publisher {
+      name,
+      deals: [tv_deal("Deal 0"), tv_deal("Deal 1")],
+      growth_bonuses: [tv_bonus("Bonus 0"), tv_bonus("Bonus 1")],
+    }),
+  }
+}
+
+fn valid_bookings() -> List<Booking> { [booking("Ann", 1), canceled(booking("Bo", 1))] }
+
+test "the input without a mistake is accepted" {
+  expect Ledger.new(valid(), valid_bookings()) succeeds
+}
+
+test "a second spelling is refused in any deal or bonus" {
+  (publisher, at) = (each(0, 1), each(0, 1))
+  var listed = valid(), counted = valid(), grown = valid()
+  listed.publishers[publisher].deals[at].channels = ["radio", "TV"]
+  counted.publishers[publisher].deals[at].count_only_channels = ["barter", "TV"]
+  grown.publishers[publisher].growth_bonuses[at].channels = ["radio", "TV"]
+  for agreed in [listed, counted, grown] {
+    expect Ledger.new(agreed, valid_bookings()) fails :two_spellings(_, _)
+  }
+}
+
+test "a second spelling is refused in any booking, even a canceled one" {
+  at = each(0, 1)
+  var channel = valid_bookings(), publisher = valid_bookings()
+  channel[at].channel = " tv"
+  publisher[at].publisher = "HARBOR"
+  expect Ledger.new(valid(), channel) fails :two_spellings("tv", " tv")
+  expect Ledger.new(valid(), publisher) fails :two_spellings("Harbor", "HARBOR")
+}
+
+test "a repeated name or an unclear channel is refused in any deal" {
+  (publisher, at) = (each(0, 1), each(0, 1))
+  var repeated = valid(), unclear = valid()
+  repeated.publishers[publisher].deals[at].name = each("Bonus 0", "Bonus 1")
+  unclear.publishers[publisher].deals[at].channels = ["tv", "radio"]
+  unclear.publishers[publisher].deals[at].count_only_channels = ["barter", "radio"]
+  expect Ledger.new(repeated, []) fails :repeated_rebate(_, _)
+  expect Ledger.new(unclear, []) fails :channel_earns_and_only_counts(_, "radio")
+}
+
+test "any client is refused if it's listed again, or names an unknown publisher" {
+  at = each(0, 1)
+  var repeated = valid(), mistyped = valid()
+  repeated.clients.push(client(" {repeated.clients[at].name} "))
+  mistyped.clients[at].usable_space = Map.of_pairs([("Harbor", 1), ("harbor", 1)])
+  expect Ledger.new(repeated, []) fails :repeated_client(_)
+  expect Ledger.new(mistyped, []) fails :space_from_unknown_publisher(_, "harbor")
+}
+
+test "the limit on bookings is set by the publisher with the most deals and bonuses" {
+  var agreed = valid()
+  agreed.publishers[each(0, 1)].deals.push(tv_deal("A fifth rebate"))
+  most = booking("Ann", Money.units(Int.max_value() / 5))
+  expect Ledger.new(agreed, [most]) succeeds
+  expect Ledger.new(agreed, [most, booking("Bo", 0.01)]) fails :too_large
+}
