@@ -6,7 +6,9 @@ SPEC.md leaves these open. Each says what the program does today.
 1. **Does spending that lands exactly on a threshold pass it?** Yes.
 2. **When deals overlap, which one pays?** Each deal says whether it's `exclusive` or paid `on_top`.
    A booking counts toward all that cover it, and earns under only one exclusive deal: the first
-   listed that pays anything. That needn't be the one with the best rate.
+   listed that would pay at least a cent, in cash or space, if all the spending that counts earned.
+   That needn't be the one with the best rate. So spending more can lower the total: a marginal deal
+   that's barely past its threshold takes its bookings from a later deal, and may pay 0.00 on them.
 3. **May free space ever replace cash?** Only if the client's contract gives a percentage for it. The
    agency then keeps the replaced cash, as part of its permitted share.
 4. **Is a client that can't use free space owed cash for it?** No. It gets its full share of the
@@ -27,6 +29,9 @@ SPEC.md leaves these open. Each says what the program does today.
 5. I'm never given free space in place of cash that my contract requires.
 6. I'm never given more free space than I can use, and none goes missing.
 7. No booking earns under two exclusive deals.
+8. My statement has all of my payouts, and nobody else's.
+9. A publisher is asked for what its tiers give, and never for more than was spent with it under a
+   deal, or than spending rose under a bonus.
 
 ## Other rules
 - Names are matched exactly. Two clients, publishers or channels whose names differ only in case or
@@ -43,4 +48,6 @@ SPEC.md leaves these open. Each says what the program does today.
 - A client's room for space is used up by a publisher's deals in their listed order, and then by its
   bonuses. Space isn't moved afterward to make more of it fit.
 - A statement leaves out the rebates in which its client had no spending.
+- `explain` says that a deal's threshold wasn't passed whenever the deal wouldn't pay a cent, even
+  at a tier of 0%, or exactly on a marginal deal's first threshold.
 - The agency's fee, and the cash that space may replace, are rounded down for each rebate.

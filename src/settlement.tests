@@ -29,3 +29,14 @@ test "a deal with no bookings pays nothing" {
   rebates = settle(Ledger.new(terms([client("Ann")], [deal(0, 10)]), []))[0].rebates
   expect rebates.size == 1 and payments(rebates[0]).is_empty()
 }
+
+// See question 2 in NOTES.md.
+test "an exclusive deal that would pay a cent takes its bookings, even if their part rounds to 0" {
+  first = Deal { ..deal(1000, 1), method: :marginal, count_only_channels: ["barter"] }
+  agreed = terms([client("Ann")], [first, deal(0, 5)])
+  tv = booking("Ann", 400)
+  just_under = settle(Ledger.new(agreed, [tv, booking("Ann", 600.49, "barter")]))[0]
+  just_over = settle(Ledger.new(agreed, [tv, booking("Ann", 600.50, "barter")]))[0]
+  expect just_under.rebates.map(payments) == [[("Ann", 0)], [("Ann", 50.02)]]
+  expect just_over.rebates.map(payments) == [[("Ann", 0)], [("Ann", 30.03)]]
+}
