@@ -17,8 +17,9 @@ clients under their contracts, and prints statements. A small command drives it.
 | `explain` | [What each booking did](example/explanation.csv) in each deal and bonus, as CSV |
 
 It exits with 1 if it refuses the input, 2 for a wrong command line or a file that it can't read, and
-3 if output was lost. Two million bookings under 450 deals and bonuses take 3 to 5 seconds, and about
-800 MB. [NOTES.md](NOTES.md) has the open questions and the rules for rounding.
+3 if output was lost. Two million bookings under 450 deals and bonuses take 3 to 12 seconds, by
+report and machine, and about 800 MB. [NOTES.md](NOTES.md) has the open questions and the rules for
+rounding.
 
 ## Input
 All amounts are in one currency, have at most two decimal places, and can't be negative. Free space
@@ -72,23 +73,57 @@ fn payments(terms_json: Str, bookings_csv: Str) -> List<(Text, Amount)> {
 ```
 
 ## What's proved
-These hold for every rebate that the library returns.
+These hold for whatever `settle` returns, from any ledger that `Ledger.new` accepts.
+
+**The size of each rebate**
+- Each listed publisher has one rebate for each of its deals and bonuses. Its cash and space are
+  exactly what the tiers give on that publisher's delivered bookings, to the nearest cent.
+  [src/rules.stet](src/rules.stet) says which bookings count and earn, and `owed` and `bonus_owed`
+  say what tiers pay.
+- A deal's cash and its space are each at most the spending that earned. A bonus's are each at most
+  the rise in combined spending.
+
+**Who gets it**
+- Every client with a delivered booking has one payout in each of that publisher's rebates, under
+  its own contract.
+- Each share of the cash is less than a cent from its exact proportion, by the client's spending
+  that earned for a deal, and by its increase for a bonus.
 - Client payments and what the agency keeps add up to the cash rebate, to the cent.
-- The agency's fee is never more than the contract's percentage.
+- The agency's fee is the contract's percentage of the share, rounded down.
 - The part of a share that the contract requires in cash is paid in cash. Any other part is replaced
   only by space of at least the same value, which that client gets from that rebate.
-- Each share of the cash is less than a cent from its exact proportion, by the spending that earned
-  for a deal, and by increase for a bonus.
-- A client whose spending in a bonus's channels fell, or stayed the same, gets none of that bonus.
-- A canceled booking adds nothing to the spending that counts, the spending that earns, or growth.
-- No booking earns under two exclusive deals, or on a count-only channel.
 - No client gets more space from a publisher's rebates together than it can use. The space that's
-  given and the space that's left over add up to the space that was earned.
+  given and the space that's left over add up to the space that was earned, and some is only left
+  over if every client that earned it ends up with all that it can use.
 
-## What's only tested
-- The size of each rebate, the exact fee, the proportions in which space is given, and the rest of
-  the rules for which bookings count and earn. Whole settlements are compared with a separate, slow
-  model on random input, which also checks that each publisher gets its own bookings.
-- Reading the files, refusing bad input, and the printed reports with their totals.
-- That no total overflows. Input that could make one do so is refused, and sums are also checked at
-  run time.
+**What never happens** ([src/promises.stet](src/promises.stet))
+- Adding, removing or changing canceled bookings changes no rebate's size, and none of the spending
+  or increases that it's shared by. A client that canceled everything with a publisher gets nothing.
+- A client whose spending in a bonus's channels fell, or stayed the same, gets none of that bonus.
+- No booking earns under two exclusive deals, or on a count-only channel. A publisher's exclusive
+  deals together pay a client on no more than it spent there.
+
+**Statements**, as the values that `statements.for_clients` returns
+- Each of a ledger's clients has one, which holds only its own payouts.
+- Its totals are all that the settlements give that client, so a rebate that it leaves out gave the
+  client no cash and no space.
+- Over all the statements, payments and what the agency keeps add up to what the publishers owe.
+
+**The ledger** holds the terms and bookings that it was given. No client, publisher or booking id is
+in it twice, and every booking's client has a contract.
+
+## Where the proofs stop
+They start at a `Ledger` and end at those values, and they say nothing about a call that panics.
+
+These are only tested:
+- The printed reports, with their totals and their working, and what `explain` says of a booking.
+  Every line of all three is compared with a separate model on random input, which has periods of
+  any length and amounts from a cent to near the limit. Spacing is checked against example/.
+- Who gets the spare cents, and the proportions in which space is given, against that model.
+- Reading the files, the command line and its exit codes.
+- That valid input is accepted, and the other refusals, such as of a second spelling.
+- That no total overflows. Input that could make one do so is refused.
+
+These are checked at run time, and stop the program if they fail: that each sum fits, that no amount
+is negative, that the spending which earns is within the spending which counts, and that
+`for_clients` is given every client in the settlements.
