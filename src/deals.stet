@@ -70,11 +70,14 @@ pub spec fn Standing.would_pay_on(self, booking: Booking) -> Bool {
   @is_paying and rules.counts(@deal, booking) and not @deal.count_only_channels.has(booking.channel)
 }
 
+spec fn is_taken_by(earlier: [Standing], booking: Booking) -> Bool {
+  earlier.any(other => other.deal.overlap is :exclusive and other.would_pay_on(booking))
+}
+
 pub spec fn is_earning(own: Standing, earlier: [Standing], booking: Booking) -> Bool {
-  is_taken = earlier.any(other => other.deal.overlap is :exclusive and other.would_pay_on(booking))
   booking.status is :delivered
     and own.would_pay_on(booking)
-    and (own.deal.overlap is :on_top or not is_taken)
+    and (own.deal.overlap is :on_top or not is_taken_by(earlier, booking))
 }
 
 // Returns the booking's role in the deal at position `at`, among all of its publisher's deals.
@@ -85,6 +88,16 @@ pub fn role(standings: [Standing], at: Size, booking: Booking) -> Role {
   claim (result is not :not_covered) == standings[at].deal.counts(booking)
   claim if standings[at].deal.count_only_channels.has(booking.channel) { result is not :earns }
   claim (result is :earns) == is_earning(standings[at], standings[..at], booking)
+
+  // Each reason that's given for not earning is true.
+  spec own = standings[at]
+  spec has_reached_a_tier = own.deal.tiers.any(tier => tier.from <= own.counted)
+  claim match result {
+    :not_covered | :earns => true
+    :count_only_channel => own.deal.count_only_channels.has(booking.channel)
+    :below_threshold => not has_reached_a_tier
+    :earns_elsewhere => own.deal.overlap is :exclusive and is_taken_by(standings[..at], booking)
+  }
 
   Standing { deal, is_paying, .. } = standings[at]
   if not deal.counts(booking) { return :not_covered }
