@@ -48,6 +48,6 @@ SPEC.md leaves these open. Each says what the program does today.
 - A client's room for space is used up by a publisher's deals in their listed order, and then by its
   bonuses. Space isn't moved afterward to make more of it fit.
 - A statement leaves out the rebates in which its client had no spending.
-- `explain` says that a deal's threshold wasn't passed whenever the deal wouldn't pay a cent, even
-  at a tier of 0%, or exactly on a marginal deal's first threshold.
+- `explain` tells a deal that missed its first threshold from one that reached a tier but wouldn't
+  pay a cent, as at a rate of 0%, or exactly on a marginal deal's first threshold.
 - The agency's fee, and the cash that space may replace, are rounded down for each rebate.

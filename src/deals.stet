@@ -63,6 +63,7 @@ pub type Role =
   | not_covered
   | count_only_channel
   | below_threshold
+  | pays_nothing     // The deal reached a tier, and still wouldn't pay a cent.
   | earns_elsewhere  // An earlier exclusive deal pays on it.
   | earns
 
@@ -96,13 +97,17 @@ pub fn role(standings: [Standing], at: Size, booking: Booking) -> Role {
     :not_covered | :earns => true
     :count_only_channel => own.deal.count_only_channels.has(booking.channel)
     :below_threshold => not has_reached_a_tier
+    :pays_nothing => has_reached_a_tier and not own.is_paying
     :earns_elsewhere => own.deal.overlap is :exclusive and is_taken_by(standings[..at], booking)
   }
 
-  Standing { deal, is_paying, .. } = standings[at]
+  Standing { deal, counted, is_paying } = standings[at]
   if not deal.counts(booking) { return :not_covered }
   if not deal.may_pay_on(booking) { return :count_only_channel }
-  if not is_paying { return :below_threshold }
+  if not is_paying {
+    return if counted < deal.tiers[0].from { :below_threshold } else { :pays_nothing }
+  }
+
   if deal.overlap is :on_top { return :earns }
 
   is_taken = standings[..at].any(earlier => earlier.takes_exclusively(booking))

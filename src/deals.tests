@@ -37,7 +37,7 @@ test "the first exclusive deal that pays takes the booking, and others pay on to
     deal(40, 4, :on_top),
   ]
   expect roles(overlapping, [booking("Ann", 100)])
-    == [:below_threshold, :below_threshold, :earns, :earns, :earns_elsewhere, :earns]
+    == [:below_threshold, :pays_nothing, :earns, :earns, :earns_elsewhere, :earns]
 }
 
 test "a booking that only counts in one exclusive deal can earn in the next" {

@@ -36,6 +36,7 @@ table describe(booking_role: Role) -> Str? {
   :not_covered        => none
   :count_only_channel => "counts only: its channel doesn't earn"
   :below_threshold    => "counts only: the deal's threshold wasn't passed"
+  :pays_nothing       => "counts only: the deal reached a tier but pays nothing"
   :earns_elsewhere    => "counts only: it earns under an earlier exclusive deal"
   :earns              => "counts and earns"
 }

@@ -238,6 +238,10 @@ fn treatment(booking: Booking, outcome: Outcome) -> Text? {
 
 fn reason(booking: Booking, source: DealSource) -> Str {
   if source.deal.count_only_channels.has(booking.channel) { return "its channel doesn't earn" }
-  if not source.pays { return "the deal's threshold wasn't passed" }
+  if source.deal.tiers.all(tier => total(source.counted) < tier.from.units) {
+    return "the deal's threshold wasn't passed"
+  }
+
+  if not source.pays { return "the deal reached a tier but pays nothing" }
   "it earns under an earlier exclusive deal"
 }
