@@ -45,3 +45,13 @@ test "nor can a deal's name" {
   text = first_statement(terms([client("Ann")], [forged]), [booking("Ann", 5)])
   expect text.contains("Northcast: Deal\u{fffd}  Payment to you, 2026-01-01")
 }
+
+test "a marginal deal's working shows the band below its first tier, which is in the average" {
+  banded = Deal { ..deal(1_000_000, 5), method: :marginal }
+  text = first_statement(terms([client("Ann")], [banded]), [booking("Ann", 1_200_000)])
+  expect text.lines()[3..6] == [
+    "  Pays the average of these rates over the spending that counted",
+    "    from 0.00: 0% cash",
+    "    from 1,000,000.00: 5% cash",
+  ]
+}
