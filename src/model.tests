@@ -211,7 +211,7 @@ fn by_client(all_clients: [Client], live: [Booking]) -> List<Int> {
 fn part(cents: Int, millionths: Int) -> Int { Int(i128(cents) * millionths / 1_000_000) }
 
 // Returns `numerator / denominator` of an amount in millionths of a cent, to the nearest cent.
-fn rounded(millionths: i128, numerator: Int, denominator: Int) -> Int {
+pub fn rounded(millionths: i128, numerator: Int, denominator: Int) -> Int {
   if numerator == 0 { return 0 }
   product = Integer.from_i128(millionths).mul_int(numerator)
   exact = product.div_rem_floor(Integer.from_int(denominator))?.quotient.to_i128()
