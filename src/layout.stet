@@ -47,8 +47,11 @@ fn tiers_text(deal: Deal, counted: Amount) -> Text {
   match deal.method {
     :retroactive => "  Reached the tier {tier_text(highest)}\n"
     :marginal => {
-      bands = deal.tiers.filter(tier => tier.from <= counted).map(tier => "    {tier_text(tier)}\n")
-      "  Pays the average of these rates over the spending that counted\n{bands.join("")}"
+      // Spending below the first tier is in the average too, at 0%.
+      var bands = deal.tiers.filter(tier => tier.from <= counted)
+      if deal.tiers[0].from > 0 { bands.insert(0, Tier { from: 0 }) }
+      lines = bands.map(band => "    {tier_text(band)}\n")
+      "  Pays the average of these rates over the spending that counted\n{lines.join("")}"
     }
   }
 }

@@ -1,6 +1,6 @@
 import ./samples { deal }
 
-test "a marginal deal lists only the tiers that were reached" {
+test "a marginal deal lists no tier above the spending that counted" {
   banded = Deal {
     ..deal(0, 0),
     method: :marginal,
@@ -14,6 +14,7 @@ test "a marginal deal lists only the tiers that were reached" {
   expect tiers_text(banded, 99.99) == "  Didn't reach the first tier, from 100.00\n"
   expect tiers_text(banded, each(200, 299.99)).lines() == [
     "  Pays the average of these rates over the spending that counted",
+    "    from 0.00: 0% cash",
     "    from 100.00: 1% cash",
     "    from 200.00: 2% cash",
   ]

@@ -87,6 +87,7 @@ fn deal_lines(source: DealSource) -> List<Text> {
   } else if source.deal.method is :retroactive {
     lines = ["Reached the tier {lines[lines.size - 1]}"]
   } else {
+    if not lines[0].starts_with("from 0.00:") { lines.insert(0, "from 0.00: 0% cash") }
     lines.insert(0, "Pays the average of these rates over the spending that counted")
   }
 
