@@ -10,7 +10,7 @@ Northcast: TV volume, 2026-01-01 to 2026-12-31
   Kept by the agency as fees                            2,875.00
   Kept by the agency in place of free space             3,093.75
   Free space given to clients                           8,000.00
-  Free space that no client could use                   1,250.00
+  Free space that its earners couldn't use              1,250.00
 
 Northcast: All media, 2026-01-01 to 2026-12-31
   Pays the average of these rates over the spending that counted

@@ -35,7 +35,7 @@ fn destinations(distribution: Distribution) -> Text {
       paid.sum(payout => payout.replaced),
     )
     lines += amount_line("Free space given to clients", paid.sum(payout => payout.space))
-    lines += amount_line("Free space that no client could use", distribution.unplaced_space)
+    lines += amount_line("Free space that its earners couldn't use", distribution.unplaced_space)
   }
 
   lines

@@ -175,7 +175,7 @@ fn destination_lines(outcome: Outcome) -> List<Text> {
     "Kept by the agency as fees {money(cuts.sum(cut => cut.fee))}",
     "Kept by the agency in place of free space {money(cuts.sum(cut => cut.replaced))}",
     "Free space given to clients {money(given)}",
-    "Free space that no client could use {money(pool.space - given)}",
+    "Free space that its earners couldn't use {money(pool.space - given)}",
   ]
 
   if pool.space > 0 { lines } else { lines[..2] }
