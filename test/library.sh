@@ -1,0 +1,20 @@
+#!/bin/sh
+# Adds this project to a new one as a package, and runs the sample in README.md there.
+set -eu
+project=$(cd "$(dirname "$0")/.." && pwd)
+
+stet new . tool empty
+stet add "$project" agency/rebates
+
+cp "$project/example/terms.json" "$project/example/bookings.csv" src/
+sed -n '/^```stet$/,/^```$/p' "$project/README.md" | grep -v '^```' > src/sample.stet
+cat >> src/sample.stet <<'END'
+
+const example_terms: Str = embed "terms.json"
+const example_bookings: Str = embed "bookings.csv"
+
+expect payments(example_terms, example_bookings)
+  == [("Alder Foods", 27_333.33), ("Birch Bank", 10_781.26), ("Cedar Motors", 9350)]
+END
+
+stet test src/sample.stet
