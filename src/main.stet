@@ -1,13 +1,9 @@
 // The `rebates` command. It reads the two input files, and prints one of the library's reports.
+// It imports the library by name, so it can use only what another project could.
 import cli
 import io
+import rebates { Ledger }
 import system
-import ./explanation
-import ./input
-import ./ledger { Ledger }
-import ./reconciliation
-import ./settlement { settle }
-import ./statements
 
 // Divides publishers' volume rebates among an agency's clients.
 type Command =
@@ -28,8 +24,8 @@ type Failure = refused(Text) | unreadable(Text)
 fn load(terms_file: cli.File, bookings_file: cli.File) -> Ledger fails Failure {
   terms_source = io.read(terms_file.path()) catch e { fail :unreadable("{e}") }
   bookings_source = io.read_text(bookings_file.path()) catch e { fail :unreadable("{e}") }
-  terms = input.read_terms(terms_source) catch e { fail :refused("{terms_file.text()}: {e}") }
-  booked = input.read_bookings(bookings_source) catch e {
+  terms = rebates.read_terms(terms_source) catch e { fail :refused("{terms_file.text()}: {e}") }
+  booked = rebates.read_bookings(bookings_source) catch e {
     fail :refused("{bookings_file.text()}: {e}")
   }
 
@@ -37,8 +33,8 @@ fn load(terms_file: cli.File, bookings_file: cli.File) -> Ledger fails Failure {
 }
 
 fn print_statements(books: Ledger, client: Text?) {
-  settlements = settle(books)
-  var chosen = statements.for_clients(books.terms.clients, settlements)
+  settlements = rebates.settle(books)
+  var chosen = rebates.client_statements(books, settlements)
   if client is some(name) {
     chosen.retain(statement => statement.client == name)
     if chosen.is_empty() { fail Failure.refused("there's no client named \"{name}\"") }
@@ -53,11 +49,11 @@ fn print_statements(books: Ledger, client: Text?) {
 }
 
 fn print_reconciliation(books: Ledger) {
-  io.with_stdout(add => add(reconciliation.text(books, settle(books))))
+  io.with_stdout(add => add(rebates.reconcile(books)))
 }
 
 fn print_explanation(books: Ledger) {
-  io.with_stdout(add => explanation.write_csv(books.bookings, settle(books), add))
+  io.with_stdout(add => rebates.explain(books, add))
 }
 
 fn run(command: Command) {
