@@ -54,20 +54,17 @@ threshold is `from_growth_percent`. The highest tier reached is paid on the net 
 spending, on top of any deal, and is shared among the clients that grew by the size of their increase.
 
 ## As a library
-Only src/main.stet reads files or prints. A module beside it can build `Terms` and `Booking` values
-itself, or read them as this one does:
+Add it to another Stet project with `stet add DIR agency/rebates`. [rebates.stet](rebates.stet) lists
+all that it offers, and none of that reads files or prints. A caller can build `Terms` and `Booking`
+values itself, or read them as this one does:
 
 ```stet
-import ./input
-import ./ledger { Ledger }
-import ./money { Amount }
-import ./settlement { settle }
-import ./statements
+import agency/rebates { Amount, Ledger }
 
 fn payments(terms_json: Str, bookings_csv: Str) -> List<(Text, Amount)> {
-  books = Ledger.new(input.read_terms(terms_json), input.read_bookings(bookings_csv))
-  settlements = settle(books)
-  statements.for_clients(books.terms.clients, settlements)
+  books = Ledger.new(rebates.read_terms(terms_json), rebates.read_bookings(bookings_csv))
+  settlements = rebates.settle(books)
+  rebates.client_statements(books, settlements)
     .map(statement => (statement.client, statement.total(payout => payout.payment)))
 }
 ```
@@ -103,7 +100,7 @@ These hold for whatever `settle` returns, from any ledger that `Ledger.new` acce
 - No booking earns under two exclusive deals, or on a count-only channel. A publisher's exclusive
   deals together pay a client on no more than it spent there.
 
-**Statements**, as the values that `statements.for_clients` returns
+**Statements**, as the values that `client_statements` returns
 - Each of a ledger's clients has one, which holds only its own payouts.
 - Its totals are all that the settlements give that client, so a rebate that it leaves out gave the
   client no cash and no space.
@@ -126,4 +123,4 @@ These are only tested:
 
 These are checked at run time, and stop the program if they fail: that each sum fits, that no amount
 is negative, that the spending which earns is within the spending which counts, and that
-`for_clients` is given every client in the settlements.
+the ledger that `client_statements` is given lists every client in the settlements.

@@ -48,13 +48,9 @@ fn print_statements(books: Ledger, client: Text?) {
   )
 }
 
-fn print_reconciliation(books: Ledger) {
-  io.with_stdout(add => add(rebates.reconcile(books)))
-}
+fn print_reconciliation(books: Ledger) { io.with_stdout(add => add(rebates.reconcile(books))) }
 
-fn print_explanation(books: Ledger) {
-  io.with_stdout(add => rebates.explain(books, add))
-}
+fn print_explanation(books: Ledger) { io.with_stdout(add => rebates.explain(books, add)) }
 
 fn run(command: Command) {
   match command {

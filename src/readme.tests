@@ -1,14 +1,10 @@
 // Runs the sample in README.md.
-import ./input
-import ./ledger { Ledger }
-import ./money { Amount }
-import ./settlement { settle }
-import ./statements
+import rebates { Amount, Ledger }
 
 fn payments(terms_json: Str, bookings_csv: Str) -> List<(Text, Amount)> {
-  books = Ledger.new(input.read_terms(terms_json), input.read_bookings(bookings_csv))
-  settlements = settle(books)
-  statements.for_clients(books.terms.clients, settlements)
+  books = Ledger.new(rebates.read_terms(terms_json), rebates.read_bookings(bookings_csv))
+  settlements = rebates.settle(books)
+  rebates.client_statements(books, settlements)
     .map(statement => (statement.client, statement.total(payout => payout.payment)))
 }
 
