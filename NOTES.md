@@ -9,6 +9,8 @@ SPEC.md leaves these open. Each says what the program does today.
    listed that would pay at least a cent, in cash or space, if all the spending that counts earned.
    That needn't be the one with the best rate. So spending more can lower the total: a marginal deal
    that's barely past its threshold takes its bookings from a later deal, and may pay 0.00 on them.
+   With 5% marginal from 1,000,000 listed before a flat 3%, spending 1,000,000 earns 30,000.00, and
+   1,000,001 earns 0.05. The alternative is that the deal which pays more takes the booking.
 3. **May free space ever replace cash?** Only if the client's contract gives a percentage for it. The
    agency then keeps the replaced cash, as part of its permitted share.
 4. **Is a client that can't use free space owed cash for it?** No. It gets its full share of the
@@ -19,6 +21,21 @@ SPEC.md leaves these open. Each says what the program does today.
    publisher, in the channels that the bonus covers. A fall elsewhere doesn't matter.
 7. **May a statement show the clients' combined spending?** It does, so that a client can check its
    share. It names no other client, but if a deal has only two, each can work out the other's.
+8. **May an exclusive deal that pays only space take a booking from one that pays cash?** Yes, even
+   if no client can use the space and every contract requires cash. With 5% space listed before 3%
+   cash, 1,000,000 then earns nothing that anyone gets. Contracts only govern the cash that a deal
+   does pay. The alternative is that such a deal lets those bookings go on to the next.
+9. **Should space be placed so that as much as possible is used?** It isn't. A client that fills up
+   from one deal has no room for a later one that only it earned, though others could have taken its
+   part of the first. Nor is leftover space offered to a client that didn't earn it.
+10. **Must a bonus's baseline be as long as its period?** No. Against half a year's baseline, a
+    client whose yearly spending fell can get a bonus. The alternative is to refuse such terms.
+11. **Should more near misses in names be refused?** Booking ids `B1`, `b1` and `B1 ` are three
+    bookings, and all of them count. A channel with a typo or an invisible character is another
+    channel, which can miss its deal, or earn where it should only count. No report flags that if
+    any deal covers the booking. A list of channels in the terms would let it be refused.
+12. **Is an amount of `450.000` a mistake?** It's read as 450.00, since extra zeros are allowed. That
+    suits an export with four decimal places, and misreads one that marks thousands with a point.
 
 ## Rules that must always hold
 1. What clients are paid and what the agency keeps add up to each cash rebate, to the cent.
@@ -30,8 +47,8 @@ SPEC.md leaves these open. Each says what the program does today.
 6. I'm never given more free space than I can use, and none goes missing.
 7. No booking earns under two exclusive deals.
 8. My statement has all of my payouts, and nobody else's.
-9. A publisher is asked for what its tiers give, and never for more than was spent with it under a
-   deal, or than spending rose under a bonus.
+9. A publisher is asked for what its tiers give, and never for more cash, or more space, than was
+   spent with it under a deal, or than spending rose under a bonus.
 
 ## Other rules
 - Names are matched exactly. Two clients, publishers or channels whose names differ only in case or
@@ -40,6 +57,7 @@ SPEC.md leaves these open. Each says what the program does today.
   Its publisher needn't be listed.
 - Input is refused if its delivered bookings, times the most deals and bonuses that one publisher
   has, come to over 92,233,720,368,547,758.07, since a total might then not fit.
+- A bookings file that isn't UTF-8 counts as one that can't be read, so the exit code is 2.
 - A rebate is rounded once, to the nearest cent, with half a cent going up.
 - Shares are rounded down, and the spare cents go to the clients that lost the most by that. In a
   tie, they go to the client that's listed first.

@@ -47,7 +47,7 @@ publisher has a `name`, and may have `deals` and `growth_bonuses`.
 | `count_only_channels` | Channels that count toward thresholds, and don't earn |
 | `tiers` | Lowest first, each with a threshold `from`, and a `cash_percent` or `space_percent` or both |
 | `method` | `retroactive` pays the highest tier reached on all the spending that earns. `marginal` gives each band of the spending that counts its own rate, and pays the average on the spending that earns |
-| `overlap` | A booking earns under every `on_top` deal that covers it, but under only the first listed `exclusive` deal that pays. It counts toward them all |
+| `overlap` | A booking earns under every `on_top` deal that covers it, but under only the first listed `exclusive` deal that would pay a cent if all the spending that counts earned, even if a later one would pay more. It counts toward them all |
 
 A growth bonus has a `name`, a `period`, an earlier `baseline`, optional `channels`, and `tiers` whose
 threshold is `from_growth_percent`. The highest tier reached is paid on the net increase in combined
@@ -93,12 +93,13 @@ These hold for whatever `settle` returns, from any ledger that `Ledger.new` acce
   given and the space that's left over add up to the space that was earned, and some is only left
   over if every client that earned it ends up with all that it can use.
 
-**What never happens** ([src/promises.stet](src/promises.stet))
+**What never happens** (mostly in [src/promises.stet](src/promises.stet))
 - Adding, removing or changing canceled bookings changes no rebate's size, and none of the spending
   or increases that it's shared by. A client that canceled everything with a publisher gets nothing.
 - A client whose spending in a bonus's channels fell, or stayed the same, gets none of that bonus.
-- No booking earns under two exclusive deals, or on a count-only channel. A publisher's exclusive
-  deals together pay a client on no more than it spent there.
+- No booking earns under two exclusive deals, or under a deal that lists its channel as count-only,
+  though it may still earn under another deal or a bonus. A publisher's exclusive deals together pay
+  a client on no more than it spent there.
 
 **Statements**, as the values that `client_statements` returns
 - Each of a ledger's clients has one, which holds only its own payouts.
@@ -115,9 +116,10 @@ They start at a `Ledger` and end at those values, and they say nothing about a c
 These are only tested:
 - The printed reports, with their totals and their working, and what `explain` says of a booking.
   Every line of all three is compared with a separate model on random input, which has periods of
-  any length and amounts from a cent to near the limit. Spacing is checked against example/.
+  any length and amounts from a cent to near the limit. Each rebate is also worked out again from
+  its printed working. Spacing is checked against example/.
 - Who gets the spare cents, and the proportions in which space is given, against that model.
-- Reading the files, the command line and its exit codes.
+- Reading the files, the command line and its exit codes, and using the library from another project.
 - That valid input is accepted, and the other refusals, such as of a second spelling.
 - That no total overflows. Input that could make one do so is refused.
 

@@ -72,7 +72,8 @@ fn amounts_row(label: Str, amounts: [Amount]) -> List<Text> {
   row
 }
 
-// A mistyped publisher or channel, or a deal that was left out, shows up here.
+// A mistyped publisher or channel, or a deal that was left out, shows up here, but only if no other
+// deal or bonus covers the booking.
 fn uncovered_table(booked: [Booking], settlements: [Settlement]) -> Text {
   explainer = Explainer.new(settlements)
   var uncovered = Map<(Str, Str), Amount>()
