@@ -1,9 +1,8 @@
 # Notes
 
 ## Open questions for the owner
-SPEC.md leaves these open. Each says what the program does today.
+TICKET.md answers these. Each says what the program does until that answer is built.
 
-1. **Does spending that lands exactly on a threshold pass it?** Yes.
 2. **When deals overlap, which one pays?** Each deal says whether it's `exclusive` or paid `on_top`.
    A booking counts toward all that cover it, and earns under only one exclusive deal: the first
    listed that would pay at least a cent, in cash or space, if all the spending that counts earned.
@@ -11,37 +10,22 @@ SPEC.md leaves these open. Each says what the program does today.
    that's barely past its threshold takes its bookings from a later deal, and may pay 0.00 on them.
    With 5% marginal from 1,000,000 listed before a flat 3%, spending 1,000,000 earns 30,000.00, and
    1,000,001 earns 0.05. The alternative is that the deal which pays more takes the booking.
-3. **May free space ever replace cash?** Only if the client's contract gives a percentage for it. The
-   agency then keeps the replaced cash, as part of its permitted share.
-4. **Is a client that can't use free space owed cash for it?** No. It gets its full share of the
-   cash, and the space goes to the clients that can use it.
-5. **Is there a growth bonus if nothing was spent in the baseline period?** No. Growth from nothing
-   has no percentage, and the likeliest cause is that last year's bookings were left out.
-6. **Which spending has to have fallen for a client to get no growth bonus?** Its spending with that
-   publisher, in the channels that the bonus covers. A fall elsewhere doesn't matter.
-7. **May a statement show the clients' combined spending?** It does, so that a client can check its
-   share. It names no other client, but if a deal has only two, each can work out the other's.
 8. **May an exclusive deal that pays only space take a booking from one that pays cash?** Yes, even
    if no client can use the space and every contract requires cash. With 5% space listed before 3%
    cash, 1,000,000 then earns nothing that anyone gets. Contracts only govern the cash that a deal
    does pay. The alternative is that such a deal lets those bookings go on to the next.
-9. **Should space be placed so that as much as possible is used?** It isn't. A client that fills up
-   from one deal has no room for a later one that only it earned, though others could have taken its
-   part of the first. Nor is leftover space offered to a client that didn't earn it.
 10. **Must a bonus's baseline be as long as its period?** No. Against half a year's baseline, a
     client whose yearly spending fell can get a bonus. The alternative is to refuse such terms.
 11. **Should more near misses in names be refused?** Booking ids `B1`, `b1` and `B1 ` are three
     bookings, and all of them count. A channel with a typo or an invisible character is another
     channel, which can miss its deal, or earn where it should only count. No report flags that if
     any deal covers the booking. A list of channels in the terms would let it be refused.
-12. **Is an amount of `450.000` a mistake?** It's read as 450.00, since extra zeros are allowed. That
-    suits an export with four decimal places, and misreads one that marks thousands with a point.
 
 ## Rules that must always hold
 1. What clients are paid and what the agency keeps add up to each cash rebate, to the cent.
 2. The agency never keeps more than my contract permits.
 3. My share of a base rebate follows my spending, and my share of a growth bonus follows my increase.
-   If my spending fell, I get no growth bonus.
+   If my spending with that publisher fell, in the channels that the bonus covers, I get none of it.
 4. A canceled booking earns nothing, and helps nobody over a threshold.
 5. I'm never given free space in place of cash that my contract requires.
 6. I'm never given more free space than I can use, and none goes missing.
@@ -57,14 +41,25 @@ SPEC.md leaves these open. Each says what the program does today.
   Its publisher needn't be listed.
 - Input is refused if its delivered bookings, times the most deals and bonuses that one publisher
   has, come to over 92,233,720,368,547,758.07, since a total might then not fit.
+- An amount may have extra zeros after its two decimal places, so `450.000` is read as 450.00.
 - A bookings file that isn't UTF-8 counts as one that can't be read, so the exit code is 2.
+- Spending that lands exactly on a threshold passes it.
+- There's no growth bonus if nothing was spent in its baseline, since that growth has no percentage.
+- A fall in a client's spending with other publishers, or in channels that a bonus doesn't cover,
+  doesn't affect its share of that bonus.
 - A rebate is rounded once, to the nearest cent, with half a cent going up.
 - Shares are rounded down, and the spare cents go to the clients that lost the most by that. In a
   tie, they go to the client that's listed first.
+- Free space replaces cash only if the client's contract gives a percentage for that. The agency
+  keeps the replaced cash, as part of its permitted share.
+- A client that can't use free space isn't owed cash for it. It gets its full share of the cash.
 - Free space goes only to clients that earned some of that rebate, in the same proportions as the
   cash. What one has no room for goes to the others. It replaces cash only within the same rebate.
 - A client's room for space is used up by a publisher's deals in their listed order, and then by its
-  bonuses. Space isn't moved afterward to make more of it fit.
+  bonuses. Space isn't moved afterward to make more of it fit, and what's left over isn't offered to
+  a client that didn't earn it.
+- A statement shows the clients' combined spending, so that a client can check its share. It names
+  no other client, but if a deal has only two, each can work out the other's spending.
 - A statement leaves out the rebates in which its client had no spending.
 - `explain` tells a deal that missed its first threshold from one that reached a tier but wouldn't
   pay a cent, as at a rate of 0%, or exactly on a marginal deal's first threshold.

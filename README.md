@@ -25,6 +25,9 @@ rounding.
 All amounts are in one currency, have at most two decimal places, and can't be negative. Free space
 is measured by its value. Percentages have up to four decimal places.
 
+**A point is always a decimal point,** so `450.000` means 450.00, and not 450,000. Check that your
+export doesn't mark thousands with one.
+
 **[Bookings](example/bookings.csv)** are CSV, with the columns `id`, `client`, `publisher`,
 `channel`, `date`, `amount` and `status`, which is `delivered` or `canceled`. Include the baseline
 period's bookings if there's a growth bonus. Write a partly canceled booking as two rows.
