@@ -30,6 +30,22 @@ test "a deal with no bookings pays nothing" {
   expect rebates.size == 1 and payments(rebates[0]).is_empty()
 }
 
+fn cash_by_deal(take all_deals: List<Deal>, spent: Amount) -> List<Amount> {
+  books = Ledger.new(terms([client("Ann")], all_deals), [booking("Ann", spent)])
+  settle(books)[0].rebates.map(rebate => rebate.distribution().payouts[0].payment)
+}
+
+test "a marginal deal that's barely past its threshold leaves the booking to a better one" {
+  stretch = Deal { ..deal(1_000_000, 5), method: :marginal }
+  expect cash_by_deal([stretch, deal(0, 3)], 1_000_000) == [0, 30_000]
+  expect cash_by_deal([stretch, deal(0, 3)], 1_000_001) == [0, 30_000.03]
+}
+
+test "no amount of space beats a better cash rate" {
+  airtime = Deal { ..deal(0, 0), tiers: [Tier { from: 0, space_percent: each(5, 100) }] }
+  expect cash_by_deal([airtime, deal(0, 3)], 1_000_000) == [0, 30_000]
+}
+
 // See question 2 in NOTES.md.
 test "an exclusive deal that would pay a cent takes its bookings, even if their part rounds to 0" {
   first = Deal { ..deal(1000, 1), method: :marginal, count_only_channels: ["barter"] }
