@@ -8,7 +8,7 @@ import ./deals { Deal }
 import ./growth { Bonus, bonus_owed }
 import ./ledger { Publisher }
 import ./settlement { Rebate, Settlement }
-import ./tiers { Form, owed }
+import ./tiers { Form, Rate, overall_rate, owed }
 
 pub spec fn delivered_by(publisher: Str, booked: [Booking]) -> [Booking] {
   booked
@@ -47,6 +47,10 @@ pub spec fn would_pay_on(deal: Deal, live: [Booking], booking: Booking) -> Bool 
   counts(deal, booking) and not deal.count_only_channels.has(booking.channel) and pays(deal, live)
 }
 
+pub spec fn rate(deal: Deal, live: [Booking], form: Form) -> Rate {
+  overall_rate(deal.tiers, deal.method, form, counted(deal, live))
+}
+
 // `earlier` is the deals that the publisher lists before this one.
 pub spec fn earns(deal: Deal, earlier: [Deal], live: [Booking], booking: Booking) -> Bool {
   is_taken =
@@ -66,6 +70,22 @@ pub proof fn no_booking_earns_twice(
 
   claim not earns(all_deals[first], all_deals[..first], live, booking)
     or not earns(all_deals[second], all_deals[..second], live, booking)
+}
+
+pub proof fn no_better_cash_rate_is_passed_over(
+  all_deals: [Deal],
+  at: Size,
+  live: [Booking],
+  booking: Booking,
+) {
+  require at < all_deals.size, all_deals[at].overlap is :exclusive
+  require earns(all_deals[at], all_deals[..at], live, booking)
+
+  claim every other in all_deals {
+    if other.overlap is :exclusive and would_pay_on(other, live, booking) {
+      not rate(other, live, :cash).is_above(rate(all_deals[at], live, :cash))
+    }
+  }
 }
 
 pub spec fn deal_size(deal: Deal, earlier: [Deal], live: [Booking], form: Form) -> Int {

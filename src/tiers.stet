@@ -37,6 +37,18 @@ pub spec fn owed(tiers: [Tier], method: Method, form: Form, counted: Int, earnin
   nearest(full_rebate(tiers, method, form, counted) * earning, counted * 1_000_000)
 }
 
+// What a deal would pay if all the spending that counts earned, over that spending. It's a fraction,
+// so that rates can be compared before any rounding.
+pub spec data Rate { rebate: Int, counted: Int }
+
+pub spec fn overall_rate(tiers: [Tier], method: Method, form: Form, counted: Int) -> Rate {
+  Rate { rebate: full_rebate(tiers, method, form, counted), counted }
+}
+
+pub spec fn Rate.is_above(self, other: Rate) -> Bool {
+  @rebate * other.counted > other.rebate * @counted
+}
+
 fn Tier.rate(self, form: Form) -> Percent {
   if form is :cash { @cash_percent } else { @space_percent }
 }
