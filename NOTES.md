@@ -3,17 +3,6 @@
 ## Open questions for the owner
 TICKET.md answers these. Each says what the program does until that answer is built.
 
-2. **When deals overlap, which one pays?** Each deal says whether it's `exclusive` or paid `on_top`.
-   A booking counts toward all that cover it, and earns under only one exclusive deal: the first
-   listed that would pay at least a cent, in cash or space, if all the spending that counts earned.
-   That needn't be the one with the best rate. So spending more can lower the total: a marginal deal
-   that's barely past its threshold takes its bookings from a later deal, and may pay 0.00 on them.
-   With 5% marginal from 1,000,000 listed before a flat 3%, spending 1,000,000 earns 30,000.00, and
-   1,000,001 earns 0.05. The alternative is that the deal which pays more takes the booking.
-8. **May an exclusive deal that pays only space take a booking from one that pays cash?** Yes, even
-   if no client can use the space and every contract requires cash. With 5% space listed before 3%
-   cash, 1,000,000 then earns nothing that anyone gets. Contracts only govern the cash that a deal
-   does pay. The alternative is that such a deal lets those bookings go on to the next.
 10. **Must a bonus's baseline be as long as its period?** No. Against half a year's baseline, a
     client whose yearly spending fell can get a bonus. The alternative is to refuse such terms.
 11. **Should more near misses in names be refused?** Booking ids `B1`, `b1` and `B1 ` are three
@@ -29,10 +18,15 @@ TICKET.md answers these. Each says what the program does until that answer is bu
 4. A canceled booking earns nothing, and helps nobody over a threshold.
 5. I'm never given free space in place of cash that my contract requires.
 6. I'm never given more free space than I can use, and none goes missing.
-7. No booking earns under two exclusive deals.
+7. No booking earns under two exclusive deals, or under one when another would pay a better cash
+   rate on it.
 8. My statement has all of my payouts, and nobody else's.
 9. A publisher is asked for what its tiers give, and never for more cash, or more space, than was
    spent with it under a deal, or than spending rose under a bonus.
+10. The order in which deals are listed never changes the cash that a publisher owes, apart from
+    rounding.
+11. If no deal's cash rate falls from one tier to the next, more spending never lowers the cash that
+    a publisher's deals pay together, apart from rounding.
 
 ## Other rules
 - Names are matched exactly. Two clients, publishers or channels whose names differ only in case or
@@ -44,6 +38,8 @@ TICKET.md answers these. Each says what the program does until that answer is bu
 - An amount may have extra zeros after its two decimal places, so `450.000` is read as 450.00.
 - A bookings file that isn't UTF-8 counts as one that can't be read, so the exit code is 2.
 - Spending that lands exactly on a threshold passes it.
+- An exclusive deal that would pay a cent on all the spending that counts can take a booking, even
+  if that booking's part rounds to 0.00. One that wouldn't takes none, whatever its rate.
 - There's no growth bonus if nothing was spent in its baseline, since that growth has no percentage.
 - A fall in a client's spending with other publishers, or in channels that a bonus doesn't cover,
   doesn't affect its share of that bonus.

@@ -50,7 +50,16 @@ publisher has a `name`, and may have `deals` and `growth_bonuses`.
 | `count_only_channels` | Channels that count toward thresholds, and don't earn |
 | `tiers` | Lowest first, each with a threshold `from`, and a `cash_percent` or `space_percent` or both |
 | `method` | `retroactive` pays the highest tier reached on all the spending that earns. `marginal` gives each band of the spending that counts its own rate, and pays the average on the spending that earns |
-| `overlap` | A booking earns under every `on_top` deal that covers it, but under only the first listed `exclusive` deal that would pay a cent if all the spending that counts earned, even if a later one would pay more. It counts toward them all |
+| `overlap` | A booking earns under every `on_top` deal that covers it, but under only the best `exclusive` one. It counts toward them all |
+
+The best exclusive deal for a booking is the one with the highest cash rate, among those that cover
+it, don't list its channel as count-only, and would pay a cent, in cash or space, if all the spending
+that counts earned. A tie goes to the highest space rate, and then to the first listed. A deal's rate
+is what it would pay if all the spending that counts earned, divided by that spending, before any
+rounding. So no amount of space beats a better cash rate.
+
+**Where a contract reserves a channel for one deal,** the others must list that channel as
+count-only or leave it out. Listing the deal first doesn't reserve it.
 
 A growth bonus has a `name`, a `period`, an earlier `baseline`, optional `channels`, and `tiers` whose
 threshold is `from_growth_percent`. The highest tier reached is paid on the net increase in combined
@@ -103,6 +112,8 @@ These hold for whatever `settle` returns, from any ledger that `Ledger.new` acce
 - No booking earns under two exclusive deals, or under a deal that lists its channel as count-only,
   though it may still earn under another deal or a bonus. A publisher's exclusive deals together pay
   a client on no more than it spent there.
+- No booking earns under an exclusive deal when another would pay a better cash rate on it. A booking
+  that loses one exclusive deal does earn under another.
 
 **Statements**, as the values that `client_statements` returns
 - Each of a ledger's clients has one, which holds only its own payouts.
@@ -121,6 +132,9 @@ These are only tested:
   Every line of all three is compared with a separate model on random input, which has periods of
   any length and amounts from a cent to near the limit. Each rebate is also worked out again from
   its printed working. Spacing is checked against example/.
+- That a publisher's deals together pay the same cash in any order, and no less on more spending if
+  no cash rate falls from one tier to the next. Both are tried on random input, to within a cent for
+  each deal.
 - Who gets the spare cents, and the proportions in which space is given, against that model.
 - Reading the files, the command line and its exit codes, and using the library from another project.
 - That valid input is accepted, and the other refusals, such as of a second spelling.

@@ -3,13 +3,13 @@ B01,Alder Foods,Northcast,300000.00,TV growth,in the growth baseline
 B02,Birch Bank,Northcast,200000.00,TV growth,in the growth baseline
 B03,Cedar Motors,Northcast,300000.00,TV growth,in the growth baseline
 B04,Alder Foods,Northcast,450000.00,TV volume,counts and earns
-B04,Alder Foods,Northcast,450000.00,All media,counts only: it earns under an earlier exclusive deal
+B04,Alder Foods,Northcast,450000.00,All media,counts only: it earns under another exclusive deal
 B04,Alder Foods,Northcast,450000.00,TV growth,in the growth period
 B05,Birch Bank,Northcast,275000.00,TV volume,counts and earns
-B05,Birch Bank,Northcast,275000.00,All media,counts only: it earns under an earlier exclusive deal
+B05,Birch Bank,Northcast,275000.00,All media,counts only: it earns under another exclusive deal
 B05,Birch Bank,Northcast,275000.00,TV growth,in the growth period
 B06,Cedar Motors,Northcast,200000.00,TV volume,counts and earns
-B06,Cedar Motors,Northcast,200000.00,All media,counts only: it earns under an earlier exclusive deal
+B06,Cedar Motors,Northcast,200000.00,All media,counts only: it earns under another exclusive deal
 B06,Cedar Motors,Northcast,200000.00,TV growth,in the growth period
 B07,Cedar Motors,Northcast,150000.00,,canceled
 B08,Birch Bank,Northcast,75000.00,TV volume,counts only: its channel doesn't earn

@@ -1,13 +1,16 @@
 // Tiered deals: which spending counts toward a threshold, and which earns money.
+part proofs/deals
+
+import big { Integer }
 import ./bookings { Account, Booking, Channels, Period }
 import ./clients { Name }
 import ./money { Amount }
 import ./payouts { Distribution, Stake, distribute }
 import ./rules { cents_if }
-import ./tiers { Method, Reward, Tiers, owed }
+import ./tiers { Form, Method, Rate, Reward, Tiers, overall_rate, owed, unrounded_rebate }
 
 pub type Overlap =
-  | exclusive  // It doesn't pay on a booking that earns under an earlier exclusive deal.
+  | exclusive  // It doesn't pay on a booking that earns under another exclusive deal.
   | on_top     // It pays whatever else a booking earns.
 
 pub data Deal {
@@ -31,6 +34,7 @@ fn Deal.may_pay_on(self, booking: Booking) -> Bool {
 
 // How far the clients' combined spending got in a deal. No other deal affects that.
 pub data Standing { deal: Deal, counted: Amount, is_paying: Bool }
+  where counted > 0 or not is_paying
 
 pub spec fn counted_in(deal: Deal, account: Account) -> Int {
   account.bookings.sum(booking => {
@@ -54,8 +58,77 @@ pub fn standing(deal: Deal, accounts: [Account]) -> Standing {
   Standing { deal, counted, is_paying }
 }
 
-fn Standing.takes_exclusively(self, booking: Booking) -> Bool {
-  @is_paying and @deal.overlap is :exclusive and @deal.may_pay_on(booking)
+// Only these deals can take a booking from each other.
+fn Standing.is_contender(self) -> Bool { @is_paying and @deal.overlap is :exclusive }
+
+spec fn Standing.rate(self, form: Form) -> Rate {
+  overall_rate(@deal.tiers, @deal.method, form, @counted.units)
+}
+
+// Returns -1, 0 or 1, as this deal's rate is below, equal to or above the other's. The products may
+// not fit in an i128.
+fn Standing.compare_rate(self, other: Standing, form: Form) -> Int {
+  claim (result > 0) == @rate(form).is_above(other.rate(form))
+  claim (result < 0) == other.rate(form).is_above(@rate(form))
+
+  own = Integer.from_i128(unrounded_rebate(@deal.tiers, @deal.method, form, @counted))
+  theirs =
+    Integer.from_i128(unrounded_rebate(other.deal.tiers, other.deal.method, form, other.counted))
+  own.mul_int(other.counted.units).compare(theirs.mul_int(@counted.units))
+}
+
+spec fn outranks(standings: [Standing], one: Int, other: Int) -> Bool {
+  first = standings.get(one) else return false
+  second = standings.get(other) else return false
+  if first.rate(:cash).is_above(second.rate(:cash)) { return true }
+  if second.rate(:cash).is_above(first.rate(:cash)) { return false }
+  if first.rate(:space).is_above(second.rate(:space)) { return true }
+  if second.rate(:space).is_above(first.rate(:space)) { return false }
+  one < other
+}
+
+fn comes_first(standings: [Standing], one: Size, other: Size) -> Bool {
+  require one < standings.size, other < standings.size
+
+  claim result == outranks(standings, one, other)
+
+  cash = standings[one].compare_rate(standings[other], :cash)
+  if cash != 0 { return cash > 0 }
+  space = standings[one].compare_rate(standings[other], :space)
+  if space != 0 { space > 0 } else { one < other }
+}
+
+pub spec fn is_ranking(ranking: [Size], standings: [Standing]) -> Bool {
+  every at in ranking { at < standings.size and standings[at].is_contender() }
+    and every at, found in standings { ranking.has(at) or not found.is_contender() }
+    and ranking.sorted((one, other) => outranks(standings, one, other))
+}
+
+// Returns the positions of the contenders, best first: by cash rate, then by space rate, and then
+// as they're listed. Rates are compared here, so that it needn't be done for each booking.
+pub fn rank(standings: [Standing]) -> List<Size> {
+  claim is_ranking(result, standings)
+
+  var ranking = List<Size>()
+  for at, found in standings {
+    invariant every earlier in ranking { earlier < at and standings[earlier].is_contender() }
+    invariant every earlier in 0..at {
+      ranking.has(earlier) or not standings[earlier].is_contender()
+    }
+
+    if found.is_contender() { ranking.push(at) }
+  }
+
+  proof contenders_can_be_sorted(standings, ranking)
+  prove every one in ranking {
+    every other in ranking {
+      comes_first(standings, one, other) == outranks(standings, one, other)
+    }
+  }
+
+  prove is_strict_weak_order(ranking, (one, other) => comes_first(standings, one, other))
+  ranking.sort_with((one, other) => comes_first(standings, one, other))
+  ranking
 }
 
 // What a booking does in one deal. In every case but the first, it counts toward the thresholds.
@@ -64,31 +137,38 @@ pub type Role =
   | count_only_channel
   | below_threshold
   | pays_nothing     // The deal reached a tier, and still wouldn't pay a cent.
-  | earns_elsewhere  // An earlier exclusive deal pays on it.
+  | earns_elsewhere  // Another exclusive deal pays on it.
   | earns
 
 pub spec fn Standing.would_pay_on(self, booking: Booking) -> Bool {
   @is_paying and rules.counts(@deal, booking) and not @deal.count_only_channels.has(booking.channel)
 }
 
-spec fn is_taken_by(earlier: [Standing], booking: Booking) -> Bool {
-  earlier.any(other => other.deal.overlap is :exclusive and other.would_pay_on(booking))
+spec fn is_taken_from(standings: [Standing], at: Int, booking: Booking) -> Bool {
+  any position, other in standings {
+    other.deal.overlap is :exclusive
+      and other.would_pay_on(booking)
+      and outranks(standings, position, at)
+  }
 }
 
-pub spec fn is_earning(own: Standing, earlier: [Standing], booking: Booking) -> Bool {
+pub spec fn is_earning(standings: [Standing], at: Int, booking: Booking) -> Bool {
+  own = standings.get(at) else return false
   booking.status is :delivered
     and own.would_pay_on(booking)
-    and (own.deal.overlap is :on_top or not is_taken_by(earlier, booking))
+    and (own.deal.overlap is :on_top or not is_taken_from(standings, at, booking))
 }
 
 // Returns the booking's role in the deal at position `at`, among all of its publisher's deals.
-pub fn role(standings: [Standing], at: Size, booking: Booking) -> Role {
+pub fn role(standings: [Standing], ranking: [Size], at: Size, booking: Booking) -> Role {
   require at < standings.size
 
   claim if booking.status is :canceled { result is :not_covered }
   claim (result is not :not_covered) == standings[at].deal.counts(booking)
   claim if standings[at].deal.count_only_channels.has(booking.channel) { result is not :earns }
-  claim (result is :earns) == is_earning(standings[at], standings[..at], booking)
+  claim if is_ranking(ranking, standings) {
+    (result is :earns) == is_earning(standings, at, booking)
+  }
 
   // Each reason that's given for not earning is true.
   spec own = standings[at]
@@ -98,7 +178,15 @@ pub fn role(standings: [Standing], at: Size, booking: Booking) -> Role {
     :count_only_channel => own.deal.count_only_channels.has(booking.channel)
     :below_threshold => not has_reached_a_tier
     :pays_nothing => has_reached_a_tier and not own.is_paying
-    :earns_elsewhere => own.deal.overlap is :exclusive and is_taken_by(standings[..at], booking)
+    :earns_elsewhere => own.deal.overlap is :exclusive
+  }
+
+  claim if result is :earns_elsewhere and is_ranking(ranking, standings) {
+    any position, other in standings {
+      position != at
+        and other.deal.overlap is :exclusive
+        and is_earning(standings, position, booking)
+    }
   }
 
   Standing { deal, counted, is_paying } = standings[at]
@@ -110,21 +198,22 @@ pub fn role(standings: [Standing], at: Size, booking: Booking) -> Role {
 
   if deal.overlap is :on_top { return :earns }
 
-  is_taken = standings[..at].any(earlier => earlier.takes_exclusively(booking))
-  if is_taken { :earns_elsewhere } else { :earns }
+  best = ranking.first_where(other => standings[other].deal.may_pay_on(booking))
+  if best == at { :earns } else { :earns_elsewhere }
 }
 
 pub proof fn no_booking_earns_under_two_exclusive_deals(
   standings: [Standing],
+  ranking: [Size],
   first: Size,
   second: Size,
   booking: Booking,
 ) {
-  require first < second < standings.size
+  require first < second < standings.size, is_ranking(ranking, standings)
   require standings[first].deal.overlap is :exclusive, standings[second].deal.overlap is :exclusive
 
-  claim role(standings, first, booking) is not :earns
-    or role(standings, second, booking) is not :earns
+  claim role(standings, ranking, first, booking) is not :earns
+    or role(standings, ranking, second, booking) is not :earns
 }
 
 pub type BaseRebate {
@@ -138,36 +227,38 @@ pub type BaseRebate {
   // Spending only earns if it counts.
   claim every i, payout in @distribution.payouts { payout.stake.basis <= @counted_by_client[i] }
 
-pub spec fn earning_in(own: Standing, earlier: [Standing], account: Account) -> Int {
-  account.bookings.sum(booking => cents_if(is_earning(own, earlier, booking), booking))
+pub spec fn earning_in(standings: [Standing], at: Int, account: Account) -> Int {
+  account.bookings.sum(booking => cents_if(is_earning(standings, at, booking), booking))
 }
 
-pub spec fn BaseRebate.is_for(self, earlier: [Standing], accounts: [Account]) -> Bool {
+pub spec fn BaseRebate.is_for(self, standings: [Standing], at: Int, accounts: [Account]) -> Bool {
   Standing { deal, counted, .. } = @standing
   earned = @distribution.earned
   paid = @distribution.payouts
-  @earning.units == accounts.sum(account => earning_in(@standing, earlier, account))
+  @earning.units == accounts.sum(account => earning_in(standings, at, account))
     and earned.cash.units == owed(deal.tiers, deal.method, :cash, counted.units, @earning.units)
     and earned.space.units == owed(deal.tiers, deal.method, :space, counted.units, @earning.units)
     and paid.size == accounts.size
     and every i, account in accounts {
       paid[i].stake.client == account.client
         and paid[i].stake.contract == account.contract
-        and paid[i].stake.basis.units == earning_in(@standing, earlier, account)
+        and paid[i].stake.basis.units == earning_in(standings, at, account)
     }
 }
 
 // Works out the rebate of the deal at position `at`, and shares it by the spending that earned it.
 pub fn base_rebate(
   standings: [Standing],
+  ranking: [Size],
   at: Size,
   accounts: [Account],
   room: [Amount],
 ) -> BaseRebate {
   require at < standings.size, room.size == accounts.size
+  proved require is_ranking(ranking, standings)
 
   spec paid = result.distribution.payouts
-  claim result.standing == standings[at] and result.is_for(standings[..at], accounts)
+  claim result.standing == standings[at] and result.is_for(standings, at, accounts)
   claim every i, payout in paid { payout.space <= room[i] }
   claim result.distribution.wastes_no_space(room)
 
@@ -182,16 +273,13 @@ pub fn base_rebate(
   stakes = accounts.map(account => Stake {
     client: account.client,
     contract: account.contract,
-    basis: account.spending(booking => role(standings, at, booking) is :earns),
+    basis: account.spending(booking => role(standings, ranking, at, booking) is :earns),
   })
 
   earning: Amount = stakes.sum(stake => stake.basis)
-  prove every i, account in accounts {
-    stakes[i].basis.units == earning_in(standings[at], standings[..at], account)
-  }
+  prove every i, account in accounts { stakes[i].basis.units == earning_in(standings, at, account) }
 
-  prove earning.units
-    == accounts.sum(account => earning_in(standings[at], standings[..at], account))
+  prove earning.units == accounts.sum(account => earning_in(standings, at, account))
   earned = tiers.reward(deal.tiers, deal.method, counted, earning)
   BaseRebate {
     standing: standings[at],

@@ -1,9 +1,11 @@
+import ./money { Money, Percent }
 import ./samples { account, booking, canceled, deal }
+import ./tiers { Tier }
 
 // Returns the roles of the first booking.
 fn roles(all_deals: [Deal], take booked: List<Booking>) -> List<Role> {
   standings = all_deals.map(one => standing(one, [account(booked)]))
-  List.filled_by(standings.size, at => role(standings, at, booked[0]))
+  List.filled_by(standings.size, at => role(standings, rank(standings), at, booked[0]))
 }
 
 test "a period includes its first and last days" {
@@ -27,7 +29,7 @@ test "a count-only channel helps reach a threshold, and an unlisted one doesn't"
   expect roles([tv], [booking("Ann", 100, "radio")]) == [:not_covered]
 }
 
-test "the first exclusive deal that pays takes the booking, and others pay on top" {
+test "the best exclusive deal that pays takes the booking, and others pay on top" {
   overlapping = [
     deal(500, 9),
     deal(0, 0),
@@ -37,7 +39,36 @@ test "the first exclusive deal that pays takes the booking, and others pay on to
     deal(40, 4, :on_top),
   ]
   expect roles(overlapping, [booking("Ann", 100)])
-    == [:below_threshold, :pays_nothing, :earns, :earns, :earns_elsewhere, :earns]
+    == [:below_threshold, :pays_nothing, :earns, :earns_elsewhere, :earns, :earns]
+}
+
+fn flat(cash_percent: Percent, space_percent: Percent) -> Deal {
+  Deal { ..deal(0, 0), tiers: [Tier { from: 0, cash_percent, space_percent }] }
+}
+
+test "a tie in cash goes to the most space, and then to the first listed" {
+  expect roles([flat(2, 0), flat(1.9999, 100), flat(2, 1), flat(2, 1)], [booking("Ann", 100)])
+    == [:earns_elsewhere, :earns_elsewhere, :earns, :earns_elsewhere]
+}
+
+test "rates are compared before rounding, however large the spending" {
+  // At exactly `spent`, the marginal deal's rate is 3% too.
+  spent: Amount = each(2_500_000, 90_000_000_000_000_000)
+  stretch = Deal { ..deal(Money.units(spent.units / 5 * 2), 5), method: :marginal }
+  expect roles([stretch, deal(0, 3)], [booking("Ann", spent - 0.01)]) == [:earns_elsewhere, :earns]
+  expect roles([stretch, deal(0, 3)], [booking("Ann", spent)]) == [:earns, :earns_elsewhere]
+  expect roles([deal(0, 3), stretch], [booking("Ann", spent)]) == [:earns, :earns_elsewhere]
+  expect roles([deal(0, 3), stretch], [booking("Ann", spent + 0.01)]) == [:earns_elsewhere, :earns]
+}
+
+test "the better rate wins, even if the other deal would pay more in all" {
+  tv = Deal { ..deal(0, 3), channels: ["tv"] }
+  expect roles([deal(0, 2), tv], [booking("Ann", 100), booking("Ann", 9000, "radio")])
+    == [:earns_elsewhere, :earns]
+}
+
+test "a deal that wouldn't pay a cent takes nothing, whatever its rate" {
+  expect roles([flat(0.4, 0), flat(0, 5)], [booking("Ann", 1)]) == [:pays_nothing, :earns]
 }
 
 test "a booking that only counts in one exclusive deal can earn in the next" {
@@ -53,7 +84,7 @@ test "a base rebate is shared by the spending that earned it" {
     account([booking("Cy", 400, "barter")]),
   ]
 
-  rebate = base_rebate([standing(tv, accounts)], 0, accounts, [0, 0, 0])
+  rebate = base_rebate([standing(tv, accounts)], [0], 0, accounts, [0, 0, 0])
   expect rebate.counted_by_client == [300, 300, 400]
   expect rebate.earning == 400 and rebate.distribution.earned.cash == 40
   expect rebate.distribution.payouts.map(payout => payout.payment) == [30, 10, 0]

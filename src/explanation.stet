@@ -22,7 +22,7 @@ pub fn Explainer.treatments(self, booking: Booking) -> List<Treatment> {
   var found = List<Treatment>()
   for at, rebate in settled.rebates {
     description = match rebate {
-      :base(_) => describe(role(settled.standings, at, booking))
+      :base(_) => describe(role(settled.standings, settled.ranking, at, booking))
       :growth(grown) => describe_growth(grown.bonus, booking)
     }
 
@@ -37,7 +37,7 @@ table describe(booking_role: Role) -> Str? {
   :count_only_channel => "counts only: its channel doesn't earn"
   :below_threshold    => "counts only: the deal's threshold wasn't passed"
   :pays_nothing       => "counts only: the deal reached a tier but pays nothing"
-  :earns_elsewhere    => "counts only: it earns under an earlier exclusive deal"
+  :earns_elsewhere    => "counts only: it earns under another exclusive deal"
   :earns              => "counts and earns"
 }
 

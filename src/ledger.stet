@@ -6,7 +6,7 @@ import ./clients { Client, Name }
 import ./deals { Deal }
 import ./growth { Bonus }
 
-// The order of the deals decides which exclusive one pays on a booking.
+// If exclusive deals have the same rates, the first listed pays on a booking.
 pub data Publisher { name: Name, deals: List<Deal> = [], growth_bonuses: List<Bonus> = [] }
 
 pub data Terms { clients: List<Client>, publishers: List<Publisher> }

@@ -129,23 +129,61 @@ fn model_rows(agreed: Terms, booked: [Booking]) -> List<Row> {
   rows
 }
 
+// What a deal would pay on if it were the only one. Cash and space are for all that counts, in
+// millionths of a cent.
+data Offer { source: DealSource, cash: i128, space: i128 }
+
+fn offer(deal: Deal, live: [Booking]) -> Offer {
+  counting =
+    within(live, deal.period, deal.channels.map(listed => listed + deal.count_only_channels))
+  counted = total(counting)
+  cash = on_everything(deal, counted, deal.tiers.map(tier => tier.cash_percent.units))
+  space = on_everything(deal, counted, deal.tiers.map(tier => tier.space_percent.units))
+  pays = rounded(max(cash, space), 1, 1) > 0
+  var earning = within(live, deal.period, deal.channels)
+  earning.retain(one => pays and not deal.count_only_channels.has(one.channel))
+  Offer { source: DealSource { deal, counted: counting, earning, pays }, cash, space }
+}
+
+// Returns the whole part of a rate, and its first 126 binary places. Two fractions with
+// denominators under 2^63 can't agree that far and still differ.
+fn expansion(numerator: i128, denominator: Int) -> List<i128> {
+  var digits = List<i128>(), rest = numerator
+  for _ in 0..3 {
+    digits.push(rest / denominator)
+    rest = (rest % denominator) * (i128(1) << 63)
+  }
+
+  digits
+}
+
+// Returns the name of the exclusive deal that the booking earns under.
+fn best_offer(offers: [Offer], one: Booking) -> Text? {
+  var best: Text? = none, highest = List<i128>()
+  for Offer { source, cash, space } in offers {
+    if source.deal.overlap is :on_top or not source.earning.has(one) { continue }
+    rates = expansion(cash, total(source.counted)) + expansion(space, total(source.counted))
+    if rates > highest {
+      best = source.deal.name
+      highest = rates
+    }
+  }
+
+  best
+}
+
 fn deal_pools(all_deals: [Deal], all_clients: [Client], live: [Booking]) -> List<Pool> {
-  var pools = List<Pool>(), taken = Set<Text>()
-  for deal in all_deals {
-    counting =
-      within(live, deal.period, deal.channels.map(listed => listed + deal.count_only_channels))
-    counted = total(counting)
-    cash = on_everything(deal, counted, deal.tiers.map(tier => tier.cash_percent.units))
-    space = on_everything(deal, counted, deal.tiers.map(tier => tier.space_percent.units))
-    pays = rounded(max(cash, space), 1, 1) > 0
-    var earning = within(live, deal.period, deal.channels)
-    earning.retain(one => pays and not deal.count_only_channels.has(one.channel))
-    if deal.overlap is :exclusive { earning.retain(one => taken.add(one.id)) }
+  offers = all_deals.map(deal => offer(deal, live))
+  var pools = List<Pool>()
+  for Offer { source, cash, space } in offers {
+    deal = source.deal
+    earning =
+      source.earning.filter(one => deal.overlap is :on_top or best_offer(offers, one) == deal.name)
     pools.push(Pool {
       name: deal.name,
-      source: :deal(DealSource { deal, counted: counting, earning, pays }),
-      cash: rounded(cash, total(earning), counted),
-      space: rounded(space, total(earning), counted),
+      source: :deal(DealSource { ..source, earning }),
+      cash: rounded(cash, total(earning), total(source.counted)),
+      space: rounded(space, total(earning), total(source.counted)),
       weights: by_client(all_clients, earning),
     })
   }

@@ -244,5 +244,5 @@ fn reason(booking: Booking, source: DealSource) -> Str {
   }
 
   if not source.pays { return "the deal reached a tier but pays nothing" }
-  "it earns under an earlier exclusive deal"
+  "it earns under another exclusive deal"
 }

@@ -51,10 +51,30 @@ pub spec fn rate(deal: Deal, live: [Booking], form: Form) -> Rate {
   overall_rate(deal.tiers, deal.method, form, counted(deal, live))
 }
 
-// `earlier` is the deals that the publisher lists before this one.
-pub spec fn earns(deal: Deal, earlier: [Deal], live: [Booking], booking: Booking) -> Bool {
-  is_taken =
-    earlier.any(other => other.overlap is :exclusive and would_pay_on(other, live, booking))
+pub spec fn competes_for(deal: Deal, live: [Booking], booking: Booking) -> Bool {
+  deal.overlap is :exclusive and would_pay_on(deal, live, booking)
+}
+
+// Space only decides between deals whose cash rates are equal.
+pub spec fn is_better(deal: Deal, other: Deal, live: [Booking]) -> Bool {
+  rate(deal, live, :cash).is_above(rate(other, live, :cash))
+    or (not rate(other, live, :cash).is_above(rate(deal, live, :cash))
+      and rate(deal, live, :space).is_above(rate(other, live, :space)))
+}
+
+// `one` and `other` are positions among all of the publisher's deals. The first listed wins a tie.
+pub spec fn beats(all_deals: [Deal], one: Int, other: Int, live: [Booking]) -> Bool {
+  deal = all_deals.get(one) else return false
+  rival = all_deals.get(other) else return false
+  is_better(deal, rival, live) or (one < other and not is_better(rival, deal, live))
+}
+
+pub spec fn earns(all_deals: [Deal], at: Int, live: [Booking], booking: Booking) -> Bool {
+  deal = all_deals.get(at) else return false
+  is_taken = any position, other in all_deals {
+    competes_for(other, live, booking) and beats(all_deals, position, at, live)
+  }
+
   would_pay_on(deal, live, booking) and (deal.overlap is :on_top or not is_taken)
 }
 
@@ -68,8 +88,7 @@ pub proof fn no_booking_earns_twice(
   require first < second < all_deals.size
   require all_deals[first].overlap is :exclusive, all_deals[second].overlap is :exclusive
 
-  claim not earns(all_deals[first], all_deals[..first], live, booking)
-    or not earns(all_deals[second], all_deals[..second], live, booking)
+  claim not earns(all_deals, first, live, booking) or not earns(all_deals, second, live, booking)
 }
 
 pub proof fn no_better_cash_rate_is_passed_over(
@@ -79,7 +98,7 @@ pub proof fn no_better_cash_rate_is_passed_over(
   booking: Booking,
 ) {
   require at < all_deals.size, all_deals[at].overlap is :exclusive
-  require earns(all_deals[at], all_deals[..at], live, booking)
+  require earns(all_deals, at, live, booking)
 
   claim every other in all_deals {
     if other.overlap is :exclusive and would_pay_on(other, live, booking) {
@@ -88,24 +107,25 @@ pub proof fn no_better_cash_rate_is_passed_over(
   }
 }
 
-pub spec fn deal_size(deal: Deal, earlier: [Deal], live: [Booking], form: Form) -> Int {
-  earning = live.sum(booking => cents_if(earns(deal, earlier, live, booking), booking))
+pub spec fn deal_size(all_deals: [Deal], at: Int, live: [Booking], form: Form) -> Int {
+  deal = all_deals.get(at) else return 0
+  earning = live.sum(booking => cents_if(earns(all_deals, at, live, booking), booking))
   owed(deal.tiers, deal.method, form, counted(deal, live), earning)
 }
 
-pub spec fn deal_stake(deal: Deal, earlier: [Deal], live: [Booking], client: Str) -> Int {
+pub spec fn deal_stake(all_deals: [Deal], at: Int, live: [Booking], client: Str) -> Int {
   live.sum(booking => {
-    cents_if(booking.client == client and earns(deal, earlier, live, booking), booking)
+    cents_if(booking.client == client and earns(all_deals, at, live, booking), booking)
   })
 }
 
-pub spec fn is_rebate_of(rebate: Rebate, deal: Deal, earlier: [Deal], live: [Booking]) -> Bool {
+pub spec fn is_rebate_of(rebate: Rebate, all_deals: [Deal], at: Int, live: [Booking]) -> Bool {
   :base(base) = rebate else return false
-  base.standing.deal == deal
-    and base.distribution.earned.cash.units == deal_size(deal, earlier, live, :cash)
-    and base.distribution.earned.space.units == deal_size(deal, earlier, live, :space)
+  all_deals.get(at) == base.standing.deal
+    and base.distribution.earned.cash.units == deal_size(all_deals, at, live, :cash)
+    and base.distribution.earned.space.units == deal_size(all_deals, at, live, :space)
     and every payout in base.distribution.payouts {
-      payout.stake.basis.units == deal_stake(deal, earlier, live, payout.stake.client)
+      payout.stake.basis.units == deal_stake(all_deals, at, live, payout.stake.client)
     }
 }
 
@@ -148,9 +168,7 @@ pub spec fn has_rebates_of(settled: Settlement, publisher: Publisher, live: [Boo
   Publisher { name, deals: all_deals, growth_bonuses } = publisher
   settled.publisher == name
     and settled.rebates.size == all_deals.size + growth_bonuses.size
-    and every at, deal in all_deals {
-      is_rebate_of(settled.rebates[at], deal, all_deals[..at], live)
-    }
+    and every at in 0..all_deals.size { is_rebate_of(settled.rebates[at], all_deals, at, live) }
     and every at, bonus in growth_bonuses {
       is_bonus_of(settled.rebates[all_deals.size + at], bonus, live)
     }

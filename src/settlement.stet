@@ -4,7 +4,8 @@ part proofs/settlement
 import ./bookings { Account, Booking }
 import ./clients { Client }
 import ./deals {
-  BaseRebate, Deal, Standing, base_rebate, counted_in, earning_in, is_earning, standing,
+  BaseRebate, Deal, Standing, base_rebate, counted_in, earning_in, is_earning, is_ranking, rank,
+  standing,
 }
 import ./growth { Bonus, GrowthRebate, growth_rebate, spent }
 import ./ledger { Ledger, Publisher, have_contracts }
@@ -35,8 +36,11 @@ pub type Settlement {
   pub readonly publisher: Text,
   pub readonly clients: List<Text>,
   pub readonly standings: List<Standing>,
+  pub readonly ranking: List<Size>,  // The exclusive deals that pay, by position and best first.
   pub readonly rebates: List<Rebate>,
 }
+  claim is_ranking(@ranking, @standings)
+
   // A client has one payout in each rebate, at the position that it has in `clients`.
   claim @clients.all_distinct(name => name)
   claim every rebate in @rebates { rebate.is_paid_to(@clients) }
@@ -170,14 +174,15 @@ fn settle_publisher(publisher: Publisher, accounts: [Account]) -> Settlement {
   }
 
   standings = publisher.deals.map(deal => standing(deal, accounts))
+  ranking = rank(standings)
   names = accounts.map(account => account.client)
   var rebates = List<Rebate>(), room = accounts.map(account => account.usable_space)
   for at in 0..standings.size {
     invariant rebates.size == at and is_room_left(room, accounts, rebates)
     invariant every earlier in rebates { earlier.is_paid_to(names) }
-    invariant are_base_rebates(rebates, standings[..at], accounts)
+    invariant are_base_rebates(rebates, standings, accounts)
 
-    rebate = base_rebate(standings, at, accounts, room)
+    rebate = base_rebate(standings, ranking, at, accounts, room)
     room = room_after(room, rebate.distribution.payouts)
     rebates.push(:base(rebate))
   }
@@ -193,7 +198,7 @@ fn settle_publisher(publisher: Publisher, accounts: [Account]) -> Settlement {
     rebates.push(:growth(rebate))
   }
 
-  Settlement { publisher: publisher.name, clients: names, standings, rebates }
+  Settlement { publisher: publisher.name, clients: names, standings, ranking, rebates }
 }
 
 fn room_after(room: [Amount], paid: [Payout]) -> List<Amount> {

@@ -46,13 +46,24 @@ test "no amount of space beats a better cash rate" {
   expect cash_by_deal([airtime, deal(0, 3)], 1_000_000) == [0, 30_000]
 }
 
-// See question 2 in NOTES.md.
 test "an exclusive deal that would pay a cent takes its bookings, even if their part rounds to 0" {
+  first = Deal { ..deal(1000, 1), method: :marginal, count_only_channels: ["barter"] }
+  airtime = Deal { ..deal(0, 0), tiers: [Tier { from: 0, space_percent: 5 }] }
+  agreed = terms([client("Ann")], [first, airtime])
+  tv = booking("Ann", 400)
+  just_under = settle(Ledger.new(agreed, [tv, booking("Ann", 600.49, "barter")]))[0]
+  just_over = settle(Ledger.new(agreed, [tv, booking("Ann", 600.50, "barter")]))[0]
+  expect just_under.rebates.map(rebate => rebate.distribution().earned.space) == [0, 50.02]
+  expect just_over.rebates.map(rebate => rebate.distribution().earned.space) == [0, 30.03]
+  expect just_under.cash() == 0 and just_over.cash() == 0
+}
+
+test "a deal that would pay only a cent takes nothing from a better one" {
   first = Deal { ..deal(1000, 1), method: :marginal, count_only_channels: ["barter"] }
   agreed = terms([client("Ann")], [first, deal(0, 5)])
   tv = booking("Ann", 400)
   just_under = settle(Ledger.new(agreed, [tv, booking("Ann", 600.49, "barter")]))[0]
   just_over = settle(Ledger.new(agreed, [tv, booking("Ann", 600.50, "barter")]))[0]
   expect just_under.rebates.map(payments) == [[("Ann", 0)], [("Ann", 50.02)]]
-  expect just_over.rebates.map(payments) == [[("Ann", 0)], [("Ann", 30.03)]]
+  expect just_over.rebates.map(payments) == [[("Ann", 0)], [("Ann", 50.03)]]
 }

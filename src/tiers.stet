@@ -37,8 +37,8 @@ pub spec fn owed(tiers: [Tier], method: Method, form: Form, counted: Int, earnin
   nearest(full_rebate(tiers, method, form, counted) * earning, counted * 1_000_000)
 }
 
-// What a deal would pay if all the spending that counts earned, over that spending. It's a fraction,
-// so that rates can be compared before any rounding.
+// What a deal would pay if all the spending that counts earned, over that spending. It's a
+// fraction, so that rates can be compared before any rounding.
 pub spec data Rate { rebate: Int, counted: Int }
 
 pub spec fn overall_rate(tiers: [Tier], method: Method, form: Form, counted: Int) -> Rate {
@@ -47,6 +47,19 @@ pub spec fn overall_rate(tiers: [Tier], method: Method, form: Form, counted: Int
 
 pub spec fn Rate.is_above(self, other: Rate) -> Bool {
   @rebate * other.counted > other.rebate * @counted
+}
+
+pub proof fn rates_are_ordered(first: Rate, middle: Rate, last: Rate) {
+  require first.counted > 0, middle.counted > 0, last.counted > 0
+
+  claim if not first.is_above(middle) and not middle.is_above(last) {
+    not first.is_above(last)
+      and (last.is_above(first) == (middle.is_above(first) or last.is_above(middle)))
+  }
+
+  scaling_keeps_order(first.rebate * middle.counted, middle.rebate * first.counted, last.counted)
+  scaling_keeps_order(middle.rebate * last.counted, last.rebate * middle.counted, first.counted)
+  scaling_keeps_order(first.rebate * last.counted, last.rebate * first.counted, middle.counted)
 }
 
 fn Tier.rate(self, form: Form) -> Percent {
@@ -83,7 +96,7 @@ pub fn reward(tiers: Tiers, method: Method, counted: Amount, earning: Amount) ->
 }
 
 // Returns the rebate if all of `counted` earned, in millionths of a cent.
-fn unrounded_rebate(tiers: Tiers, method: Method, form: Form, counted: Amount) -> i128 {
+pub fn unrounded_rebate(tiers: Tiers, method: Method, form: Form, counted: Amount) -> i128 {
   claim result == full_rebate(tiers, method, form, counted.units)
   claim 0 <= result <= counted.units * hundred_percent
 

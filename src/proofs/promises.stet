@@ -14,13 +14,7 @@ pub proof fn follow_from_rules(settled: Settlement, publisher: Publisher, booked
       }
     } by {
       if at < publisher.deals.size {
-        deal_stakes_were_spent(
-          rebate,
-          publisher.deals[at],
-          publisher.deals[..at],
-          publisher.name,
-          booked,
-        )
+        deal_stakes_were_spent(rebate, publisher.deals, at, publisher.name, booked)
       } else {
         bonus_stakes_were_spent(
           rebate,
@@ -76,12 +70,12 @@ proof fn spending_is_delivered(
 
 proof fn deal_stakes_were_spent(
   rebate: Rebate,
-  deal: Deal,
-  earlier: [Deal],
+  all_deals: [Deal],
+  at: Int,
   publisher: Str,
   booked: [Booking],
 ) {
-  require rules.is_rebate_of(rebate, deal, earlier, delivered_by(publisher, booked))
+  require rules.is_rebate_of(rebate, all_deals, at, delivered_by(publisher, booked))
 
   claim every payout in rebate.distribution().payouts {
     payout.stake.basis.units <= spending(booked, publisher, payout.stake.client, _ => true)
@@ -151,15 +145,17 @@ proof fn spending_is_spent_by(
 
 // ## Exclusive deals
 
-spec fn is_taken(all_deals: [Deal], live: [Booking], booking: Booking) -> Bool {
-  all_deals.any(deal => deal.overlap is :exclusive and rules.would_pay_on(deal, live, booking))
+spec fn is_taken(all_deals: [Deal], count: Int, live: [Booking], booking: Booking) -> Bool {
+  any at, deal in all_deals {
+    at < count and deal.overlap is :exclusive and rules.earns(all_deals, at, live, booking)
+  }
 }
 
-// The client's spending that any exclusive deal among these would pay on.
-spec fn taken(all_deals: [Deal], live: [Booking], client: Str) -> Int {
-  live.sum(
-    booking => cents_if(booking.client == client and is_taken(all_deals, live, booking), booking)
-  )
+// The client's spending that earns under an exclusive deal among the first `count`.
+spec fn taken(all_deals: [Deal], count: Int, live: [Booking], client: Str) -> Int {
+  live.sum(booking => {
+    cents_if(booking.client == client and is_taken(all_deals, count, live, booking), booking)
+  })
 }
 
 proof fn exclusive_stakes_are_taken(
@@ -171,7 +167,7 @@ proof fn exclusive_stakes_are_taken(
   require has_rebates_of(settled, publisher, live), 0 <= position < settled.clients.size
 
   claim settled.rebates.sum(rebate => exclusive_stake(rebate, position))
-    == taken(publisher.deals, live, settled.clients[position])
+    == taken(publisher.deals, publisher.deals.size, live, settled.clients[position])
 
   count = publisher.deals.size
   first_stakes_are_taken(
@@ -195,24 +191,26 @@ proof fn first_stakes_are_taken(
   require 0 <= count <= all_deals.size <= rebates.size
   require every at, deal in all_deals {
     exclusive_stake(rebates[at], position)
-      == if deal.overlap is :exclusive {
-        rules.deal_stake(deal, all_deals[..at], live, client)
-      } else {
-        0
-      }
+      == if deal.overlap is :exclusive { rules.deal_stake(all_deals, at, live, client) } else { 0 }
   }
 
   claim rebates[..count].sum(rebate => exclusive_stake(rebate, position))
-    == taken(all_deals[..count], live, client)
+    == taken(all_deals, count, live, client)
 
   if count > 0 {
     first_stakes_are_taken(rebates, position, all_deals, live, client, count - 1)
-    one_more_deal(all_deals[..count - 1], all_deals[count - 1], live, client)
+    one_more_deal(all_deals, count - 1, live, client)
   }
 }
 
-proof fn one_more_deal(earlier: [Deal], deal: Deal, live: [Booking], client: Str) {
-  claim taken(earlier + [deal], live, client)
-    == taken(earlier, live, client)
-      + if deal.overlap is :exclusive { rules.deal_stake(deal, earlier, live, client) } else { 0 }
+proof fn one_more_deal(all_deals: [Deal], at: Int, live: [Booking], client: Str) {
+  require 0 <= at < all_deals.size
+
+  claim taken(all_deals, at + 1, live, client)
+    == taken(all_deals, at, live, client)
+      + if all_deals[at].overlap is :exclusive {
+        rules.deal_stake(all_deals, at, live, client)
+      } else {
+        0
+      }
 }

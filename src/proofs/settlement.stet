@@ -107,11 +107,12 @@ proof fn accounts_add_up(
   )
 }
 
+// These are the rebates of the first few deals, or of them all.
 spec fn are_base_rebates(rebates: [Rebate], standings: [Standing], accounts: [Account]) -> Bool {
-  rebates.size == standings.size and every at, rebate in rebates {
+  rebates.size <= standings.size and every at, rebate in rebates {
     rebate is :base(base)
       and base.standing == standings[at]
-      and base.is_for(standings[..at], accounts)
+      and base.is_for(standings, at, accounts)
   }
 }
 
@@ -149,53 +150,61 @@ proof fn standing_follows_rules(found: Standing, accounts: [Account], booked: [B
   )
 }
 
+spec fn follow_rules(standings: [Standing], all_deals: [Deal], live: [Booking]) -> Bool {
+  standings.size == all_deals.size and every at, found in standings {
+    found.deal == all_deals[at]
+      and found.counted.units == rules.counted(all_deals[at], live)
+      and found.is_paying == rules.pays(all_deals[at], live)
+  }
+}
+
 proof fn earning_follows_rules(
-  own: Standing,
-  earlier: [Standing],
-  earlier_deals: [Deal],
+  standings: [Standing],
+  all_deals: [Deal],
+  at: Int,
   live: [Booking],
   booking: Booking,
 ) {
-  require own.is_paying == rules.pays(own.deal, live), earlier.size == earlier_deals.size
-  require every at, other in earlier {
-    other.deal == earlier_deals[at] and other.is_paying == rules.pays(earlier_deals[at], live)
-  }
+  require follow_rules(standings, all_deals, live), 0 <= at < standings.size
 
-  claim is_earning(own, earlier, booking)
-    == (booking.status is :delivered and rules.earns(own.deal, earlier_deals, live, booking))
+  claim is_earning(standings, at, booking)
+    == (booking.status is :delivered and rules.earns(all_deals, at, live, booking))
 }
 
 proof fn base_rebate_follows_rules(
   rebate: BaseRebate,
-  earlier: [Standing],
-  earlier_deals: [Deal],
+  standings: [Standing],
+  all_deals: [Deal],
+  at: Int,
   accounts: [Account],
   booked: [Booking],
 ) {
-  require are_accounts_of(accounts, booked), are_standings(earlier, earlier_deals, accounts)
-  require rebate.standing.is_for(accounts), rebate.is_for(earlier, accounts)
+  require are_accounts_of(accounts, booked), are_standings(standings, all_deals, accounts)
+  require 0 <= at < standings.size, rebate.standing == standings[at]
+  require rebate.is_for(standings, at, accounts)
 
-  claim rules.is_rebate_of(:base(rebate), rebate.standing.deal, earlier_deals, delivered(booked))
+  claim rules.is_rebate_of(:base(rebate), all_deals, at, delivered(booked))
 
   live = delivered(booked)
-  own = rebate.standing
-  standing_follows_rules(own, accounts, booked)
-  prove every at, other in earlier { other.is_paying == rules.pays(earlier_deals[at], live) } by {
-    standing_follows_rules(other, accounts, booked)
+  prove every position, found in standings {
+    found.counted.units == rules.counted(all_deals[position], live)
+      and found.is_paying == rules.pays(all_deals[position], live)
+  } by {
+    standing_follows_rules(found, accounts, booked)
   }
 
   prove every booking: Booking {
-    is_earning(own, earlier, booking)
-      == (booking.status is :delivered and rules.earns(own.deal, earlier_deals, live, booking))
+    is_earning(standings, at, booking)
+      == (booking.status is :delivered and rules.earns(all_deals, at, live, booking))
   } by {
-    earning_follows_rules(own, earlier, earlier_deals, live, booking)
+    earning_follows_rules(standings, all_deals, at, live, booking)
   }
 
   accounts_add_up(
     accounts,
     booked,
-    booking => rules.earns(own.deal, earlier_deals, live, booking),
-    account => earning_in(own, earlier, account),
+    booking => rules.earns(all_deals, at, live, booking),
+    account => earning_in(standings, at, account),
   )
 }
 
@@ -230,11 +239,11 @@ proof fn settlement_follows_rules(
   claim rules.has_rebates_of(settled, publisher, delivered(booked))
 
   all_deals = publisher.deals
-  prove every at, deal in all_deals {
-    rules.is_rebate_of(settled.rebates[at], deal, all_deals[..at], delivered(booked))
+  prove every at in 0..all_deals.size {
+    rules.is_rebate_of(settled.rebates[at], all_deals, at, delivered(booked))
   } by {
     if settled.rebates[at] is :base(base) {
-      base_rebate_follows_rules(base, settled.standings[..at], all_deals[..at], accounts, booked)
+      base_rebate_follows_rules(base, settled.standings, all_deals, at, accounts, booked)
     }
   }
 
