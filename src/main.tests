@@ -113,6 +113,17 @@ test "bad input prints a reason, and no report" {
   })
 }
 
+test "a short baseline is refused, since it would pay a client whose spending fell" {
+  command = each("statements", "reconcile", "explain")
+  with_example(() => {
+    write_file("terms", example_terms.replace("2025-12-31", "2025-06-30"))
+    expect run_command("{command} terms bookings") == failure(
+      1,
+      `bonus "TV growth" has a baseline and a period that differ in length by more than 7 days`,
+    )
+  })
+}
+
 test "a wrong command line prints no report" {
   with_example(() => {
     outcome = run_command("statements terms")
