@@ -52,6 +52,16 @@ pub type Ledger { pub readonly terms: Terms, pub readonly bookings: List<Booking
 
   claim have_contracts(@bookings, @terms.clients)
 
+  // Growth is never measured against a much shorter time, or a much longer one.
+  claim every publisher in @terms.publishers { publisher.growth_bonuses.all(has_like_periods) }
+
+spec fn has_like_periods(bonus: Bonus) -> Bool {
+  Bonus { baseline, period, .. } = bonus
+  start_moves = period.from.day_number() - baseline.from.day_number()
+  end_moves = period.to.day_number() - baseline.to.day_number()
+  -7 <= end_moves - start_moves <= 7
+}
+
 pub spec fn have_contracts(booked: [Booking], all_clients: [Client]) -> Bool {
   every booking in booked { all_clients.any(client => client.name == booking.client) }
 }

@@ -1,11 +1,11 @@
 // Plants one mistake at each position of a valid input, since a check that looked only at the first
 // publisher, deal or booking would pass the plain tests in ledger.tests.
-import ./bookings { Booking }
+import ./bookings { Booking, Period }
 import ./deals { Deal }
 import ./growth { Bonus, GrowthTier }
 import ./ledger { Ledger, Publisher, Terms }
 import ./money { Money }
-import ./samples { booking, canceled, client, deal, year }
+import ./samples { booking, canceled, client, day, deal, year }
 
 fn tv_deal(name: Str) -> Deal { Deal { ..deal(1, 5), name, channels: ["tv"] } }
 
@@ -69,6 +69,32 @@ test "any client is refused if it's listed again, or names an unknown publisher"
   mistyped.clients[at].usable_space = Map.of_pairs([("Harbor", 1), ("harbor", 1)])
   expect Ledger.new(repeated, []) fails :repeated_client(_)
   expect Ledger.new(mistyped, []) fails :space_from_unknown_publisher(_, "harbor")
+}
+
+// Returns why the input is refused.
+fn refusal(agreed: Terms, booked: List<Booking>) -> Text? {
+  _ = Ledger.new(agreed, booked) catch problem { return "{problem}" }
+  none
+}
+
+fn lasting(days: Int, from: Str) -> Period {
+  Period { from: day(from), to: day(from).plus_days(days - 1) else panic("the date exists") }
+}
+
+test "any bonus is refused if its two periods differ by over seven days, either way" {
+  (publisher, at) = (each(0, 1), each(0, 1))
+  (shorter, extra) = (each(1, 90, 365), each(0, 1, 6, 7, 8, 9, 184, 365))
+  for (before, after) in [(shorter, shorter + extra), (shorter + extra, shorter)] {
+    var agreed = valid()
+    agreed.publishers[publisher].growth_bonuses[at] = Bonus {
+      ..tv_bonus("Uneven"),
+      baseline: lasting(before, "2024-02-01"),
+      period: lasting(after, "2026-12-20"),
+    }
+
+    found = refusal(agreed, [])
+    expect if extra <= 7 { found is none } else { found?.contains(`"Uneven"`) == true }
+  }
 }
 
 test "the limit on bookings is set by the publisher with the most deals and bonuses" {
