@@ -3,8 +3,6 @@
 ## Open questions for the owner
 TICKET.md answers these. Each says what the program does until that answer is built.
 
-10. **Must a bonus's baseline be as long as its period?** No. Against half a year's baseline, a
-    client whose yearly spending fell can get a bonus. The alternative is to refuse such terms.
 11. **Should more near misses in names be refused?** Booking ids `B1`, `b1` and `B1 ` are three
     bookings, and all of them count. A channel with a typo or an invisible character is another
     channel, which can miss its deal, or earn where it should only count. No report flags that if

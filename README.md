@@ -64,6 +64,8 @@ count-only or leave it out. Listing the deal first doesn't reserve it.
 A growth bonus has a `name`, a `period`, an earlier `baseline`, optional `channels`, and `tiers` whose
 threshold is `from_growth_percent`. The highest tier reached is paid on the net increase in combined
 spending, on top of any deal, and is shared among the clients that grew by the size of their increase.
+A bonus is refused if its baseline and period differ in length by more than seven days, which allows
+for leap years and 53-week years.
 
 ## As a library
 Add it to another Stet project with `stet add DIR agency/rebates`. [rebates.stet](rebates.stet) lists
@@ -122,14 +124,15 @@ These hold for whatever `settle` returns, from any ledger that `Ledger.new` acce
 - Over all the statements, payments and what the agency keeps add up to what the publishers owe.
 
 **The ledger** holds the terms and bookings that it was given. No client, publisher or booking id is
-in it twice, and every booking's client has a contract.
+in it twice, and every booking's client has a contract. No bonus's baseline and period differ in
+length by more than seven days.
 
 ## Where the proofs stop
 They start at a `Ledger` and end at those values, and they say nothing about a call that panics.
 
 These are only tested:
 - The printed reports, with their totals and their working, and what `explain` says of a booking.
-  Every line of all three is compared with a separate model on random input, which has periods of
+  Every line of all three is compared with a separate model on random input, which has deals of
   any length and amounts from a cent to near the limit. Each rebate is also worked out again from
   its printed working. Spacing is checked against example/.
 - That a publisher's deals together pay the same cash in any order, and no less on more spending if

@@ -21,6 +21,8 @@ pub Booking is csv.Csv
 // Both days are included.
 pub data Period { from: Date, to: Date } where from <= to, "ends before it begins"
 
+pub fn Period.days(self) -> Int { @to.day_number() - @from.day_number() + 1 }
+
 // None stands for every channel. An empty list is refused, since it could mean either all or none.
 pub type Channels = ChannelList?
 pub type ChannelList = List<Name> where not it.is_empty(), "must name a channel, or be left out"

@@ -13,6 +13,10 @@ pub data Terms { clients: List<Client>, publishers: List<Publisher> }
 
 pub Terms is Json
 
+// How much a bonus's baseline and period may differ in length. This allows for leap years and
+// 53-week years.
+const most_days_apart = 7
+
 pub type Problem =
   | repeated_client(Text)
   | repeated_publisher(Text)
@@ -21,6 +25,7 @@ pub type Problem =
   | unknown_client(booking: Text, client: Text)
   | space_from_unknown_publisher(client: Text, publisher: Text)
   | channel_earns_and_only_counts(deal: Text, channel: Text)
+  | uneven_periods(bonus: Text)
   | two_spellings(Text, Text)
   | too_large
 
@@ -37,6 +42,9 @@ Problem is Shown {
         "\"{client}\" can use space from \"{publisher}\", which isn't a listed publisher"
       :channel_earns_and_only_counts(deal, channel) =>
         "deal \"{deal}\" has \"{channel}\" in both channels and count_only_channels"
+      :uneven_periods(bonus) =>
+        "bonus \"{bonus}\" has a baseline and a period that differ in length by more than "
+          + "{most_days_apart} days"
       :two_spellings(first, second) => "\"{first}\" is also spelled \"{second}\""
       :too_large => "the bookings are too large for their rebates to be added up"
     }
@@ -81,6 +89,9 @@ pub fn Ledger.new(take terms: Terms, take booked: List<Booking>) -> Ledger fails
 fn check_terms(terms: Terms) fails Problem {
   claim if succeeds { terms.clients.all_distinct(client => client.name) }
   claim if succeeds { terms.publishers.all_distinct(publisher => publisher.name) }
+  claim if succeeds {
+    every publisher in terms.publishers { publisher.growth_bonuses.all(has_like_periods) }
+  }
 
   var publishers = Set<Text>()
   for at, publisher in terms.publishers {
@@ -105,6 +116,8 @@ fn check_terms(terms: Terms) fails Problem {
 }
 
 fn check_publisher(publisher: Publisher) fails Problem {
+  claim if succeeds { publisher.growth_bonuses.all(has_like_periods) }
+
   var names = Set<Text>()
   for name in publisher.rebate_names() {
     if not names.add(name) { fail :repeated_rebate(publisher.name, name) }
@@ -116,6 +129,11 @@ fn check_publisher(publisher: Publisher) fails Problem {
         fail :channel_earns_and_only_counts(deal.name, channel)
       }
     }
+  }
+
+  for bonus in publisher.growth_bonuses {
+    days_apart = (bonus.period.days() - bonus.baseline.days()).abs()
+    if days_apart > most_days_apart { fail :uneven_periods(bonus.name) }
   }
 }
 

@@ -82,14 +82,20 @@ fn random_deal(edit rng: Rng, name: Str, scale: Scale) -> Deal {
   }
 }
 
-// The baseline and the period may differ in length, and have a gap between them.
+// The baseline and the period may have a gap between them, and differ in length by up to seven
+// days. One end of the period is among the dates. It mostly covers their crowded middle, so that
+// spending often grows.
 fn random_bonus(edit rng: Rng, name: Str) -> Bonus {
-  baseline_end = rng.between(2, 5)
-  start = baseline_end + 1 + rng.below(2)
+  baseline_end = pick(edit rng, [2, 2, 2, 3, 4, 5])
+  baseline = Period { from: date_between(edit rng, 0, 2), to: day(dates[baseline_end]) }
+  span = max(baseline.days() - 1 + pick(edit rng, [0, -7, 7, rng.between(-7, 7)]), 0)
+  start = day(dates[baseline_end + 1 + rng.below(2)])
+  end = day(dates[pick(edit rng, [8, rng.between(7, dates.size - 1)])])
+  from = if rng.below(2) == 0 { start } else { max(start, days_after(end, -span)) }
   Bonus {
     name,
-    baseline: Period { from: date_between(edit rng, 0, 2), to: day(dates[baseline_end]) },
-    period: Period { from: day(dates[start]), to: date_between(edit rng, 7, dates.size - 1) },
+    baseline,
+    period: Period { from, to: days_after(from, span) },
     channels: random_channels(edit rng),
     tiers: List.filled_by(1 + rng.below(3), i => GrowthTier {
       from_growth_percent: GrowthPercent.units(
@@ -100,6 +106,8 @@ fn random_bonus(edit rng: Rng, name: Str) -> Bonus {
     }),
   }
 }
+
+fn days_after(date: Date, days: Int) -> Date { date.plus_days(days) else panic("the date exists") }
 
 fn date_between(edit rng: Rng, first: Int, last: Int) -> Date {
   day(dates[rng.between(first, last)])
