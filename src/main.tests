@@ -124,6 +124,15 @@ test "a short baseline is refused, since it would pay a client whose spending fe
   })
 }
 
+test "a booking that's repeated with a padded id is refused" {
+  again = "B04 ,Alder Foods,Northcast,tv,2026-03-02,450000.00,delivered\n"
+  command = each("statements", "reconcile", "explain")
+  with_example(() => {
+    write_file("bookings", example_bookings + again)
+    expect run_command("{command} terms bookings") == failure(1, `booking "B04 " is listed twice`)
+  })
+}
+
 test "a wrong command line prints no report" {
   with_example(() => {
     outcome = run_command("statements terms")
