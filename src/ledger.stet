@@ -56,7 +56,7 @@ pub type Ledger { pub readonly terms: Terms, pub readonly bookings: List<Booking
   // Nobody is paid twice, and no booking is counted twice.
   claim @terms.clients.all_distinct(client => client.name)
   claim @terms.publishers.all_distinct(publisher => publisher.name)
-  claim @bookings.all_distinct(booking => booking.id)
+  claim @bookings.all_distinct(booking => unicode.trim(booking.id))
 
   claim have_contracts(@bookings, @terms.clients)
 

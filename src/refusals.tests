@@ -71,6 +71,23 @@ test "any client is refused if it's listed again, or names an unknown publisher"
   expect Ledger.new(mistyped, []) fails :space_from_unknown_publisher(_, "harbor")
 }
 
+test "ids that differ only in surrounding white space are refused, canceled or not" {
+  space = each(" ", "  ", "\t", "\r\n", "\u{a0}", "\u{3000}")
+  plain = Booking { ..booking("Ann", 1), id: "B1" }
+  padded = Booking { ..booking("Bo", 2), id: each("B1{space}", "{space}B1", "{space}B1 ") }
+  expect Ledger.new(valid(), [padded]).bookings == [padded]
+  for other in [plain, canceled(plain), Booking { ..plain, id: "   B1" }] {
+    between = booking("Ann", 3)
+    expect Ledger.new(valid(), [other, between, padded]) fails :repeated_booking(_)
+    expect Ledger.new(valid(), [padded, between, other]) fails :repeated_booking(_)
+  }
+}
+
+test "ids that differ in case, or in white space inside them, are distinct" {
+  booked = ["B1", "b1", "B 1", "B  1"].map(id => Booking { ..booking("Ann", 1), id })
+  expect Ledger.new(valid(), booked).bookings == booked
+}
+
 // Returns why the input is refused.
 fn refusal(agreed: Terms, booked: List<Booking>) -> Text? {
   _ = Ledger.new(agreed, booked) catch problem { return "{problem}" }
