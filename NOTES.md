@@ -3,10 +3,9 @@
 ## Open questions for the owner
 TICKET.md answers these. Each says what the program does until that answer is built.
 
-11. **Should more near misses in names be refused?** Booking ids `B1`, `b1` and `B1 ` are three
-    bookings, and all of them count. A channel with a typo or an invisible character is another
-    channel, which can miss its deal, or earn where it should only count. No report flags that if
-    any deal covers the booking. A list of channels in the terms would let it be refused.
+11. **Should a mistyped channel be refused?** A channel with a typo or an invisible character is
+    another channel, which can miss its deal, or earn where it should only count. No report flags
+    that if any deal covers the booking. A list of channels in the terms would let it be refused.
 
 ## Rules that must always hold
 1. What clients are paid and what the agency keeps add up to each cash rebate, to the cent.
@@ -31,6 +30,8 @@ TICKET.md answers these. Each says what the program does until that answer is bu
   in surrounding spaces are refused, as a likely mistake.
 - Every booking needs a unique id and a listed client, even if it's canceled or only in a baseline.
   Its publisher needn't be listed.
+- Two ids that differ only in surrounding white space, which includes tabs and no-break spaces, are
+  the same id. Ids that differ in case are distinct. A lone padded id is accepted, and kept as it is.
 - Input is refused if its delivered bookings, times the most deals and bonuses that one publisher
   has, come to over 92,233,720,368,547,758.07, since a total might then not fit.
 - An amount may have extra zeros after its two decimal places, so `450.000` is read as 450.00.

@@ -123,9 +123,9 @@ These hold for whatever `settle` returns, from any ledger that `Ledger.new` acce
   client no cash and no space.
 - Over all the statements, payments and what the agency keeps add up to what the publishers owe.
 
-**The ledger** holds the terms and bookings that it was given. No client, publisher or booking id is
-in it twice, and every booking's client has a contract. No bonus's baseline and period differ in
-length by more than seven days.
+**The ledger** holds the terms and bookings that it was given. No client or publisher is in it twice,
+and nor is a booking id, even with other white space around it. Every booking's client has a
+contract. No bonus's baseline and period differ in length by more than seven days.
 
 ## Where the proofs stop
 They start at a `Ledger` and end at those values, and they say nothing about a call that panics.

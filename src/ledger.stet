@@ -143,15 +143,18 @@ fn Publisher.rebate_names(self) -> List<Name> {
 
 fn check_bookings(terms: Terms, booked: [Booking]) fails Problem {
   claim succeeds
-    == (booked.all_distinct(booking => booking.id) and have_contracts(booked, terms.clients))
+    == (booked.all_distinct(booking => unicode.trim(booking.id))
+      and have_contracts(booked, terms.clients))
 
   names = Set.of(terms.clients.map(client => client.name))
   var ids = Set<Text>()
   for at, booking in booked {
-    invariant booked[..at].all_distinct(earlier => earlier.id)
-    invariant every id: Text { ids.has(id) == booked[..at].any(earlier => earlier.id == id) }
+    invariant booked[..at].all_distinct(earlier => unicode.trim(earlier.id))
+    invariant every id: Text {
+      ids.has(id) == booked[..at].any(earlier => unicode.trim(earlier.id) == id)
+    }
 
-    if not ids.add(booking.id) { fail :repeated_booking(booking.id) }
+    if not ids.add(unicode.trim(booking.id)) { fail :repeated_booking(booking.id) }
     if not names.has(booking.client) { fail :unknown_client(booking.id, booking.client) }
   }
 }
