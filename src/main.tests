@@ -133,6 +133,15 @@ test "a booking that's repeated with a padded id is refused" {
   })
 }
 
+test "a mistyped channel is refused" {
+  command = each("statements", "reconcile", "explain")
+  with_example(() => {
+    write_file("bookings", example_bookings.replace("tv,2026-03-02", "tb,2026-03-02"))
+    expect run_command("{command} terms bookings")
+      == failure(1, `booking "B04" has "tb", which isn't a listed channel`)
+  })
+}
+
 test "a wrong command line prints no report" {
   with_example(() => {
     outcome = run_command("statements terms")
