@@ -9,7 +9,11 @@ import ./growth { Bonus }
 // If exclusive deals have the same rates, the first listed pays on a booking.
 pub data Publisher { name: Name, deals: List<Deal> = [], growth_bonuses: List<Bonus> = [] }
 
-pub data Terms { clients: List<Client>, publishers: List<Publisher> }
+pub data Terms {
+  channels: List<Name>? = none,  // If there's a list, no other channel may be used.
+  clients: List<Client>,
+  publishers: List<Publisher>,
+}
 
 pub Terms is Json
 
@@ -62,6 +66,22 @@ pub type Ledger { pub readonly terms: Terms, pub readonly bookings: List<Booking
 
   // Growth is never measured against a much shorter time, or a much longer one.
   claim every publisher in @terms.publishers { publisher.growth_bonuses.all(has_like_periods) }
+
+  // No booking misses a deal or a bonus because either has a channel that doesn't exist.
+  claim use_listed_channels(@terms, @bookings)
+
+spec fn use_listed_channels(terms: Terms, booked: [Booking]) -> Bool {
+  listed = terms.channels else return true
+  every booking in booked { listed.has(booking.channel) } and every publisher in terms.publishers {
+    every deal in publisher.deals {
+      are_among(deal.channels else [], listed) and are_among(deal.count_only_channels, listed)
+    } and every bonus in publisher.growth_bonuses { are_among(bonus.channels else [], listed) }
+  }
+}
+
+spec fn are_among(channels: [Name], listed: [Name]) -> Bool {
+  every channel in channels { listed.has(channel) }
+}
 
 spec fn has_like_periods(bonus: Bonus) -> Bool {
   Bonus { baseline, period, .. } = bonus

@@ -94,6 +94,46 @@ fn refusal(agreed: Terms, booked: List<Booking>) -> Text? {
   none
 }
 
+fn with_channels() -> Terms {
+  Terms { ..valid(), channels: ["radio", "tv", "barter", "cinema"] }
+}
+
+// A near miss is refused as unlisted, and not as a second spelling, which wouldn't say where it is.
+fn unlisted_channel() -> Text { each("tb", "TV", "tv ", "t\u{200b}v", "Cinema") }
+
+test "an unlisted channel is refused in any deal or bonus" {
+  (publisher, at, channel) = (each(0, 1), each(0, 1), unlisted_channel())
+  var earning = with_channels(), counted = with_channels(), grown = with_channels()
+  earning.publishers[publisher].deals[at].channels = ["radio", channel]
+  counted.publishers[publisher].deals[at].count_only_channels = ["barter", channel]
+  grown.publishers[publisher].growth_bonuses[at].channels = ["radio", channel]
+  reason = "has \"{channel}\", which isn't a listed channel"
+  expect refusal(earning, []) == "deal \"Deal {at}\" {reason}"
+  expect refusal(counted, []) == "deal \"Deal {at}\" {reason}"
+  expect refusal(grown, []) == "bonus \"Bonus {at}\" {reason}"
+}
+
+test "an unlisted channel is refused in any booking, even if it's canceled or with another publisher" {
+  (at, channel) = (each(0, 1), unlisted_channel())
+  var booked = valid_bookings()
+  booked[at] = Booking { ..booked[at], id: "B1", channel, publisher: each("Harbor", "Unlisted") }
+  expect refusal(with_channels(), booked)
+    == "booking \"B1\" has \"{channel}\", which isn't a listed channel"
+}
+
+test "a listed channel needn't be used, and a deal or bonus may still cover them all" {
+  var agreed = with_channels()
+  agreed.publishers[0].deals[0].channels = none
+  agreed.publishers[0].growth_bonuses[0].channels = none
+  expect Ledger.new(agreed, valid_bookings()) succeeds
+}
+
+test "an empty list allows no channel" {
+  agreed = Terms { channels: [], clients: [client("Ann")], publishers: [] }
+  expect refusal(agreed, []) is none
+  expect refusal(agreed, [booking("Ann", 1)]) is not none
+}
+
 fn lasting(days: Int, from: Str) -> Period {
   Period { from: day(from), to: day(from).plus_days(days - 1) else panic("the date exists") }
 }
