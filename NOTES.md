@@ -1,11 +1,7 @@
 # Notes
 
 ## Open questions for the owner
-TICKET.md answers these. Each says what the program does until that answer is built.
-
-11. **Should a mistyped channel be refused?** A channel with a typo or an invisible character is
-    another channel, which can miss its deal, or earn where it should only count. No report flags
-    that if any deal covers the booking. A list of channels in the terms would let it be refused.
+None.
 
 ## Rules that must always hold
 1. What clients are paid and what the agency keeps add up to each cash rebate, to the cent.
@@ -28,6 +24,8 @@ TICKET.md answers these. Each says what the program does until that answer is bu
 ## Other rules
 - Names are matched exactly. Two clients, publishers or channels whose names differ only in case or
   in surrounding spaces are refused, as a likely mistake.
+- An empty `channels` list at the top of the terms allows no channel. Two spellings of a channel may
+  both be in that list, but can't both be used.
 - Every booking needs a unique id and a listed client, even if it's canceled or only in a baseline.
   Its publisher needn't be listed.
 - Two ids that differ only in surrounding white space, which includes tabs and no-break spaces, are

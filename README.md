@@ -18,8 +18,8 @@ clients under their contracts, and prints statements. A small command drives it.
 
 It exits with 1 if it refuses the input, 2 for a wrong command line or a file that it can't read, and
 3 if output was lost. Two million bookings under 450 deals and bonuses take 3 to 12 seconds, by
-report and machine, and about 800 MB. [NOTES.md](NOTES.md) has the open questions and the rules for
-rounding.
+report and machine, and about 800 MB. [NOTES.md](NOTES.md) has the rules that must always hold, and
+those for rounding.
 
 ## Input
 All amounts are in one currency, have at most two decimal places, and can't be negative. Free space
@@ -34,6 +34,11 @@ period's bookings if there's a growth bonus. Write a partly canceled booking as 
 
 **[Terms](example/terms.json)** are JSON, with a list of `clients` and a list of `publishers`. Each
 publisher has a `name`, and may have `deals` and `growth_bonuses`.
+
+**We recommend giving the terms a top-level `channels` list too,** as the example does. Any channel
+that isn't exactly in it is then refused, in a deal, a bonus or any booking, even a canceled one or
+one with an unlisted publisher. A listed channel needn't be used. Without the list, a mistyped
+channel can miss its deal with no warning.
 
 | A client's field | Meaning |
 |-|-|
@@ -125,7 +130,8 @@ These hold for whatever `settle` returns, from any ledger that `Ledger.new` acce
 
 **The ledger** holds the terms and bookings that it was given. No client or publisher is in it twice,
 and nor is a booking id, even with other white space around it. Every booking's client has a
-contract. No bonus's baseline and period differ in length by more than seven days.
+contract. No bonus's baseline and period differ in length by more than seven days. If the terms list
+their channels, no deal, bonus or booking has any other.
 
 ## Where the proofs stop
 They start at a `Ledger` and end at those values, and they say nothing about a call that panics.

@@ -54,6 +54,7 @@ pub fn explain<E>(books: Ledger, add: fn([u8]) fails E) fails E {
 
 pub type Ledger = ledger.Ledger
 pub type Problem = ledger.Problem
+pub type Place = ledger.Place
 pub type Terms = ledger.Terms
 pub type Publisher = ledger.Publisher
 

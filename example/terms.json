@@ -1,4 +1,5 @@
 {
+  "channels": ["tv", "radio", "print", "barter"],
   "clients": [
     { "name": "Alder Foods", "contract": {}, "usable_space": { "Northcast": 3000 } },
     {

@@ -23,7 +23,7 @@ test "the example's terms are read exactly" {
 
 test "a mistake in the terms is refused, with its place" {
   expect terms_error(`"agency_percent": 15`, `"agency_pct": 15`)
-    == `"clients[2].contract": line 9: the name at column 45 isn't allowed here. Did you mean agency_percent?`
+    == `"clients[2].contract": line 10: the name at column 45 isn't allowed here. Did you mean agency_percent?`
   expect terms_error(`"agency_percent": 15`, `"agency_percent": 101`)
     == `"clients[2].contract.agency_percent": must be from 0 to 100`
   expect terms_error(`"from": 500000`, `"from": 1000000`)
@@ -38,7 +38,7 @@ test "a mistake in the terms is refused, with its place" {
     == `"publishers[0].deals[0].channels": must name a channel, or be left out`
   expect terms_error(`"overlap": "exclusive",`, "") == `"publishers[0].deals[0].overlap": is needed`
   expect terms_error(`"Northcast": 3000`, `"Northcast": 3000, "Northcast": 1`)
-    == `"clients[0].usable_space.*, line 3": appears twice`
+    == `"clients[0].usable_space.*, line 4": appears twice`
 }
 
 test "a bonus needs tiers that rise" {

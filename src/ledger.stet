@@ -21,6 +21,9 @@ pub Terms is Json
 // 53-week years.
 const most_days_apart = 7
 
+// Where a channel is used.
+pub type Place = deal | bonus | booking
+
 pub type Problem =
   | repeated_client(Text)
   | repeated_publisher(Text)
@@ -30,6 +33,7 @@ pub type Problem =
   | space_from_unknown_publisher(client: Text, publisher: Text)
   | channel_earns_and_only_counts(deal: Text, channel: Text)
   | uneven_periods(bonus: Text)
+  | unknown_channel(place: Place, name: Text, channel: Text)
   | two_spellings(Text, Text)
   | too_large
 
@@ -49,6 +53,8 @@ Problem is Shown {
       :uneven_periods(bonus) =>
         "bonus \"{bonus}\" has a baseline and a period that differ in length by more than "
           + "{most_days_apart} days"
+      :unknown_channel(place, name, channel) =>
+        "{place.name} \"{name}\" has \"{channel}\", which isn't a listed channel"
       :two_spellings(first, second) => "\"{first}\" is also spelled \"{second}\""
       :too_large => "the bookings are too large for their rebates to be added up"
     }
@@ -101,6 +107,7 @@ pub fn Ledger.new(take terms: Terms, take booked: List<Booking>) -> Ledger fails
 
   check_terms(terms)
   check_bookings(terms, booked)
+  check_channels(terms, booked)
   check_spellings(terms, booked)
   check_size(terms, booked)
   Ledger { terms, bookings: booked }
@@ -176,6 +183,36 @@ fn check_bookings(terms: Terms, booked: [Booking]) fails Problem {
 
     if not ids.add(unicode.trim(booking.id)) { fail :repeated_booking(booking.id) }
     if not names.has(booking.client) { fail :unknown_client(booking.id, booking.client) }
+  }
+}
+
+fn check_channels(terms: Terms, booked: [Booking]) fails Problem {
+  claim succeeds == use_listed_channels(terms, booked)
+
+  listed = Set.of(terms.channels else return)
+  for publisher in terms.publishers {
+    for deal in publisher.deals {
+      check_listed(deal.channels else [], listed, :deal, deal.name)
+      check_listed(deal.count_only_channels, listed, :deal, deal.name)
+    }
+
+    for bonus in publisher.growth_bonuses {
+      check_listed(bonus.channels else [], listed, :bonus, bonus.name)
+    }
+  }
+
+  for booking in booked {
+    if not listed.has(booking.channel) {
+      fail :unknown_channel(:booking, booking.id, booking.channel)
+    }
+  }
+}
+
+fn check_listed(channels: [Name], listed: Set<Name>, place: Place, name: Str) fails Problem {
+  claim succeeds == every channel in channels { listed.has(channel) }
+
+  for channel in channels {
+    if not listed.has(channel) { fail :unknown_channel(place, name, channel) }
   }
 }
 

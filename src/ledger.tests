@@ -19,7 +19,7 @@ fn with_bonus(name: Str, channel: Str) -> Terms {
   agreed
 }
 
-test "a booking needn't be with a listed publisher, or on a listed channel" {
+test "a booking needn't be with a listed publisher, or on a channel that a deal names" {
   booked: List<Booking> = [Booking { ..booking("Ann", 1, "print"), publisher: "Other" }]
   expect Ledger.new(valid(), booked).bookings == booked
 }

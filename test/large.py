@@ -46,7 +46,7 @@ def make_publisher(name):
 def write_input():
     with open("terms.json", "w") as file:
         clients, publishers = map(make_client, CLIENTS), map(make_publisher, PUBLISHERS)
-        json.dump({"clients": list(clients), "publishers": list(publishers)}, file)
+        json.dump({"channels": CHANNELS, "clients": list(clients), "publishers": list(publishers)}, file)
 
     with open("bookings.csv", "w") as file:
         file.write("id,client,publisher,channel,date,amount,status\n")
