@@ -3,6 +3,7 @@ import ./growth { GrowthTier }
 import ./ledger { Ledger }
 import ./samples { booking, canceled, client, deal, terms, year }
 import ./settlement { settle }
+import ./tiers { Tier }
 
 test "a booking is in a bonus's baseline or period only if it was delivered on its channels" {
   bonus = Bonus {
@@ -30,4 +31,37 @@ test "a deal that reached a tier isn't said to have missed its threshold" {
   settlements = settle(books)
   expect Explainer.new(settlements).treatments(books.bookings[0]).map(found => found.description)
     == ["counts only: the deal reached a tier but pays nothing"]
+}
+
+test "each booking earns under its own best exclusive deal, and the others say that it lost" {
+  with_space: List<Tier> = [Tier { from: 0, cash_percent: 2, space_percent: 1 }]
+  agreed = terms(
+    [client("Ann")],
+    [
+      Deal { ..deal(0, 2), name: "All media" },
+      Deal { ..deal(0, 2), name: "Broadcast", channels: ["tv", "radio"], tiers: with_space },
+      Deal { ..deal(0, 4), name: "TV", channels: ["tv"], count_only_channels: ["radio"] },
+      Deal { ..deal(0, 2), name: "Web", channels: ["web"] },
+      Deal { ..deal(0, 9, :on_top), name: "Loyalty", channels: ["tv"] },
+    ],
+  )
+
+  books = Ledger.new(agreed, ["tv", "radio", "web"].map(channel => booking("Ann", 1000, channel)))
+  settlements = settle(books)
+  explainer = Explainer.new(settlements)
+  said = books.bookings.flat_map(one => {
+    explainer.treatments(one).map(found => "{one.channel}, {found.rebate}: {found.description}")
+  })
+
+  expect said == [
+    "tv, All media: counts only: it earns under another exclusive deal",
+    "tv, Broadcast: counts only: it earns under another exclusive deal",
+    "tv, TV: counts and earns",
+    "tv, Loyalty: counts and earns",
+    "radio, All media: counts only: it earns under another exclusive deal",
+    "radio, Broadcast: counts and earns",
+    "radio, TV: counts only: its channel doesn't earn",
+    "web, All media: counts and earns",
+    "web, Web: counts only: it earns under another exclusive deal",
+  ]
 }
