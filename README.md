@@ -119,8 +119,8 @@ These hold for whatever `settle` returns, from any ledger that `Ledger.new` acce
 - No booking earns under two exclusive deals, or under a deal that lists its channel as count-only,
   though it may still earn under another deal or a bonus. A publisher's exclusive deals together pay
   a client on no more than it spent there.
-- No booking earns under an exclusive deal when another would pay a better cash rate on it. A booking
-  that loses one exclusive deal does earn under another.
+- No booking earns under one exclusive deal when another exclusive deal would pay a better cash rate
+  on it. If any of them would pay on a booking, it earns under one.
 
 **Statements**, as the values that `client_statements` returns
 - Each of a ledger's clients has one, which holds only its own payouts.

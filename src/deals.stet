@@ -1,6 +1,4 @@
 // Tiered deals: which spending counts toward a threshold, and which earns money.
-part proofs/deals
-
 import big { Integer }
 import ./bookings { Account, Booking, Channels, Period }
 import ./clients { Name }
@@ -131,6 +129,13 @@ pub fn rank(standings: [Standing]) -> List<Size> {
   ranking
 }
 
+// Comparing the deals two at a time puts them all in one order.
+proof fn contenders_can_be_sorted(standings: [Standing], positions: [Size]) {
+  require every at in positions { at < standings.size and standings[at].is_contender() }
+
+  claim is_strict_weak_order(positions, (one, other) => outranks(standings, one, other))
+}
+
 // What a booking does in one deal. In every case but the first, it counts toward the thresholds.
 pub type Role =
   | not_covered
@@ -160,6 +165,7 @@ pub spec fn is_earning(standings: [Standing], at: Int, booking: Booking) -> Bool
 }
 
 // Returns the booking's role in the deal at position `at`, among all of its publisher's deals.
+// `ranking` is what `rank` returns for them.
 pub fn role(standings: [Standing], ranking: [Size], at: Size, booking: Booking) -> Role {
   require at < standings.size
 

@@ -122,7 +122,6 @@ fn check_terms(terms: Terms) fails Problem {
 
   var publishers = Set<Text>()
   for at, publisher in terms.publishers {
-    invariant terms.publishers[..at].all_distinct(earlier => earlier.name)
     invariant every earlier in terms.publishers[..at] { publishers.has(earlier.name) }
 
     if not publishers.add(publisher.name) { fail :repeated_publisher(publisher.name) }

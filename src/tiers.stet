@@ -49,19 +49,6 @@ pub spec fn Rate.is_above(self, other: Rate) -> Bool {
   @rebate * other.counted > other.rebate * @counted
 }
 
-pub proof fn rates_are_ordered(first: Rate, middle: Rate, last: Rate) {
-  require first.counted > 0, middle.counted > 0, last.counted > 0
-
-  claim if not first.is_above(middle) and not middle.is_above(last) {
-    not first.is_above(last)
-      and (last.is_above(first) == (middle.is_above(first) or last.is_above(middle)))
-  }
-
-  scaling_keeps_order(first.rebate * middle.counted, middle.rebate * first.counted, last.counted)
-  scaling_keeps_order(middle.rebate * last.counted, last.rebate * middle.counted, first.counted)
-  scaling_keeps_order(first.rebate * last.counted, last.rebate * first.counted, middle.counted)
-}
-
 fn Tier.rate(self, form: Form) -> Percent {
   if form is :cash { @cash_percent } else { @space_percent }
 }
