@@ -128,6 +128,12 @@ test "a listed channel needn't be used, and a deal or bonus may still cover them
   expect Ledger.new(agreed, valid_bookings()) succeeds
 }
 
+test "two spellings of a channel may both be listed, and can't both be used" {
+  agreed = Terms { ..valid(), channels: ["tv", "TV"] }
+  expect Ledger.new(agreed, valid_bookings()) succeeds
+  expect Ledger.new(agreed, [booking("Ann", 1, "TV")]) fails :two_spellings("tv", "TV")
+}
+
 test "an empty list allows no channel" {
   agreed = Terms { channels: [], clients: [client("Ann")], publishers: [] }
   expect refusal(agreed, []) is none
