@@ -2,6 +2,8 @@
 // is proved against, so it calls none of the code that it judges. Amounts are in cents.
 //
 // `live` is always the bookings that one publisher delivered. Nothing here sees a canceled one.
+part proofs/rules
+
 import ./bookings { Booking, Channels, Period }
 import ./clients { Client }
 import ./deals { Deal }
@@ -105,6 +107,17 @@ pub proof fn no_better_cash_rate_is_passed_over(
       not rate(other, live, :cash).is_above(rate(all_deals[at], live, :cash))
     }
   }
+}
+
+// Deals can't beat each other in a circle, which would leave a booking with none of them.
+pub proof fn no_booking_is_lost(all_deals: [Deal], live: [Booking], booking: Booking) {
+  require all_deals.any(deal => competes_for(deal, live, booking))
+
+  claim any at, deal in all_deals {
+    deal.overlap is :exclusive and earns(all_deals, at, live, booking)
+  }
+
+  one_is_unbeaten(all_deals, all_deals.size, live, booking)
 }
 
 pub spec fn deal_size(all_deals: [Deal], at: Int, live: [Booking], form: Form) -> Int {
