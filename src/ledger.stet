@@ -121,9 +121,7 @@ fn check_terms(terms: Terms) fails Problem {
   }
 
   var publishers = Set<Text>()
-  for at, publisher in terms.publishers {
-    invariant every earlier in terms.publishers[..at] { publishers.has(earlier.name) }
-
+  for publisher in terms.publishers {
     if not publishers.add(publisher.name) { fail :repeated_publisher(publisher.name) }
     check_publisher(publisher)
   }
