@@ -20,6 +20,12 @@ None.
     rounding.
 11. If no deal's cash rate falls from one tier to the next, more spending never lowers the cash that
     a publisher's deals pay together, apart from rounding.
+12. Every cent received is due to a client, kept by the agency within that client's contract, or to
+    be refunded.
+13. I'm never due more than I earned, and I'm due exactly that once every publisher has paid in full.
+14. What another client has been paid never changes my balance.
+15. One publisher's cash never covers another's rebates.
+16. I'm only asked to repay what I was paid beyond what I earned.
 
 ## Other rules
 - Names are matched exactly. Two clients, publishers or channels whose names differ only in case or
@@ -33,7 +39,8 @@ None.
 - Input is refused if its delivered bookings, times the most deals and bonuses that one publisher
   has, come to over 92,233,720,368,547,758.07, since a total might then not fit.
 - An amount may have extra zeros after its two decimal places, so `450.000` is read as 450.00.
-- A bookings file that isn't UTF-8 counts as one that can't be read, so the exit code is 2.
+- A bookings or payments file that isn't UTF-8 counts as one that can't be read, so the exit code
+  is 2.
 - Spending that lands exactly on a threshold passes it.
 - An exclusive deal that would pay a cent on all the spending that counts can take a booking, even
   if that booking's part rounds to 0.00. One that wouldn't takes none, whatever its rate.
@@ -57,3 +64,9 @@ None.
 - `explain` tells a deal that missed its first threshold from one that reached a tier but wouldn't
   pay a cent, as at a rate of 0%, or exactly on a marginal deal's first threshold.
 - The agency's fee, and the cash that space may replace, are rounded down for each rebate.
+- Payments are refused if the rows of any one kind come to over 92,233,720,368,547,758.07.
+- A payment's `rebate` is matched exactly, so one that holds only a space isn't empty, and is refused.
+- A client and a publisher may have the same name. A payment's kind says which of them it means.
+- With `--client`, a mistake in anyone's payments is still refused.
+- Spare cents are given afresh on each run, so a further receipt can move one from one client to
+  another. If it was already paid, it shows as advanced.
