@@ -70,3 +70,36 @@ test "a mistake in a booking is refused, with its line" {
   expect bookings_error("") == "id: there's no column with this name, on line 1"
   expect bookings_error("id,client\n") == "publisher: there's no column with this name, on line 1"
 }
+
+const payments_header = "id,kind,party,rebate,amount\n"
+
+fn payments_error(source: Str) -> Text {
+  _ = read_payments(source) catch e { return "{e}" }
+  "accepted"
+}
+
+test "payments may have their columns in any order, and others beside them" {
+  source = "amount,date,rebate,party,kind,id\r\n12.5,2027-01-04,TV,\"North, Inc.\",refunded,P1\r\n"
+  expect read_payments(source)
+    == [Payment { id: "P1", kind: :refunded, party: "North, Inc.", rebate: "TV", amount: 12.5 }]
+}
+
+test "there may be no payments" { expect read_payments(payments_header) == [] }
+
+test "an empty cell names no rebate, even in quotes, but a space isn't empty" {
+  rows = "P1,paid,Ann,,1\nP2,paid,Ann,\"\",1\nP3,paid,Ann, ,1\n"
+  expect read_payments(payments_header + rows).map(payment => payment.rebate) == [none, none, " "]
+}
+
+test "a mistake in a payment is refused, with its line" {
+  expect payments_error("{payments_header}P1,paid,Ann,,-5")
+    == "amount: can't be negative, on line 2"
+  expect payments_error("{payments_header}P1,paid,Ann,,1.005")
+    == "amount: must be a number with at most 2 decimal places, on line 2"
+  expect payments_error("{payments_header}P1,sent,Ann,,5")
+    == "kind: must be one of the allowed values (received, refunded, paid, recovered), on line 2"
+  expect payments_error("{payments_header} ,paid,Ann,,5") == "id: can't be blank, on line 2"
+  expect payments_error("id,kind,party,amount\n")
+    == "rebate: there's no column with this name, on line 1"
+  expect payments_error("") == "id: there's no column with this name, on line 1"
+}
