@@ -161,7 +161,7 @@ fn check_publisher(publisher: Publisher) fails Problem {
   }
 }
 
-fn Publisher.rebate_names(self) -> List<Name> {
+pub fn Publisher.rebate_names(self) -> List<Name> {
   @deals.map(deal => deal.name) + @growth_bonuses.map(bonus => bonus.name)
 }
 

@@ -5,6 +5,7 @@ import ./clients { Client, Contract }
 import ./deals { Deal, Overlap }
 import ./ledger { Publisher, Terms }
 import ./money { Amount, Percent }
+import ./payments { Payment, PaymentKind }
 import ./tiers { Tier }
 
 pub fn day(text: Str) -> Date { Date.read(text) else panic("{text} isn't a date") }
@@ -52,4 +53,8 @@ pub fn client(name: Str) -> Client { Client { name, contract: Contract {} } }
 // Returns terms with one publisher, Northcast.
 pub fn terms(take all_clients: List<Client>, take all_deals: List<Deal>) -> Terms {
   Terms { clients: all_clients, publishers: [Publisher { name: "Northcast", deals: all_deals }] }
+}
+
+pub fn payment(kind: PaymentKind, party: Str, amount: Amount, rebate: Text? = none) -> Payment {
+  Payment { id: "{kind} {party} {amount} {rebate else "unnamed"}", kind, party, rebate, amount }
 }
