@@ -38,6 +38,8 @@ PaymentProblem is Shown {
 // bonus.
 pub data Receipts { named: List<Amount>, unnamed: Amount }
 
+pub fn Receipts.total(self) -> Amount { @named.sum() + @unnamed }
+
 // The net amount that has moved for each publisher and each client, in the order of the terms.
 pub data Cashbook { received: List<Receipts>, paid: List<Amount> }
 
