@@ -1,12 +1,23 @@
 // Works out how much of each rebate has been collected, from what its publisher has paid.
 import ./cashbook { Receipts }
 import ./money { Amount, divide }
-import ./settlement { Settlement }
+import ./payouts { Payout }
+import ./settlement { Rebate, Settlement }
 
 pub type RebateBalance {
   pub readonly name: Text,
   pub readonly earned: Amount,
   pub readonly collected: Amount,
+  pub readonly payouts: List<Payout>,  // Where the collected cash goes.
+}
+
+fn RebateBalance.new(rebate: Rebate, collected: Amount) -> RebateBalance {
+  RebateBalance {
+    name: rebate.name(),
+    earned: rebate.distribution().earned.cash,
+    collected,
+    payouts: rebate.distribution().so_far(collected),
+  }
 }
 
 pub type PublisherBalance {
@@ -24,15 +35,9 @@ pub fn collect(settled: Settlement, receipts: Receipts) -> PublisherBalance {
 
   owed = settled.rebates.map(rebate => rebate.distribution().earned.cash)
   collected = allocate(owed, receipts)
-  rebates = List.filled_by(owed.size, i => RebateBalance {
-    name: settled.rebates[i].name(),
-    earned: owed[i],
-    collected: collected[i],
-  })
-
   PublisherBalance {
     publisher: settled.publisher,
-    rebates,
+    rebates: List.filled_by(owed.size, i => RebateBalance.new(settled.rebates[i], collected[i])),
     earned: settled.cash(),
     received: receipts.total(),
     to_collect: settled.cash() - collected.sum(),

@@ -115,3 +115,12 @@ pub fn distribute(earned: Reward, stakes: [Stake], room: [Amount]) -> Distributi
 
   Distribution { earned, payouts, unplaced_space: placement.unplaced }
 }
+
+// Returns the payouts for just the cash that's been collected, in the same order. It's divided by
+// the whole shares, and each contract applies to its part with all of that client's space.
+pub fn Distribution.so_far(self, collected: Amount) -> List<Payout> {
+  require collected <= @earned.cash
+
+  parts = divide(collected, @payouts.map(payout => payout.share))
+  List.filled_by(parts.size, i => Payout.new(@payouts[i].stake, parts[i], @payouts[i].space))
+}
