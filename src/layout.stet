@@ -1,5 +1,6 @@
 // The parts that the printed reports have in common.
 import printf
+import unicode { Align }
 import ./deals { BaseRebate, Deal, Standing }
 import ./growth { GrowthRebate }
 import ./money { Amount, Percent }
@@ -18,6 +19,24 @@ pub fn heading(text: Str) -> Text { "{printf.replace_control_chars(text)}\n" }
 
 pub fn amount_line(label: Str, amount: Amount) -> Text {
   "  {label.pad_end(label_width)}{amount_text(amount).pad_start(amount_width)}\n"
+}
+
+// A row of a table, with an amount for each heading but the first.
+pub data Row { label: Str, amounts: List<Amount> }
+
+fn Row.cells(self) -> List<Text> {
+  label: List<Text> = [@label]
+  label + @amounts.map(amount_text)
+}
+
+// The table ends with a row that adds up each column.
+pub fn table_with_totals(headings: List<Text>, rows: [Row]) -> Text {
+  totals: List<Amount> =
+    List.filled_by(headings.size - 1, column => rows.sum(row => row.amounts[column]))
+  var cells: List<List<Text>> = [headings]
+  for row in rows { cells.push(row.cells()) }
+  cells.push(Row { label: "In all", amounts: totals }.cells())
+  unicode.format_table(cells, [Align.left] + List.filled(totals.size, Align.right))
 }
 
 // Shows how the whole rebate was earned. It names no client.

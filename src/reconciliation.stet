@@ -2,7 +2,7 @@
 import unicode
 import ./bookings { Booking }
 import ./explanation { Explainer }
-import ./layout { amount_line, amount_text, heading, workings }
+import ./layout { Row, amount_line, amount_text, heading, table_with_totals, workings }
 import ./ledger { Ledger }
 import ./money { Amount }
 import ./payouts { Distribution }
@@ -42,34 +42,22 @@ fn destinations(distribution: Distribution) -> Text {
 }
 
 fn publishers_table(settlements: [Settlement]) -> Text {
-  var rows: List<List<Text>> = [["Publisher", "Cash to collect"]]
-  for settled in settlements { rows.push([settled.publisher, amount_text(settled.cash())]) }
-  rows.push(["In all", amount_text(settlements.sum(settled => settled.cash()))])
-  unicode.format_table(rows, [:left, :right])
+  rows = settlements.map(settled => Row { label: settled.publisher, amounts: [settled.cash()] })
+  table_with_totals(["Publisher", "Cash to collect"], rows)
 }
 
 fn clients_table(books: Ledger, settlements: [Settlement]) -> Text {
-  var rows: List<List<Text>> = [["Client", "Payment", "Kept by the agency", "Free space"]]
-  var totals: List<Amount> = [0, 0, 0]
-  for statement in statements.for_clients(books.terms.clients, settlements) {
-    amounts: List<Amount> = [
+  made = statements.for_clients(books.terms.clients, settlements)
+  rows = made.map(statement => Row {
+    label: statement.client,
+    amounts: [
       statement.total(payout => payout.payment),
       statement.total(payout => payout.kept_by_agency()),
       statement.total(payout => payout.space),
-    ]
+    ],
+  })
 
-    for column, amount in amounts { totals[column] += amount }
-    rows.push(amounts_row(statement.client, amounts))
-  }
-
-  rows.push(amounts_row("In all", totals))
-  unicode.format_table(rows, [:left, :right, :right, :right])
-}
-
-fn amounts_row(label: Str, amounts: [Amount]) -> List<Text> {
-  var row: List<Text> = [label]
-  for amount in amounts { row.push(amount_text(amount)) }
-  row
+  table_with_totals(["Client", "Payment", "Kept by the agency", "Free space"], rows)
 }
 
 // A mistyped publisher or channel, or a deal that was left out, shows up here, but only if no other
