@@ -4,14 +4,19 @@ pub module
 
 import csv
 import json
+import ./src/balance_report
+import ./src/balances
 import ./src/bookings
+import ./src/cashbook
 import ./src/clients
+import ./src/collection
 import ./src/deals
 import ./src/explanation
 import ./src/growth
 import ./src/input
 import ./src/ledger
 import ./src/money
+import ./src/payments
 import ./src/payouts
 import ./src/reconciliation
 import ./src/settlement
@@ -24,6 +29,11 @@ pub fn read_terms(source: [u8]) -> Terms fails json.Error { input.read_terms(sou
 // Reads the bookings from CSV.
 pub fn read_bookings(source: Str) -> List<Booking> fails csv.ParseError | csv.RecordError {
   input.read_bookings(source)
+}
+
+// Reads the payments from CSV.
+pub fn read_payments(source: Str) -> List<Payment> fails csv.ParseError | csv.RecordError {
+  input.read_payments(source)
 }
 
 // Returns a settlement for each publisher, in the order of the terms.
@@ -50,6 +60,14 @@ pub fn explain<E>(books: Ledger, add: fn([u8]) fails E) fails E {
   explanation.write_csv(books.bookings, settle(books), add)
 }
 
+// Returns what each publisher and client should pay or be paid now, after these payments.
+pub fn balances_after(books: Ledger, moved: [Payment]) -> Balances fails PaymentProblem {
+  balances.work_out(books, moved)
+}
+
+// Returns the agency's report of the balances.
+pub fn balances_text(found: Balances) -> Text { balance_report.text(found) }
+
 // ## What Finance supplies
 
 pub type Ledger = ledger.Ledger
@@ -66,6 +84,10 @@ pub type Booking = bookings.Booking
 pub type Status = bookings.Status
 pub type Period = bookings.Period
 pub type ChannelList = bookings.ChannelList
+
+pub type Payment = payments.Payment
+pub type PaymentKind = payments.PaymentKind
+pub type PaymentProblem = cashbook.PaymentProblem
 
 pub type Deal = deals.Deal
 pub type Overlap = deals.Overlap
@@ -100,3 +122,8 @@ pub type Part = payouts.Part
 
 pub type Statement = statements.Statement
 pub type Entry = statements.Entry
+
+pub type Balances = balances.Balances
+pub type ClientBalance = balances.ClientBalance
+pub type PublisherBalance = collection.PublisherBalance
+pub type RebateBalance = collection.RebateBalance

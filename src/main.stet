@@ -1,8 +1,8 @@
-// The `rebates` command. It reads the two input files, and prints one of the library's reports.
+// The `rebates` command. It reads the input files, and prints one of the library's reports.
 // It imports the library by name, so it can use only what another project could.
 import cli
 import io
-import rebates { Ledger }
+import rebates { Balances, Ledger }
 import system
 
 // Divides publishers' volume rebates among an agency's clients.
@@ -10,6 +10,7 @@ type Command =
   | statements(terms: cli.File, bookings: cli.File, StatementOptions)  // print client statements
   | reconcile(terms: cli.File, bookings: cli.File)  // show where each rebate went
   | explain(terms: cli.File, bookings: cli.File)  // list what each booking did, as CSV
+  | balances(terms: cli.File, bookings: cli.File, payments: cli.File)  // show what to pay now
 
 data StatementOptions {
   client: Text?,  // print only this client's
@@ -32,6 +33,19 @@ fn load(terms_file: cli.File, bookings_file: cli.File) -> Ledger fails Failure {
   Ledger.new(terms, booked) catch problem { fail :refused("{problem}") }
 }
 
+fn load_with_payments(
+  terms_file: cli.File,
+  bookings_file: cli.File,
+  payments_file: cli.File,
+) -> (Ledger, Balances) fails Failure {
+  // As in `load`, a file that can't be read is reported before any mistake in the others.
+  source = io.read_text(payments_file.path()) catch e { fail :unreadable("{e}") }
+  books = load(terms_file, bookings_file)
+  moved = rebates.read_payments(source) catch e { fail :refused("{payments_file.text()}: {e}") }
+  found = rebates.balances_after(books, moved) catch problem { fail :refused("{problem}") }
+  (books, found)
+}
+
 fn print_statements(books: Ledger, client: Text?) {
   settlements = rebates.settle(books)
   var chosen = rebates.client_statements(books, settlements)
@@ -52,11 +66,17 @@ fn print_reconciliation(books: Ledger) { io.with_stdout(add => add(rebates.recon
 
 fn print_explanation(books: Ledger) { io.with_stdout(add => rebates.explain(books, add)) }
 
+fn print_balances(found: Balances) { io.with_stdout(add => add(rebates.balances_text(found))) }
+
 fn run(command: Command) {
   match command {
     :statements(terms, booked, options) => print_statements(load(terms, booked), options.client)
     :reconcile(terms, booked) => print_reconciliation(load(terms, booked))
     :explain(terms, booked) => print_explanation(load(terms, booked))
+    :balances(terms, booked, moved) => {
+      (_, found) = load_with_payments(terms, booked, moved)
+      print_balances(found)
+    }
   }
 }
 

@@ -3,14 +3,16 @@ import server/scenarios { CommandResult, run_command, write_file }
 
 const example_terms: Str = embed "../example/terms.json"
 const example_bookings: Str = embed "../example/bookings.csv"
+const example_payments: Str = embed "../example/payments.csv"
 const example_statements: Str = embed "../example/statements.txt"
 const example_reconciliation: Str = embed "../example/reconciliation.txt"
 const example_explanation: Str = embed "../example/explanation.csv"
+const example_balances: Str = embed "../example/balances.txt"
 
 with scenarios
 
 fn with_example(scene: fn()) {
-  files = [("terms", example_terms), ("bookings", example_bookings)]
+  files = [("terms", example_terms), ("bookings", example_bookings), ("payments", example_payments)]
   scenarios.run(main, autostart: false, files: files.map(x => (x.0, x.1.bytes)), scene)
 }
 
@@ -146,5 +148,63 @@ test "a wrong command line prints no report" {
   with_example(() => {
     outcome = run_command("statements terms")
     expect outcome.exit_code == 2 and outcome.stdout == ""
+  })
+}
+
+// ## Balances
+
+test "the example's balances" {
+  with_example(() => {
+    expect run_command("balances terms bookings payments")
+      == CommandResult { stdout: example_balances }
+  })
+}
+
+test "bad payments print a reason, and no report" {
+  command = "balances terms bookings"
+  with_example(() => {
+    expect run_command("{command} x") == failure(2, `"x": no such file or folder`)
+
+    write_file("bad", [0xff])
+    expect run_command("{command} bad").exit_code == 2
+
+    write_file("bad", example_payments.replace("6000", "-6000"))
+    expect run_command("{command} bad") == failure(1, "bad: amount: can't be negative, on line 5")
+
+    write_file("bad", example_payments.replace("P4", "P1"))
+    expect run_command("{command} bad") == failure(1, `payment "P1" is listed twice`)
+
+    write_file("bookings", "")
+    expect run_command("{command} x") == failure(2, `"x": no such file or folder`)
+  })
+}
+
+test "balances list everything in the terms, even with nothing but zeros" {
+  with_example(() => {
+    write_file("bookings", example_bookings.lines()[0])
+    write_file("payments", example_payments.lines()[0])
+    report = run_command("balances terms bookings payments").stdout
+    expect report.lines().size == example_balances.lines().size
+    expect not report.bytes.any(byte => byte is '1'..='9')
+  })
+}
+
+test "the largest payments that are accepted can be reported" {
+  moved = """
+    id,kind,party,rebate,amount
+    P1,received,Northcast,TV volume,92233720368547758.06
+    P2,received,Northcast,,0.01
+    P3,paid,Alder Foods,,92233720368547758.06
+    P4,paid,Birch Bank,,0.01
+    """
+  with_example(() => {
+    write_file("payments", moved)
+    report = run_command("balances terms bookings payments")
+    expect report.exit_code == 0 and report.stdout.ends_with("92,233,720,368,547,758.07\n")
+
+    party = each("Northcast", "Birch Bank")
+    write_file("payments", moved.replace("{party},,0.01", "{party},,0.02"))
+    expect run_command("balances terms bookings payments")
+      == failure(1, "the payments are too large to be added up")
   })
 }
