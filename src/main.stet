@@ -13,11 +13,12 @@ type Command =
   | balances(terms: cli.File, bookings: cli.File, payments: cli.File)  // show what to pay now
 
 data StatementOptions {
-  client: Text?,  // print only this client's
+  client: Text?,        // print only this client's
+  payments: cli.File?,  // end each with that client's balance
 }
 
 Command is cli.Cli
-StatementOptions is cli.Cli { client as "--client NAME" }
+StatementOptions is cli.Cli { client as "--client NAME", payments as "--payments PAYMENTS" }
 
 // Each case holds the message for the user.
 type Failure = refused(Text) | unreadable(Text)
@@ -46,18 +47,22 @@ fn load_with_payments(
   (books, found)
 }
 
-fn print_statements(books: Ledger, client: Text?) {
+fn print_statements(books: Ledger, found: Balances?, client: Text?) {
   settlements = rebates.settle(books)
-  var chosen = rebates.client_statements(books, settlements)
+  made = rebates.client_statements(books, settlements)
+
+  // The statements and the balances are both in the order of the terms.
+  var chosen = List.filled_by(made.size, at => at)
   if client is some(name) {
-    chosen.retain(statement => statement.client == name)
+    chosen.retain(at => made[at].client == name)
     if chosen.is_empty() { fail Failure.refused("there's no client named \"{name}\"") }
   }
 
   io.with_stdout(
-    add => for i, statement in chosen {
+    add => for i, at in chosen {
       if i > 0 { add("\n\n") }
-      add(statement.text())
+      add(made[at].text())
+      if found is some(balances) { add(balances.clients[at].text()) }
     }
   )
 }
@@ -70,7 +75,12 @@ fn print_balances(found: Balances) { io.with_stdout(add => add(rebates.balances_
 
 fn run(command: Command) {
   match command {
-    :statements(terms, booked, options) => print_statements(load(terms, booked), options.client)
+    :statements(terms, booked, options) => if options.payments is some(moved) {
+      (books, found) = load_with_payments(terms, booked, moved)
+      print_statements(books, found, options.client)
+    } else {
+      print_statements(load(terms, booked), none, options.client)
+    }
     :reconcile(terms, booked) => print_reconciliation(load(terms, booked))
     :explain(terms, booked) => print_explanation(load(terms, booked))
     :balances(terms, booked, moved) => {

@@ -160,8 +160,28 @@ test "the example's balances" {
   })
 }
 
+test "one client's statement is as before, and then has its own balance" {
+  command = "statements terms bookings --client 'Birch Bank'"
+  balance = """
+    Your balance
+      Due from what publishers have paid so far             4,640.63
+      Already paid to you                                   6,000.00
+      To pay you now                                            0.00
+      Paid to you in advance                                1,359.37
+    """
+  with_example(() => {
+    before = run_command(command).stdout
+    expect run_command("{command} --payments payments")
+      == CommandResult { stdout: "{before}\n{balance}\n" }
+  })
+}
+
 test "bad payments print a reason, and no report" {
-  command = "balances terms bookings"
+  command = each(
+    "balances terms bookings",
+    "statements terms bookings --payments",
+    "statements terms bookings --client 'Alder Foods' --payments",
+  )
   with_example(() => {
     expect run_command("{command} x") == failure(2, `"x": no such file or folder`)
 
