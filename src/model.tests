@@ -246,7 +246,7 @@ fn by_client(all_clients: [Client], live: [Booking]) -> List<Int> {
   all_clients.map(client => total(live.filter(one => one.client == client.name)))
 }
 
-fn part(cents: Int, millionths: Int) -> Int { Int(i128(cents) * millionths / 1_000_000) }
+pub fn part(cents: Int, millionths: Int) -> Int { Int(i128(cents) * millionths / 1_000_000) }
 
 // Returns `numerator / denominator` of an amount in millionths of a cent, to the nearest cent.
 pub fn rounded(millionths: i128, numerator: Int, denominator: Int) -> Int {
@@ -259,7 +259,7 @@ pub fn rounded(millionths: i128, numerator: Int, denominator: Int) -> Int {
 
 // Starts everyone a little short, and gives each remaining cent in turn to the client that's
 // furthest below its exact share.
-fn largest_remainders(cents: Int, weights: [Int]) -> List<Int> {
+pub fn largest_remainders(cents: Int, weights: [Int]) -> List<Int> {
   if cents == 0 { return List.filled(weights.size, 0) }
   whole = i128(weights.sum())
   var shares = weights.map(weight => max(Int(i128(cents) * weight / whole) - 2, 0))

@@ -126,4 +126,4 @@ fn percent(edit rng: Rng) -> Percent {
   Percent.units(pick(edit rng, [0, 100_000, 500_000, 1_000_000, rng.below(1_000_001)]))
 }
 
-fn pick<T: Copy>(edit rng: Rng, choices: [T]) -> T { choices[rng.below(choices.size)] }
+pub fn pick<T: Copy>(edit rng: Rng, choices: [T]) -> T { choices[rng.below(choices.size)] }

@@ -43,11 +43,11 @@ test "the explanation matches the model" (seed: u32) {
       + booked.flat_map(booking => explanation_lines(booking, expected))
 }
 
-fn plain_lines(report: Str) -> List<Text> {
+pub fn plain_lines(report: Str) -> List<Text> {
   report.lines().filter(line => not line.is_blank()).map(line => line.words().list().join(" "))
 }
 
-fn money(cents: Int) -> Text { "{(cents / 100).with_commas()}.{(cents % 100).zero_pad(2)}" }
+pub fn money(cents: Int) -> Text { "{(cents / 100).with_commas()}.{(cents % 100).zero_pad(2)}" }
 
 fn percent(millionths: Int) -> Text {
   digits = "{millionths / 10_000}.{(millionths % 10_000).zero_pad(4)}"
