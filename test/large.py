@@ -1,6 +1,6 @@
 #!/usr/bin/env python3
-# Runs a large agency's two years through the built program, and checks that the three reports agree
-# with each other and with the bookings.
+# Runs a large agency's two years through the built program, and checks that the reports agree with
+# each other, and with the bookings and payments.
 import csv, json, os, random, re, subprocess, time
 from collections import Counter
 
@@ -57,11 +57,29 @@ def write_input():
             file.write(f"B{n},{names},{date},{rng.randrange(10**7) / 100:.2f},{status}\n")
 
 
-def run(command):
+# There are as many payments as bookings, and some publishers overpay. Returns each party's net cents.
+def write_payments():
+    net, rebate_names = Counter(), ["", "Growth"] + [f"Deal {n}" for n in range(8)]
+    most = {party: rng.choice([10**6, 10**7]) for party in PUBLISHERS + CLIENTS}
+    with open("payments.csv", "w") as file:
+        file.write("id,kind,party,rebate,amount\n")
+        for n in range(BOOKINGS // 2):
+            party, rebate, kinds = rng.choice(CLIENTS), "", ("paid", "recovered")
+            if n % 2:
+                party, rebate = rng.choice(PUBLISHERS), rng.choice(rebate_names)
+                kinds = ("received", "refunded")
+            back, sent = sorted(rng.randrange(most[party]) for _ in kinds)
+            net[party] += sent - back
+            for kind, amount in zip(kinds, (sent, back)):
+                file.write(f"{kind} {n},{kind},{party},{rebate},{amount / 100:.2f}\n")
+    return net
+
+
+def run(command, *more):
     start = time.monotonic()
-    arguments = [os.environ["PROGRAM"], command, "terms.json", "bookings.csv"]
+    arguments = [os.environ["PROGRAM"], command, "terms.json", "bookings.csv", *more]
     output = subprocess.run(arguments, check=True, stdout=subprocess.PIPE, text=True).stdout
-    print(f"{command}: {time.monotonic() - start:.1f} s")
+    print(f"{' '.join([command, *more])}: {time.monotonic() - start:.1f} s")
     return output
 
 
@@ -98,3 +116,23 @@ for row in csv.DictReader(explanation.splitlines()):
 
 for block in rebates:
     assert sum(amounts("Combined spending that earned", block)) == earning[block.split(",")[0]], block
+
+# Every cent received is accounted for, and each party's row has its own payments.
+net = write_payments()
+balances = run("balances", "payments.csv")
+received = sum(net[publisher] for publisher in PUBLISHERS)
+destinations = amounts("(?:Due to clients so far|Kept by the agency|To refund to publishers)", balances)
+assert [sum(destinations)] == amounts("Received in all", balances) == [received]
+assert min(destinations) > 0
+
+lines = (re.split("  +", line) for line in balances.splitlines())
+figures = {cells[0]: cells[1:] for cells in lines}
+assert all(cents(figures[publisher][1]) == net[publisher] for publisher in PUBLISHERS)
+earned, due, paid = ([cents(figures[client][column]) for client in CLIENTS] for column in range(3))
+assert earned == amounts("Payment to you", totals) and paid == [net[client] for client in CLIENTS]
+
+# Each statement is as before, and then has its own client's balance.
+with_balances = run("statements", "--payments", "payments.csv")
+assert re.sub(r"\nYour balance\n(  .*\n)+", "", with_balances) == statements
+assert amounts("Due from what publishers have paid so far", with_balances) == due
+assert amounts("Already paid to you", with_balances) == paid

@@ -6,6 +6,9 @@ example=$(dirname "$0")/../example
 "$PROGRAM" statements "$example/terms.json" "$example/bookings.csv" > out
 diff "$example/statements.txt" out
 
+"$PROGRAM" balances "$example/terms.json" "$example/bookings.csv" "$example/payments.csv" > out
+diff "$example/balances.txt" out
+
 code=0
 "$PROGRAM" statements "$example/terms.json" missing 2> err || code=$?
 test "$code" = 2
@@ -13,9 +16,11 @@ grep -q 'no such file or folder' err
 
 # A report that couldn't be written mustn't look finished.
 if [ -w /dev/full ]; then
-  for command in statements reconcile explain; do
+  for command in statements reconcile explain balances; do
+    set -- "$example/terms.json" "$example/bookings.csv"
+    if [ $command = balances ]; then set -- "$@" "$example/payments.csv"; fi
     code=0
-    "$PROGRAM" $command "$example/terms.json" "$example/bookings.csv" > /dev/full 2> err || code=$?
+    "$PROGRAM" $command "$@" > /dev/full 2> err || code=$?
     test "$code" = 3
     grep -q 'the output is incomplete' err
   done
