@@ -2,7 +2,7 @@
 import unicode
 import ./ledger { Publisher, Terms }
 import ./money { Amount }
-import ./payments { Payment, PaymentKind }
+import ./payments { Payment, PaymentKind, net_paid, net_received_for }
 
 pub type PaymentProblem =
   | repeated_payment(Text)
@@ -43,7 +43,43 @@ pub fn Receipts.total(self) -> Amount { @named.sum() + @unnamed }
 // The net amount that has moved for each publisher and each client, in the order of the terms.
 pub data Cashbook { received: List<Receipts>, paid: List<Amount> }
 
+pub spec fn Receipts.cents(self) -> Int { @named.sum(amount => amount.units) + @unnamed.units }
+
+pub spec fn Receipts.are_from(self, publisher: Publisher, moved: [Payment]) -> Bool {
+  @unnamed.units == net_received_for(moved, publisher.name, none)
+    and @named.size == publisher.rebate_names().size
+    and every at, name in publisher.rebate_names() {
+      @named[at].units == net_received_for(moved, publisher.name, name)
+    }
+}
+
+pub spec fn Cashbook.adds_up(self, terms: Terms, moved: [Payment]) -> Bool {
+  @received.size == terms.publishers.size
+    and @paid.size == terms.clients.size
+    and every at, publisher in terms.publishers { @received[at].are_from(publisher, moved) }
+    and every at, client in terms.clients { @paid[at].units == net_paid(moved, client.name) }
+}
+
+// Says that the payment's party is listed, and that any rebate which it names is that publisher's.
+pub spec fn is_listed(payment: Payment, terms: Terms) -> Bool {
+  if payment.kind is :paid | :recovered {
+    return payment.rebate is none and terms.clients.any(client => client.name == payment.party)
+  }
+
+  terms.publishers.any(publisher => {
+    publisher.name == payment.party
+      and (payment.rebate is not some(name)
+        or publisher.rebate_names().any(listed => listed == name))
+  })
+}
+
 pub fn Cashbook.new(terms: Terms, moved: [Payment]) -> Cashbook fails PaymentProblem {
+  claim if succeeds { result.adds_up(terms, moved) }
+  claim if succeeds { moved.all_distinct(payment => unicode.trim(payment.id)) }
+  claim if succeeds {
+    every payment in moved { is_listed(payment, terms) }
+  }
+
   check_rows(terms, moved)
   check_size(moved)
 
@@ -55,10 +91,20 @@ pub fn Cashbook.new(terms: Terms, moved: [Payment]) -> Cashbook fails PaymentPro
 }
 
 fn check_rows(terms: Terms, moved: [Payment]) fails PaymentProblem {
+  claim if succeeds { moved.all_distinct(payment => unicode.trim(payment.id)) }
+  claim if succeeds {
+    every payment in moved { is_listed(payment, terms) }
+  }
+
   client_names = Set.of(terms.clients.map(client => client.name))
   rebates_by_publisher = Map.of(terms.publishers, one => (one.name, one.rebate_names()))
   var ids = Set<Text>()
-  for Payment { id, kind, party, rebate, .. } in moved {
+  for at, Payment { id, kind, party, rebate, .. } in moved {
+    invariant moved[..at].all_distinct(earlier => unicode.trim(earlier.id))
+    invariant every earlier in moved[..at] {
+      ids.has(unicode.trim(earlier.id)) and is_listed(earlier, terms)
+    }
+
     if not ids.add(unicode.trim(id)) { fail :repeated_payment(id) }
     match kind {
       :received | :refunded => {
@@ -86,6 +132,10 @@ fn check_size(moved: [Payment]) fails PaymentProblem {
 // Here and in `paid_to`, `rows` has every payment whose party has this name. A client and a
 // publisher may share a name, so some of them can be the other's.
 fn received_from(publisher: Publisher, rows: [Payment]) -> Receipts fails PaymentProblem {
+  claim if succeeds and rows.all(row => row.party == publisher.name) {
+    result.are_from(publisher, rows)
+  }
+
   Receipts {
     named: publisher.rebate_names().map(name => received_for(publisher.name, name, rows)),
     unnamed: received_for(publisher.name, none, rows),
@@ -93,11 +143,19 @@ fn received_from(publisher: Publisher, rows: [Payment]) -> Receipts fails Paymen
 }
 
 fn received_for(publisher: Str, rebate: Text?, rows: [Payment]) -> Amount fails PaymentProblem {
+  claim if succeeds {
+    result.units == rows.sum(row => if row.rebate == rebate { row.cents_received() } else { 0 })
+  }
+
   Amount.of(total(rows, :received, rebate) - total(rows, :refunded, rebate))
     else fail :refunded_too_much(publisher, rebate)
 }
 
 fn paid_to(client: Str, rows: [Payment]) -> Amount fails PaymentProblem {
+  claim if succeeds {
+    result.units == rows.sum(row => if row.rebate is none { row.cents_paid() } else { 0 })
+  }
+
   Amount.of(total(rows, :paid, none) - total(rows, :recovered, none))
     else fail :recovered_too_much(client)
 }

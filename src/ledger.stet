@@ -68,6 +68,9 @@ pub type Ledger { pub readonly terms: Terms, pub readonly bookings: List<Booking
   claim @terms.publishers.all_distinct(publisher => publisher.name)
   claim @bookings.all_distinct(booking => unicode.trim(booking.id))
 
+  // A payment that names a rebate names only one.
+  claim every publisher in @terms.publishers { publisher.rebate_names().all_distinct(name => name) }
+
   claim have_contracts(@bookings, @terms.clients)
 
   // Growth is never measured against a much shorter time, or a much longer one.
@@ -120,6 +123,10 @@ fn check_terms(terms: Terms) fails Problem {
     every publisher in terms.publishers { publisher.growth_bonuses.all(has_like_periods) }
   }
 
+  claim if succeeds {
+    every publisher in terms.publishers { publisher.rebate_names().all_distinct(name => name) }
+  }
+
   var publishers = Set<Text>()
   for publisher in terms.publishers {
     if not publishers.add(publisher.name) { fail :repeated_publisher(publisher.name) }
@@ -141,6 +148,7 @@ fn check_terms(terms: Terms) fails Problem {
 
 fn check_publisher(publisher: Publisher) fails Problem {
   claim if succeeds { publisher.growth_bonuses.all(has_like_periods) }
+  claim if succeeds { publisher.rebate_names().all_distinct(name => name) }
 
   var names = Set<Text>()
   for name in publisher.rebate_names() {

@@ -15,3 +15,36 @@ pub data Payment {
 }
 
 pub Payment is csv.Csv
+
+// What the payment adds to the cash received from publishers, and to the cash paid to clients.
+pub spec fn Payment.cents_received(self) -> Int {
+  match @kind {
+    :received => @amount.units
+    :refunded => -@amount.units
+    :paid | :recovered => 0
+  }
+}
+
+pub spec fn Payment.cents_paid(self) -> Int {
+  match @kind {
+    :paid => @amount.units
+    :recovered => -@amount.units
+    :received | :refunded => 0
+  }
+}
+
+pub spec fn net_received(moved: [Payment], publisher: Str) -> Int {
+  moved.sum(one => if one.party == publisher { one.cents_received() } else { 0 })
+}
+
+pub spec fn net_received_for(moved: [Payment], publisher: Str, rebate: Text?) -> Int {
+  moved.sum(one => if one.party == publisher and one.rebate == rebate {
+    one.cents_received()
+  } else {
+    0
+  })
+}
+
+pub spec fn net_paid(moved: [Payment], client: Str) -> Int {
+  moved.sum(one => if one.party == client { one.cents_paid() } else { 0 })
+}
