@@ -116,11 +116,86 @@ pub fn distribute(earned: Reward, stakes: [Stake], room: [Amount]) -> Distributi
   Distribution { earned, payouts, unplaced_space: placement.unplaced }
 }
 
+// Says that this is what `whole` becomes when only some of its cash has been collected.
+pub spec fn Payout.is_part_of(self, whole: Payout) -> Bool {
+  @stake == whole.stake
+    and @space == whole.space
+    and @share <= whole.share
+    and @payment <= whole.payment
+}
+
+// Says that these payouts divide `collected` in proportion to the whole shares.
+pub spec fn Distribution.is_divided_as(self, collected: Amount, parts: [Payout]) -> Bool {
+  parts.size == @payouts.size
+    and parts.sum(part => part.share.units) == collected.units
+    and every i, whole in @payouts {
+      parts[i].is_part_of(whole)
+        and (@earned.cash == 0
+          or is_proportional(
+            parts[i].share.units,
+            collected.units,
+            whole.share.units,
+            @earned.cash.units,
+          ))
+        and (collected < @earned.cash or parts[i].payment == whole.payment)
+    }
+}
+
 // Returns the payouts for just the cash that's been collected, in the same order. It's divided by
 // the whole shares, and each contract applies to its part with all of that client's space.
 pub fn Distribution.so_far(self, collected: Amount) -> List<Payout> {
   require collected <= @earned.cash
 
+  claim @is_divided_as(collected, result)
+
   parts = divide(collected, @payouts.map(payout => payout.share))
-  List.filled_by(parts.size, i => Payout.new(@payouts[i].stake, parts[i], @payouts[i].space))
+  made = List.filled_by(parts.size, i => Payout.new(@payouts[i].stake, parts[i], @payouts[i].space))
+
+  spec cash = @earned.cash.units
+  prove @payouts.sum(payout => payout.share.units) == cash
+  prove every i, whole in @payouts {
+    cash == 0 or is_proportional(parts[i].units, collected.units, whole.share.units, cash)
+  }
+
+  prove every i, whole in @payouts {
+    made[i].is_part_of(whole) and (collected < @earned.cash or made[i].payment == whole.payment)
+  } by {
+    part_is_within_share(parts[i].units, collected.units, whole.share.units, cash)
+    less_share_pays_no_more(made[i], whole)
+  }
+
+  made
+}
+
+proof fn part_is_within_share(part: Int, collected: Int, share: Int, cash: Int) {
+  require 0 <= collected <= cash, share >= 0
+  require if cash == 0 {
+    part == 0 and share == 0
+  } else {
+    is_proportional(part, collected, share, cash)
+  }
+
+  claim part <= share and (collected < cash or part == share)
+}
+
+// Rounding the fee and the replaced cash down never lets a smaller share pay more.
+proof fn less_share_pays_no_more(part: Payout, whole: Payout) {
+  require part.stake == whole.stake, part.space == whole.space, part.share <= whole.share
+
+  claim part.payment <= whole.payment
+  claim if part.share == whole.share { part.payment == whole.payment }
+
+  contract = whole.stake.contract
+  rest_never_falls(part.share.units, whole.share.units, contract.agency_percent.units)
+  rest_never_falls(
+    part.share.units - part.fee.units,
+    whole.share.units - whole.fee.units,
+    contract.space_may_replace_percent.units,
+  )
+}
+
+proof fn rest_never_falls(less: Int, more: Int, rate: Int) {
+  require 0 <= less <= more, 0 <= rate <= 1_000_000
+
+  claim less - less * rate / 1_000_000 <= more - more * rate / 1_000_000
 }
