@@ -62,6 +62,8 @@ pub fn explain<E>(books: Ledger, add: fn([u8]) fails E) fails E {
 
 // Returns what each publisher and client should pay or be paid now, after these payments.
 pub fn balances_after(books: Ledger, moved: [Payment]) -> Balances fails PaymentProblem {
+  claim if succeeds and balances.work_out(books, moved) returns found { identical(result, found) }
+
   balances.work_out(books, moved)
 }
 

@@ -126,10 +126,14 @@ pub fn work_out(books: Ledger, moved: [Payment]) -> Balances fails PaymentProble
       }
   }
 
+  claim if succeeds {
+    Cashbook.new(books.terms, moved) returns cash
+      and identical(result.publishers, collect_all(settle(books), cash.received))
+  }
+
   cash = Cashbook.new(books.terms, moved)
   settlements = settle(books)
-  publishers = List.filled_by(settlements.size, i => collect(settlements[i], cash.received[i]))
-  prove are_collected(publishers, settlements, cash.received)
+  publishers = collect_all(settlements, cash.received)
   proof receipts_add_up(books, cash, moved)
 
   whole = statements.for_clients(books.terms.clients, settlements)
@@ -140,6 +144,43 @@ pub fn work_out(books: Ledger, moved: [Payment]) -> Balances fails PaymentProble
   proof only_clients_are_paid(publishers, settlements, cash.received, whole)
   all_clients = client_balances(whole, publishers, cash.paid)
   Balances { publishers, clients: all_clients }
+}
+
+// What one client has been paid changes no other client's balance, and no publisher's.
+pub proof fn paying_one_client_changes_no_other(
+  books: Ledger,
+  one: [Payment],
+  other: [Payment],
+  client: Str,
+) {
+  require not_paid_to(client, one) == not_paid_to(client, other)
+
+  claim if work_out(books, one) returns first and work_out(books, other) returns second {
+    identical(first.publishers, second.publishers)
+      and first.clients.size == second.clients.size
+      and every at, balance in first.clients {
+        balance.client == client or balance == second.clients[at]
+      }
+  }
+
+  other_totals_ignore(client, one)
+  other_totals_ignore(client, other)
+  if Cashbook.new(books.terms, one) returns first
+      and Cashbook.new(books.terms, other) returns second {
+    receipts_are_the_same(books, first, one, second, other)
+  }
+}
+
+spec fn not_paid_to(client: Str, moved: [Payment]) -> [Payment] {
+  moved.filter(payment => payment.party != client or payment.kind is :received | :refunded)
+}
+
+fn collect_all(settlements: [Settlement], received: [Receipts]) -> List<PublisherBalance> {
+  require received.size == settlements.size
+
+  claim are_collected(result, settlements, received)
+
+  List.filled_by(settlements.size, i => collect(settlements[i], received[i]))
 }
 
 spec fn are_collected(

@@ -178,3 +178,36 @@ proof fn only_clients_are_paid(
 
   claim pay_only(publishers, whole)
 }
+
+// ## One client's payments
+
+proof fn other_totals_ignore(client: Str, moved: [Payment]) {
+  spec rest = not_paid_to(client, moved)
+
+  claim every name: Text {
+    name == client or net_paid(moved, name) == net_paid(rest, name)
+  }
+
+  claim every name: Text {
+    every rebate: Text? {
+      net_received_for(moved, name, rebate) == net_received_for(rest, name, rebate)
+    }
+  }
+}
+
+proof fn receipts_are_the_same(
+  books: Ledger,
+  first: Cashbook,
+  one: [Payment],
+  second: Cashbook,
+  other: [Payment],
+) {
+  require first.adds_up(books.terms, one), second.adds_up(books.terms, other)
+  require every name: Text {
+    every rebate: Text? {
+      net_received_for(one, name, rebate) == net_received_for(other, name, rebate)
+    }
+  }
+
+  claim identical(first.received, second.received)
+}
