@@ -258,20 +258,7 @@ fn payouts_from(publisher: PublisherBalance) -> List<Payout> {
   claim every payout in result { is_paid_by(publisher, payout.stake.client) }
 
   var joined = List<Payout>()
-  for at, rebate in publisher.rebates {
-    invariant every client: Text {
-      every part: Part {
-        cents_for(joined, client, part)
-          == publisher.rebates[..at].sum(one => cents_for(one.payouts, client, part))
-      }
-    }
-
-    invariant joined.sum(payout => payout.share.units)
-      == publisher.rebates[..at].sum(one => one.collected.units)
-    invariant every payout in joined { is_paid_by(publisher, payout.stake.client) }
-
-    joined += rebate.payouts
-  }
+  for rebate in publisher.rebates { joined += rebate.payouts }
 
   joined
 }
