@@ -126,6 +126,7 @@ pub fn work_out(books: Ledger, moved: [Payment]) -> Balances fails PaymentProble
       }
   }
 
+  // The publishers' balances depend on no payments but the receipts.
   claim if succeeds {
     Cashbook.new(books.terms, moved) returns cash
       and identical(result.publishers, collect_all(settle(books), cash.received))

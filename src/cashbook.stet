@@ -47,8 +47,8 @@ pub spec fn Receipts.cents(self) -> Int { @named.sum(amount => amount.units) + @
 
 pub spec fn Receipts.are_from(self, publisher: Publisher, moved: [Payment]) -> Bool {
   @unnamed.units == net_received_for(moved, publisher.name, none)
-    and @named.size == publisher.rebate_names().size
-    and every at, name in publisher.rebate_names() {
+    and @named.size == publisher.listed_rebates().size
+    and every at, name in publisher.listed_rebates() {
       @named[at].units == net_received_for(moved, publisher.name, name)
     }
 }
@@ -69,7 +69,7 @@ pub spec fn is_listed(payment: Payment, terms: Terms) -> Bool {
   terms.publishers.any(publisher => {
     publisher.name == payment.party
       and (payment.rebate is not some(name)
-        or publisher.rebate_names().any(listed => listed == name))
+        or publisher.listed_rebates().any(listed => listed == name))
   })
 }
 

@@ -69,7 +69,9 @@ pub type Ledger { pub readonly terms: Terms, pub readonly bookings: List<Booking
   claim @bookings.all_distinct(booking => unicode.trim(booking.id))
 
   // A payment that names a rebate names only one.
-  claim every publisher in @terms.publishers { publisher.rebate_names().all_distinct(name => name) }
+  claim every publisher in @terms.publishers {
+    publisher.listed_rebates().all_distinct(name => name)
+  }
 
   claim have_contracts(@bookings, @terms.clients)
 
@@ -124,7 +126,7 @@ fn check_terms(terms: Terms) fails Problem {
   }
 
   claim if succeeds {
-    every publisher in terms.publishers { publisher.rebate_names().all_distinct(name => name) }
+    every publisher in terms.publishers { publisher.listed_rebates().all_distinct(name => name) }
   }
 
   var publishers = Set<Text>()
@@ -148,7 +150,7 @@ fn check_terms(terms: Terms) fails Problem {
 
 fn check_publisher(publisher: Publisher) fails Problem {
   claim if succeeds { publisher.growth_bonuses.all(has_like_periods) }
-  claim if succeeds { publisher.rebate_names().all_distinct(name => name) }
+  claim if succeeds { publisher.listed_rebates().all_distinct(name => name) }
 
   var names = Set<Text>()
   for name in publisher.rebate_names() {
@@ -169,7 +171,13 @@ fn check_publisher(publisher: Publisher) fails Problem {
   }
 }
 
-pub fn Publisher.rebate_names(self) -> List<Name> {
+internal spec fn Publisher.listed_rebates(self) -> [Name] {
+  @deals.map(deal => deal.name) + @growth_bonuses.map(bonus => bonus.name)
+}
+
+internal fn Publisher.rebate_names(self) -> List<Name> {
+  claim result == @listed_rebates()
+
   @deals.map(deal => deal.name) + @growth_bonuses.map(bonus => bonus.name)
 }
 

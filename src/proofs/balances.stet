@@ -4,7 +4,7 @@ part of balances
 // ## Receipts
 
 proof fn publisher_receipts_add_up(receipts: Receipts, publisher: Publisher, moved: [Payment]) {
-  spec names = publisher.rebate_names()
+  spec names = publisher.listed_rebates()
 
   require receipts.are_from(publisher, moved), names.all_distinct(name => name)
   require every one in moved {
