@@ -2,24 +2,28 @@
 
 A media agency earns rebates when its clients' combined spending passes a publisher's thresholds.
 This library works out those rebates, divides the cash and any free advertising space among the
-clients under their contracts, and prints statements. A small command drives it.
+clients under their contracts, and prints statements. Given the money that has already moved, it
+also shows what to pay now. A small command drives it.
 
     stet build -o tmp/rebates
     tmp/rebates statements example/terms.json example/bookings.csv
     tmp/rebates statements example/terms.json example/bookings.csv --client "Birch Bank"
     tmp/rebates reconcile example/terms.json example/bookings.csv
     tmp/rebates explain example/terms.json example/bookings.csv
+    tmp/rebates balances example/terms.json example/bookings.csv example/payments.csv
+    tmp/rebates statements example/terms.json example/bookings.csv --payments example/payments.csv
 
 | Command | Prints |
 |-|-|
 | `statements` | [Each client's statement](example/statements.txt), with the working behind each payment |
 | `reconcile` | [Where each rebate went](example/reconciliation.txt), and any spending that no deal or bonus covers |
 | `explain` | [What each booking did](example/explanation.csv) in each deal and bonus, as CSV |
+| `balances` | [What to collect, pay and recover now](example/balances.txt), given the payments so far |
 
 It exits with 1 if it refuses the input, 2 for a wrong command line or a file that it can't read, and
 3 if output was lost. Two million bookings under 450 deals and bonuses take 3 to 12 seconds, by
-report and machine, and about 800 MB. [NOTES.md](NOTES.md) has the rules that must always hold, and
-those for rounding.
+report and machine, and about 800 MB, or 1.1 GB with two million payments too. [NOTES.md](NOTES.md)
+has the rules that must always hold, and those for rounding.
 
 ## Input
 All amounts are in one currency, have at most two decimal places, and can't be negative. Free space
@@ -72,10 +76,49 @@ spending, on top of any deal, and is shared among the clients that grew by the s
 A bonus is refused if its baseline and period differ in length by more than seven days, which allows
 for leap years and 53-week years.
 
+## Balances
+Publishers pay in installments, and clients are paid as the cash arrives. `balances` shows where each
+of them stands. `statements --payments`, with or without `--client`, ends each statement with that
+client's own balance. Nothing is saved between runs, so give it all of the payments each time.
+
+**Balances track only cash, and not the delivery of free space.**
+
+**[Payments](example/payments.csv)** are CSV, with these columns. The rows may be in any order, and
+there may be none.
+
+| Column | Meaning |
+|-|-|
+| `id` | Unique among the payments. It may be a booking's id too |
+| `kind` | `received` from or `refunded` to a publisher, or `paid` to or `recovered` from a client |
+| `party` | The publisher or client, exactly as in the terms |
+| `rebate` | On a publisher's row, this may name one of its deals or bonuses. Otherwise it's empty |
+| `amount` | Never negative. To reverse a payment, add a refund or a recovery |
+
+"Received" is net of refunds, and "Paid" is net of recoveries. Payments are refused if more was
+recovered from a client than it was paid, or more was refunded to a publisher than was received from
+it with the same `rebate`, where empty counts as a name of its own.
+
+1. Receipts that name a rebate go to it, up to the cash that it earned.
+2. Any excess joins that publisher's unnamed receipts. Together they fill its rebates, in proportion
+   to what each still lacks. One publisher's cash never covers another's rebates.
+3. Each rebate's collected cash is divided in proportion to the clients' shares on their statements.
+   Here and in 2, spare cents go as they do for shares, and a tie goes to the first listed.
+4. Each contract applies to its client's part as it would to a whole share: first the fee, and then
+   the cash that space may replace, with all the space that the client gets from that rebate.
+
+| Figure | Meaning |
+|-|-|
+| To collect, To refund | What a publisher's rebates still lack, and what it paid beyond them |
+| A client's Earned | Its statement's total payment |
+| Due so far | What's left of its parts of the collected cash, after its contract |
+| To pay | What's due and hasn't been paid |
+| Advanced | What was paid beyond what's due, but within what was earned. It isn't asked back |
+| To recover | What was paid beyond what was earned, as after a late cancellation |
+
 ## As a library
 Add it to another Stet project with `stet add DIR agency/rebates`. [rebates.stet](rebates.stet) lists
-all that it offers, and none of that reads files or prints. A caller can build `Terms` and `Booking`
-values itself, or read them as this one does:
+all that it offers, and none of that reads files or prints. A caller can build `Terms`, `Booking` and
+`Payment` values itself, or read them as this one does:
 
 ```stet
 import agency/rebates { Amount, Ledger }
@@ -85,6 +128,11 @@ fn payments(terms_json: Str, bookings_csv: Str) -> List<(Text, Amount)> {
   settlements = rebates.settle(books)
   rebates.client_statements(books, settlements)
     .map(statement => (statement.client, statement.total(payout => payout.payment)))
+}
+
+fn to_pay_now(books: Ledger, payments_csv: Str) -> List<(Text, Amount)> {
+  found = rebates.balances_after(books, rebates.read_payments(payments_csv))
+  found.clients.map(balance => (balance.client, balance.to_pay()))
 }
 ```
 
@@ -128,6 +176,21 @@ These hold for whatever `settle` returns, from any ledger that `Ledger.new` acce
   client no cash and no space.
 - Over all the statements, payments and what the agency keeps add up to what the publishers owe.
 
+**Balances**, as the values that `balances_after` returns for any payments that it accepts
+- Every listed publisher and client has one, with the net total of its own payments. No payment's id
+  is repeated, its party is listed, and any rebate that it names is that publisher's.
+- Every cent received is due to a client, kept by the agency, or to be refunded.
+- A rebate collects the receipts that name it, up to what it earned. Its part of that publisher's
+  other receipts is less than a cent from its proportion of what the rebates lacked. A publisher is
+  asked for just what it hasn't paid, and refunded just what it overpaid.
+- A client's part of the collected cash is less than a cent from its proportion, and the agency keeps
+  of that part just what the client's contract permits.
+- A client is never due more than its statement's total payment, and is due exactly that once every
+  publisher has paid in full.
+- Paying and recovering what a balance says leaves the client with what it's due and any advance.
+  Only what it was paid beyond what it earned is recovered.
+- What one client has been paid changes no other client's balance, and no publisher's.
+
 **The ledger** holds the terms and bookings that it was given. No client or publisher is in it twice,
 and nor is a booking id, even with other white space around it. Every booking's client has a
 contract. No bonus's baseline and period differ in length by more than seven days. If the terms list
@@ -138,15 +201,17 @@ They start at a `Ledger` and end at those values, and they say nothing about a c
 
 These are only tested:
 - The printed reports, with their totals and their working, and what `explain` says of a booking.
-  Every line of all three is compared with a separate model on random input, which has deals of
+  Every line of all four is compared with a separate model on random input, which has deals of
   any length and amounts from a cent to near the limit. Each rebate is also worked out again from
   its printed working. Spacing is checked against example/.
+- That `--payments` ends each statement with the right client's balance.
 - That a publisher's deals together pay the same cash in any order, and no less on more spending if
   no cash rate falls from one tier to the next. Both are tried on random input, to within a cent for
   each deal.
 - Who gets the spare cents, and the proportions in which space is given, against that model.
 - Reading the files, the command line and its exit codes, and using the library from another project.
-- That valid input is accepted, and the other refusals, such as of a second spelling.
+- That valid input is accepted, and the other refusals, such as of a second spelling, and the
+  wording of them all.
 - That no total overflows. Input that could make one do so is refused.
 
 These are checked at run time, and stop the program if they fail: that each sum fits, that no amount

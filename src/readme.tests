@@ -8,10 +8,22 @@ fn payments(terms_json: Str, bookings_csv: Str) -> List<(Text, Amount)> {
     .map(statement => (statement.client, statement.total(payout => payout.payment)))
 }
 
+fn to_pay_now(books: Ledger, payments_csv: Str) -> List<(Text, Amount)> {
+  found = rebates.balances_after(books, rebates.read_payments(payments_csv))
+  found.clients.map(balance => (balance.client, balance.to_pay()))
+}
+
 const example_terms: Str = embed "../example/terms.json"
 const example_bookings: Str = embed "../example/bookings.csv"
+const example_payments: Str = embed "../example/payments.csv"
 
 test "the library gives each client's payment" {
   expect payments(example_terms, example_bookings)
     == [("Alder Foods", 27_333.33), ("Birch Bank", 10_781.26), ("Cedar Motors", 9350)]
+}
+
+test "the library gives what to pay each client now" {
+  books = Ledger.new(rebates.read_terms(example_terms), rebates.read_bookings(example_bookings))
+  expect to_pay_now(books, example_payments)
+    == [("Alder Foods", 2750), ("Birch Bank", 0), ("Cedar Motors", 5100)]
 }
