@@ -1,16 +1,22 @@
 # Notes
 
 ## Open questions for the owner
-None.
+- May a growth bonus's spare space be passed on to a client whose spending fell? The ticket for
+  `pass_on_spare_space` offers spare space to every client that spent with the publisher, but SPEC.md
+  and rule 3 give such a client none of the bonus, and the ticket doesn't mention them. For now rule 3
+  holds: that bonus passes its space to the others, or leaves it unused. The client can still get
+  spare space from deals and other bonuses.
 
 ## Rules that must always hold
 1. What clients are paid and what the agency keeps add up to each cash rebate, to the cent.
 2. The agency never keeps more than my contract permits.
 3. My share of a base rebate follows my spending, and my share of a growth bonus follows my increase.
-   If my spending with that publisher fell, in the channels that the bonus covers, I get none of it.
+   If my spending with that publisher fell, in the channels that the bonus covers, I get none of it,
+   not even its spare space.
 4. A canceled booking earns nothing, and helps nobody over a threshold.
 5. I'm never given free space in place of cash that my contract requires.
-6. I'm never given more free space than I can use, and none goes missing.
+6. I'm never given more of a publisher's free space than I can use, counting what's passed on to me,
+   and none goes missing.
 7. No booking earns under two exclusive deals, or under one when another would pay a better cash
    rate on it.
 8. My statement has all of my payouts, and nobody else's.
@@ -26,6 +32,7 @@ None.
 14. What another client has been paid never changes my balance.
 15. One publisher's cash never covers another's rebates.
 16. I'm only asked to repay what I was paid beyond what I earned.
+17. Passing on space changes nobody's cash, and takes no space from a client that earned it.
 
 ## Other rules
 - Names are matched exactly. Two clients, publishers or channels whose names differ only in case or
@@ -53,14 +60,17 @@ None.
 - Free space replaces cash only if the client's contract gives a percentage for that. The agency
   keeps the replaced cash, as part of its permitted share.
 - A client that can't use free space isn't owed cash for it. It gets its full share of the cash.
-- Free space goes only to clients that earned some of that rebate, in the same proportions as the
-  cash. What one has no room for goes to the others. It replaces cash only within the same rebate.
+- Free space goes first to clients that earned some of that rebate, in the same proportions as the
+  cash. What one has no room for goes to the other earners. It replaces cash only within the same
+  rebate, and never if it was passed on.
 - A client's room for space is used up by a publisher's deals in their listed order, and then by its
-  bonuses. Space isn't moved afterward to make more of it fit, and what's left over isn't offered to
-  a client that didn't earn it.
+  bonuses. Space isn't moved afterward to make more of it fit. What's left over is offered to a
+  client that didn't earn it only if the publisher has `pass_on_spare_space`.
+- `pass_on_spare_space` can't be `null`.
 - A statement shows the clients' combined spending, so that a client can check its share. It names
   no other client, but if a deal has only two, each can work out the other's spending.
-- A statement leaves out the rebates in which its client had no spending.
+- A statement has no section for a rebate in which its client had no spending, though it names one
+  that passed it space.
 - `explain` tells a deal that missed its first threshold from one that reached a tier but wouldn't
   pay a cent, as at a rate of 0%, or exactly on a marginal deal's first threshold.
 - The agency's fee, and the cash that space may replace, are rounded down for each rebate.
