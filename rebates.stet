@@ -20,6 +20,7 @@ import ./src/payments
 import ./src/payouts
 import ./src/reconciliation
 import ./src/settlement
+import ./src/space
 import ./src/statements
 import ./src/tiers
 
@@ -121,6 +122,7 @@ pub type Distribution = payouts.Distribution
 pub type Payout = payouts.Payout
 pub type Stake = payouts.Stake
 pub type Part = payouts.Part
+pub type Placement = space.Placement
 
 pub type Statement = statements.Statement
 pub type Entry = statements.Entry

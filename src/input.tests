@@ -41,6 +41,14 @@ test "a mistake in the terms is refused, with its place" {
     == `"clients[0].usable_space.*, line 4": appears twice`
 }
 
+test "pass_on_spare_space is false by default, and can only be true or false" {
+  expect not read_terms(example_terms).publishers[0].pass_on_spare_space
+
+  value = each(`"sometimes"`, `"true"`, "1", "null", "[]")
+  expect terms_error(`"deals"`, `"pass_on_spare_space": ` + value + `, "deals"`)
+    .starts_with(`"publishers[0].pass_on_spare_space"`)
+}
+
 test "a bonus needs tiers that rise" {
   tier = `{ "from_growth_percent": 10, "cash_percent": 4 }`
   place = `"publishers[0].growth_bonuses[0].tiers"`

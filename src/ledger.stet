@@ -7,7 +7,12 @@ import ./deals { Deal }
 import ./growth { Bonus }
 
 // If exclusive deals have the same rates, the first listed pays on a booking.
-pub data Publisher { name: Name, deals: List<Deal> = [], growth_bonuses: List<Bonus> = [] }
+pub data Publisher {
+  name: Name,
+  deals: List<Deal> = [],
+  growth_bonuses: List<Bonus> = [],
+  pass_on_spare_space: Bool = false,  // Whether other clients may have what earners can't use.
+}
 
 pub data Terms {
   channels: List<Name>? = none,  // If there's a list, no other channel may be used.

@@ -178,7 +178,7 @@ pub spec fn is_bonus_of(rebate: Rebate, bonus: Bonus, live: [Booking]) -> Bool {
 
 // There's a rebate for each deal and then each bonus, with the right size and the right stakes.
 pub spec fn has_rebates_of(settled: Settlement, publisher: Publisher, live: [Booking]) -> Bool {
-  Publisher { name, deals: all_deals, growth_bonuses } = publisher
+  Publisher { name, deals: all_deals, growth_bonuses, .. } = publisher
   settled.publisher == name
     and settled.rebates.size == all_deals.size + growth_bonuses.size
     and every at in 0..all_deals.size { is_rebate_of(settled.rebates[at], all_deals, at, live) }

@@ -13,6 +13,8 @@ import ./money { Amount }
 import ./payouts { Distribution, Part, Payout }
 import ./promises
 import ./rules { cents_if, delivered_by }
+import ./space { Placement }
+import ./spare_space
 import ./sums
 
 pub type Rebate = base(BaseRebate) | growth(GrowthRebate)
@@ -38,6 +40,10 @@ pub type Settlement {
   pub readonly standings: List<Standing>,
   pub readonly ranking: List<Size>,  // The exclusive deals that pay, by position and best first.
   pub readonly rebates: List<Rebate>,
+
+  // Where each rebate's spare space went, with an amount for each of `clients`. It's empty if the
+  // publisher doesn't let space be passed on.
+  pub readonly passed_on: List<Placement>,
 }
   claim is_ranking(@ranking, @standings)
 
@@ -198,7 +204,13 @@ fn settle_publisher(publisher: Publisher, accounts: [Account]) -> Settlement {
     rebates.push(:growth(rebate))
   }
 
-  Settlement { publisher: publisher.name, clients: names, standings, ranking, rebates }
+  passed_on = if publisher.pass_on_spare_space {
+    spare_space.pass_on(rebates, accounts, room)
+  } else {
+    []
+  }
+
+  Settlement { publisher: publisher.name, clients: names, standings, ranking, rebates, passed_on }
 }
 
 fn room_after(room: [Amount], paid: [Payout]) -> List<Amount> {

@@ -1,5 +1,5 @@
 // Places free advertising space with the clients that can use it. Space is measured by its value.
-import ./money { Amount, divide }
+import ./money { Amount, Money, divide }
 
 pub data Placement { given: List<Amount>, unplaced: Amount }
 
@@ -45,4 +45,12 @@ pub fn place(total: Amount, weights: [Amount], room: [Amount]) -> Placement {
 // A client is either still waiting for its share, or full.
 spec fn is_consistent(weight: Amount, open: Amount, given: Amount, room: Amount) -> Bool {
   (open == weight and given == 0) or (weight > 0 and open == 0 and given == room)
+}
+
+// Divides as much of `total` as fits, in proportion to `room`.
+pub fn place_by_room(total: Amount, room: [Amount]) -> Placement {
+  // The terms don't limit anyone's room, so together it may not fit in an Amount.
+  all_room = room.sum(amount => i128(amount.units))
+  fitting: Amount = Money.units(Int(min(i128(total.units), all_room)))
+  Placement { given: divide(fitting, room), unplaced: total - fitting }
 }

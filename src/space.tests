@@ -32,3 +32,22 @@ test "nobody with room is treated worse than another, but for a cent" (
     }
   }
 }
+
+test "spare space is divided by room, with a spare cent for the first in a tie" {
+  expect place_by_room(1000, [0, 2000, 1000])
+    == Placement { given: [0, 666.67, 333.33], unplaced: 0 }
+  expect place_by_room(700.01, [800, 800]).given == [350.01, 350]
+}
+
+test "spare space that nobody has room for is left over" {
+  expect place_by_room(100, [10, 0, 20]) == Placement { given: [10, 0, 20], unplaced: 70 }
+  expect place_by_room(100, [0, 0]) == Placement { given: [0, 0], unplaced: 100 }
+  expect place_by_room(100, []) == Placement { given: [], unplaced: 100 }
+}
+
+test "the clients' room may come to more than the largest amount" {
+  most: Amount = Money.units(Int.max_value())
+  expect place_by_room(100, [most, 1, most, most]).given == [33.34, 0, 33.33, 33.33]
+  expect place_by_room(most, [most, most]).given.map(amount => amount.units)
+    == [1 << 62, (1 << 62) - 1]
+}
