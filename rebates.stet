@@ -126,6 +126,7 @@ pub type Placement = space.Placement
 
 pub type Statement = statements.Statement
 pub type Entry = statements.Entry
+pub type PassedSpace = statements.PassedSpace
 
 pub type Balances = balances.Balances
 pub type ClientBalance = balances.ClientBalance

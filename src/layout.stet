@@ -18,7 +18,12 @@ pub fn percent_text(percent: Percent) -> Text { "{percent.text().without_trailin
 pub fn heading(text: Str) -> Text { "{printf.replace_control_chars(text)}\n" }
 
 pub fn amount_line(label: Str, amount: Amount) -> Text {
-  "  {label.pad_end(label_width)}{amount_text(amount).pad_start(amount_width)}\n"
+  left = label.pad_end(label_width)
+  right = amount_text(amount).pad_start(amount_width)
+
+  // A long name that ends in a digit would otherwise read as part of a long amount.
+  gap = if left.ends_with(" ") or right.starts_with(" ") { "" } else { " " }
+  "  {left}{gap}{right}\n"
 }
 
 // A row of a table, with an amount for each heading but the first.

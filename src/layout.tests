@@ -19,3 +19,9 @@ test "a marginal deal lists no tier above the spending that counted" {
     "    from 200.00: 2% cash",
   ]
 }
+
+test "a long label is kept whole, and never runs into its amount" {
+  label = "Northcast Broadcasting Group: Television volume 2"
+  expect amount_line(label, 5) == "  {label}              5.00\n"
+  expect amount_line(label, 100_000_000_000) == "  {label} 100,000,000,000.00\n"
+}

@@ -5,7 +5,7 @@ import ./clients { Client, Contract }
 import ./deals { Deal, Overlap }
 import ./ledger { Publisher, Terms }
 import ./money { Amount, Percent }
-import ./samples { client, deal, terms }
+import ./samples { client, client_with_room, deal, passing_terms, space_deal, terms, tv_growth }
 import ./tiers { Tier }
 
 const example_terms: Str = embed "../example/terms.json"
@@ -484,4 +484,168 @@ test "spare cents go to the first rebate, and to the first clients in the terms"
     """
   expect run_on("balances terms bookings payments", agreed, booked, moved)
     == CommandResult { stdout: "{report}\n" }
+}
+
+// ## Worked cases of spare space
+
+// Only Alder earns. Birch and Cedar spent with Northcast outside its deal, and Dune and Elm didn't.
+fn with_one_earner(command: Str) -> CommandResult {
+  all_clients = [
+    client_with_room("Alder Foods", 1000),
+    client_with_room("Birch Bank", 2000),
+    client_with_room("Cedar Motors", 1000),
+    client_with_room("Dune Travel", 5000),
+    client_with_room("Elm Books", 5000),
+  ]
+  booked = """
+    B1,Alder Foods,Northcast,tv,2026-03-02,100000.00,delivered
+    B2,Birch Bank,Northcast,radio,2026-04-06,500.00,delivered
+    B3,Cedar Motors,Northcast,tv,2025-11-03,40000.00,delivered
+    B4,Dune Travel,Northcast,tv,2026-05-04,30000.00,canceled
+    B5,Elm Books,Harbor Press,print,2026-06-01,8000.00,delivered
+    """
+  run_on(command, passing_terms(all_clients, [space_deal("TV volume", "tv", 5, 2)]), booked, "")
+}
+
+// Only Birch has room to spare, and its contract lets space replace cash.
+fn with_three_deals(command: Str) -> CommandResult {
+  contract = Contract { agency_percent: 10, space_may_replace_percent: 100 }
+  birch = Client { ..client_with_room("Birch Bank", 2000), contract }
+  agreed = passing_terms(
+    [client_with_room("Alder Foods", 1000), birch, client("Cedar Motors")],
+    [
+      space_deal("TV volume", "tv", 5, 2),
+      space_deal("Radio volume", "radio", 10, 1),
+      space_deal("Web volume", "web", 2, 3),
+    ],
+  )
+  booked = """
+    B1,Alder Foods,Northcast,tv,2026-03-02,100000.00,delivered
+    B2,Birch Bank,Northcast,radio,2026-04-06,60000.00,delivered
+    B3,Cedar Motors,Northcast,web,2026-05-04,30000.00,delivered
+    """
+  run_on(command, agreed, booked, "P1,received,Northcast,Radio volume,3000.00")
+}
+
+test "a client that earned nothing is told of the space that's passed on to it" {
+  report = """
+    Rebate statement for Birch Bank
+
+    You had no spending under any deal or growth bonus.
+
+    Spare space passed on to you
+      Northcast: TV volume                                    666.67
+
+    In all
+      Kept by the agency                                        0.00
+      Payment to you                                            0.00
+      Free space for you                                      666.67
+    """
+  expect with_one_earner("statements terms bookings --client 'Birch Bank'")
+    == CommandResult { stdout: "{report}\n" }
+}
+
+test "space that's passed on replaces no cash, on a statement or in its balance" {
+  report = """
+    Rebate statement for Birch Bank
+
+    Northcast: Radio volume, 2026-01-01 to 2026-12-31
+      Reached the tier from 0.00: 10% cash, 1% space
+      Combined spending that counted                       60,000.00
+      Combined spending that earned                        60,000.00
+      Cash rebate                                           6,000.00
+      Free space earned                                       600.00
+      Your spending that counted                           60,000.00
+      Your spending that earned                            60,000.00
+      Your share of the cash                                6,000.00
+      Less the agency's 10%                                   600.00
+      Less cash replaced by free space                        600.00
+      Payment to you                                        4,800.00
+      Free space for you                                      600.00
+
+    Spare space passed on to you
+      Northcast: TV volume                                  1,000.00
+      Northcast: Web volume                                   400.00
+
+    In all
+      Kept by the agency                                    1,200.00
+      Payment to you                                        4,800.00
+      Free space for you                                    2,000.00
+
+    Your balance
+      Due from what publishers have paid so far             2,100.00
+      Already paid to you                                       0.00
+      To pay you now                                        2,100.00
+    """
+  expect with_three_deals("statements terms bookings --client 'Birch Bank' --payments payments")
+    == CommandResult { stdout: "{report}\n" }
+}
+
+test "a bonus passes on space too, with a spare cent for the first client in the terms" {
+  all_clients = [
+    client_with_room("Alder Foods", 300),
+    client_with_room("Cedar Motors", 800),
+    client_with_room("Birch Bank", 800),
+  ]
+  booked = """
+    B1,Alder Foods,Northcast,tv,2025-03-03,50000.00,delivered
+    B2,Alder Foods,Northcast,tv,2026-03-02,70000.20,delivered
+    B3,Birch Bank,Northcast,radio,2026-04-06,9000.00,delivered
+    B4,Cedar Motors,Northcast,radio,2026-05-04,1000.00,delivered
+    """
+  report = """
+    Rebate statement for Alder Foods
+
+    Northcast: TV growth, 2026-01-01 to 2026-12-31
+      Compared with a baseline of 2025-01-01 to 2025-12-31
+      Reached the tier from 10% growth: 4% cash, 5% space
+      Combined spending in the baseline                    50,000.00
+      Combined spending in the period                      70,000.20
+      Increases of the clients that grew                   20,000.20
+      Cash rebate                                             800.01
+      Free space earned                                     1,000.01
+      Your spending in the baseline                        50,000.00
+      Your spending in the period                          70,000.20
+      Your increase                                        20,000.20
+      Your share of the cash                                  800.01
+      Payment to you                                          800.01
+      Free space for you                                      300.00
+
+    In all
+      Kept by the agency                                        0.00
+      Payment to you                                          800.01
+      Free space for you                                      300.00
+
+
+    Rebate statement for Cedar Motors
+
+    You had no spending under any deal or growth bonus.
+
+    Spare space passed on to you
+      Northcast: TV growth                                    350.01
+
+    In all
+      Kept by the agency                                        0.00
+      Payment to you                                            0.00
+      Free space for you                                      350.01
+
+
+    Rebate statement for Birch Bank
+
+    You had no spending under any deal or growth bonus.
+
+    Spare space passed on to you
+      Northcast: TV growth                                    350.00
+
+    In all
+      Kept by the agency                                        0.00
+      Payment to you                                            0.00
+      Free space for you                                      350.00
+    """
+  expect run_on(
+    "statements terms bookings",
+    passing_terms(all_clients, [], [tv_growth()]),
+    booked,
+    "",
+  ) == CommandResult { stdout: "{report}\n" }
 }

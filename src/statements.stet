@@ -1,4 +1,5 @@
 // Each client's statement: what it gets from each rebate, and why.
+import printf
 import ./clients { Client }
 import ./layout { amount_line, heading, percent_text, workings }
 import ./money { Amount }
@@ -13,7 +14,14 @@ pub type Entry {
 }
   claim @at < @rebate.distribution().payouts.size
 
-pub type Statement { pub readonly client: Str, pub readonly entries: List<Entry> }
+// Space from a rebate whose earners couldn't use it.
+pub data PassedSpace { publisher: Str, rebate: Str, space: Amount }
+
+pub type Statement {
+  pub readonly client: Str,
+  pub readonly entries: List<Entry>,
+  pub readonly passed_on: List<PassedSpace>,
+}
   // A statement holds only its own client's payouts.
   claim every entry in @entries { entry.payout().stake.client == @client }
 
@@ -55,7 +63,7 @@ pub fn for_clients(all_clients: [Client], settlements: [Settlement]) -> List<Sta
         and every i in 0..at { by_client.entry_list()[i].key == all_clients[i].name }
     }
 
-    by_client[client.name] = Statement { client: client.name, entries: [] }
+    by_client[client.name] = Statement { client: client.name, entries: [], passed_on: [] }
   }
 
   spec names = by_client.keys()
@@ -84,6 +92,7 @@ pub fn for_clients(all_clients: [Client], settlements: [Settlement]) -> List<Sta
 
       edit statement = by_client.get(name) else panic("a settlement has only listed clients")
       statement.add_entries(settled, at)
+      statement.add_passed_space(settled, at)
     }
   }
 
@@ -118,6 +127,17 @@ fn Statement.add_entries(edit self, settled: Settlement, at: Size) {
   }
 }
 
+fn Statement.add_passed_space(edit self, settled: Settlement, at: Size) {
+  from settled
+
+  for position, placement in settled.passed_on {
+    space = placement.given[at]
+    if space == 0 { continue }
+    rebate = settled.rebates[position].name()
+    @passed_on.push(PassedSpace { publisher: settled.publisher, rebate, space })
+  }
+}
+
 fn Entry.has_spending(self) -> Bool {
   // A rebate that's left out of a statement gave its client nothing.
   claim result or every part: Part { @payout().cents(part) == 0 }
@@ -133,6 +153,11 @@ pub fn Entry.payout(self) -> read Payout { @rebate.distribution().payouts[@at] }
 
 pub fn Statement.total(self, part: fn(Payout) -> Amount) -> Amount {
   @entries.sum(entry => part(entry.payout()))
+}
+
+// Returns all of the client's free space, whether it was earned or passed on.
+pub fn Statement.free_space(self) -> Amount {
+  @total(payout => payout.space) + @passed_on.sum(passed => passed.space)
 }
 
 // The totals that clients are paid from are the ones that `is_complete` is about.
@@ -157,11 +182,17 @@ pub fn Statement.text(self) -> Text {
   }
 
   for entry in @entries { text += "\n{entry.text()}" }
+  if not @passed_on.is_empty() { text += "\nSpare space passed on to you\n" }
+  for passed in @passed_on {
+    label = printf.replace_control_chars("{passed.publisher}: {passed.rebate}")
+    text += amount_line(label, passed.space)
+  }
+
   text
     + "\nIn all\n"
     + amount_line("Kept by the agency", @total(payout => payout.kept_by_agency()))
     + amount_line("Payment to you", @total(payout => payout.payment))
-    + amount_line("Free space for you", @total(payout => payout.space))
+    + amount_line("Free space for you", @free_space())
 }
 
 fn Entry.text(self) -> Text {

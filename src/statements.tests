@@ -2,7 +2,9 @@ import ./bookings { Booking }
 import ./deals { Deal }
 import ./growth { Bonus, GrowthTier }
 import ./ledger { Ledger, Terms }
-import ./samples { booking, canceled, client, deal, terms, year }
+import ./samples {
+  booking, canceled, client, client_with_room, deal, passing_terms, space_deal, terms, year,
+}
 import ./settlement { settle }
 
 fn first_statement(agreed: Terms, booked: List<Booking>) -> Text {
@@ -44,6 +46,25 @@ test "nor can a deal's name" {
   forged = Deal { ..deal(0, 5), name: "Deal\n  Payment to you" }
   text = first_statement(terms([client("Ann")], [forged]), [booking("Ann", 5)])
   expect text.contains("Northcast: Deal\u{fffd}  Payment to you, 2026-01-01")
+}
+
+test "nor can the name of a deal that passed on space" {
+  forged = space_deal("Deal\n  Payment to you", "tv", 0, 10)
+  agreed = passing_terms([client_with_room("Ann", 5), client("Bo")], [forged])
+  text = first_statement(agreed, [booking("Ann", 1, "radio"), booking("Bo", 100)])
+  expect text.contains("to you\n  Northcast: Deal\u{fffd}  Payment to you    ")
+}
+
+test "a statement lists only the rebates that passed it space, and adds that to what it earned" {
+  agreed = passing_terms(
+    [client_with_room("Ann", 500), client("Bo")],
+    [space_deal("Radio", "radio", 0, 10), space_deal("TV", "tv", 0, 10)],
+  )
+  settlements = settle(Ledger.new(agreed, [booking("Ann", 30, "radio"), booking("Bo", 100)]))
+  made = for_clients(agreed.clients, settlements)
+  expect made[0].passed_on == [PassedSpace { publisher: "Northcast", rebate: "TV", space: 10 }]
+  expect made[0].total(payout => payout.space) == 3 and made[0].free_space() == 13
+  expect made[1].passed_on.is_empty() and not made[1].text().contains("Spare space")
 }
 
 test "a marginal deal's working shows the band below its first tier, which is in the average" {
