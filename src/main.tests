@@ -649,3 +649,221 @@ test "a bonus passes on space too, with a spare cent for the first client in the
     "",
   ) == CommandResult { stdout: "{report}\n" }
 }
+
+test "spare space goes by room, to the clients that spent with that publisher" {
+  report = """
+    Rebate reconciliation
+
+    Northcast: TV volume, 2026-01-01 to 2026-12-31
+      Reached the tier from 0.00: 5% cash, 2% space
+      Combined spending that counted                      100,000.00
+      Combined spending that earned                       100,000.00
+      Cash rebate                                           5,000.00
+      Free space earned                                     2,000.00
+      Paid to clients                                       5,000.00
+      Kept by the agency as fees                                0.00
+      Kept by the agency in place of free space                 0.00
+      Free space given to clients                           1,000.00
+      Free space that its earners couldn't use              1,000.00
+      Of that, passed on to other clients                   1,000.00
+      Of that, still unused                                     0.00
+
+    Publisher  Cash to collect
+    Northcast         5,000.00
+    In all            5,000.00
+
+    Client         Payment  Kept by the agency  Free space
+    Alder Foods   5,000.00                0.00    1,000.00
+    Birch Bank        0.00                0.00      666.67
+    Cedar Motors      0.00                0.00      333.33
+    Dune Travel       0.00                0.00        0.00
+    Elm Books         0.00                0.00        0.00
+    In all        5,000.00                0.00    2,000.00
+
+    Publisher     Channel  Spending outside every deal and bonus
+    Northcast     radio                                   500.00
+    Northcast     tv                                   40,000.00
+    Harbor Press  print                                 8,000.00
+    """
+  expect with_one_earner("reconcile terms bookings") == CommandResult { stdout: "{report}\n" }
+}
+
+test "every deal is shared first, and then each in turn passes on what's left" {
+  report = """
+    Rebate reconciliation
+
+    Northcast: TV volume, 2026-01-01 to 2026-12-31
+      Reached the tier from 0.00: 5% cash, 2% space
+      Combined spending that counted                      100,000.00
+      Combined spending that earned                       100,000.00
+      Cash rebate                                           5,000.00
+      Free space earned                                     2,000.00
+      Paid to clients                                       5,000.00
+      Kept by the agency as fees                                0.00
+      Kept by the agency in place of free space                 0.00
+      Free space given to clients                           1,000.00
+      Free space that its earners couldn't use              1,000.00
+      Of that, passed on to other clients                   1,000.00
+      Of that, still unused                                     0.00
+
+    Northcast: Radio volume, 2026-01-01 to 2026-12-31
+      Reached the tier from 0.00: 10% cash, 1% space
+      Combined spending that counted                       60,000.00
+      Combined spending that earned                        60,000.00
+      Cash rebate                                           6,000.00
+      Free space earned                                       600.00
+      Paid to clients                                       4,800.00
+      Kept by the agency as fees                              600.00
+      Kept by the agency in place of free space               600.00
+      Free space given to clients                             600.00
+      Free space that its earners couldn't use                  0.00
+
+    Northcast: Web volume, 2026-01-01 to 2026-12-31
+      Reached the tier from 0.00: 2% cash, 3% space
+      Combined spending that counted                       30,000.00
+      Combined spending that earned                        30,000.00
+      Cash rebate                                             600.00
+      Free space earned                                       900.00
+      Paid to clients                                         600.00
+      Kept by the agency as fees                                0.00
+      Kept by the agency in place of free space                 0.00
+      Free space given to clients                               0.00
+      Free space that its earners couldn't use                900.00
+      Of that, passed on to other clients                     400.00
+      Of that, still unused                                   500.00
+
+    Publisher  Cash to collect
+    Northcast        11,600.00
+    In all           11,600.00
+
+    Client          Payment  Kept by the agency  Free space
+    Alder Foods    5,000.00                0.00    1,000.00
+    Birch Bank     4,800.00            1,200.00    2,000.00
+    Cedar Motors     600.00                0.00        0.00
+    In all        10,400.00            1,200.00    3,000.00
+    """
+  expect with_three_deals("reconcile terms bookings") == CommandResult { stdout: "{report}\n" }
+}
+
+// Only Quay Outdoor may pass on space. Its setting is given as JSON.
+fn with_three_publishers(quay_setting: Str) -> CommandResult {
+  alder_room: Map<Text, Amount> =
+    Map.of_pairs([("Northcast", 100), ("Harbor Press", 100), ("Quay Outdoor", 100)])
+  birch_room: Map<Text, Amount> = Map.of_pairs([("Northcast", 900), ("Harbor Press", 900)])
+  agreed = Terms {
+    clients: [
+      Client { ..client("Alder Foods"), usable_space: alder_room },
+      Client { ..client("Birch Bank"), usable_space: birch_room },
+    ],
+    publishers: [
+      Publisher {
+        name: "Northcast",
+        deals: [space_deal("TV volume", "tv", 5, 2)],
+        pass_on_spare_space: false,
+      },
+      Publisher { name: "Harbor Press", deals: [space_deal("Print volume", "print", 5, 2)] },
+      Publisher {
+        name: "Quay Outdoor",
+        deals: [space_deal("Screens", "screen", 5, 2), space_deal("Posters", "poster", 5, 2)],
+        pass_on_spare_space: true,
+      },
+    ],
+  }
+
+  booked = """
+    id,client,publisher,channel,date,amount,status
+    B1,Alder Foods,Northcast,tv,2026-03-02,10000.00,delivered
+    B2,Alder Foods,Harbor Press,print,2026-03-02,10000.00,delivered
+    B3,Alder Foods,Quay Outdoor,screen,2026-03-02,2000.00,delivered
+    B4,Alder Foods,Quay Outdoor,poster,2026-03-02,10000.00,delivered
+    B5,Birch Bank,Northcast,radio,2026-04-06,500.00,delivered
+    B6,Birch Bank,Harbor Press,web,2026-04-06,500.00,delivered
+    B7,Birch Bank,Quay Outdoor,bus,2026-04-06,500.00,delivered
+    """
+  var outcome = CommandResult {}
+  with_example(() => {
+    write_file("terms", json.encode(agreed).replace("true", quay_setting))
+    write_file("bookings", booked)
+    outcome = run_command("reconcile terms bookings")
+  })
+
+  outcome
+}
+
+test "each publisher has its own setting, and a client's room is with one publisher" {
+  report = """
+    Rebate reconciliation
+
+    Northcast: TV volume, 2026-01-01 to 2026-12-31
+      Reached the tier from 0.00: 5% cash, 2% space
+      Combined spending that counted                       10,000.00
+      Combined spending that earned                        10,000.00
+      Cash rebate                                             500.00
+      Free space earned                                       200.00
+      Paid to clients                                         500.00
+      Kept by the agency as fees                                0.00
+      Kept by the agency in place of free space                 0.00
+      Free space given to clients                             100.00
+      Free space that its earners couldn't use                100.00
+
+    Harbor Press: Print volume, 2026-01-01 to 2026-12-31
+      Reached the tier from 0.00: 5% cash, 2% space
+      Combined spending that counted                       10,000.00
+      Combined spending that earned                        10,000.00
+      Cash rebate                                             500.00
+      Free space earned                                       200.00
+      Paid to clients                                         500.00
+      Kept by the agency as fees                                0.00
+      Kept by the agency in place of free space                 0.00
+      Free space given to clients                             100.00
+      Free space that its earners couldn't use                100.00
+
+    Quay Outdoor: Screens, 2026-01-01 to 2026-12-31
+      Reached the tier from 0.00: 5% cash, 2% space
+      Combined spending that counted                        2,000.00
+      Combined spending that earned                         2,000.00
+      Cash rebate                                             100.00
+      Free space earned                                        40.00
+      Paid to clients                                         100.00
+      Kept by the agency as fees                                0.00
+      Kept by the agency in place of free space                 0.00
+      Free space given to clients                              40.00
+      Free space that its earners couldn't use                  0.00
+
+    Quay Outdoor: Posters, 2026-01-01 to 2026-12-31
+      Reached the tier from 0.00: 5% cash, 2% space
+      Combined spending that counted                       10,000.00
+      Combined spending that earned                        10,000.00
+      Cash rebate                                             500.00
+      Free space earned                                       200.00
+      Paid to clients                                         500.00
+      Kept by the agency as fees                                0.00
+      Kept by the agency in place of free space                 0.00
+      Free space given to clients                              60.00
+      Free space that its earners couldn't use                140.00
+      Of that, passed on to other clients                       0.00
+      Of that, still unused                                   140.00
+
+    Publisher     Cash to collect
+    Northcast              500.00
+    Harbor Press           500.00
+    Quay Outdoor           600.00
+    In all               1,600.00
+
+    Client        Payment  Kept by the agency  Free space
+    Alder Foods  1,600.00                0.00      300.00
+    Birch Bank       0.00                0.00        0.00
+    In all       1,600.00                0.00      300.00
+
+    Publisher     Channel  Spending outside every deal and bonus
+    Northcast     radio                                   500.00
+    Harbor Press  web                                     500.00
+    Quay Outdoor  bus                                     500.00
+    """
+  expect with_three_publishers("true") == CommandResult { stdout: "{report}\n" }
+}
+
+test "a setting that isn't true or false is refused" {
+  expect with_three_publishers(`"sometimes"`)
+    == failure(1, `terms: "publishers[2].pass_on_spare_space": must be true or false`)
+}

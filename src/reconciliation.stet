@@ -12,8 +12,12 @@ import ./statements
 pub fn text(books: Ledger, settlements: [Settlement]) -> Text {
   var report = heading("Rebate reconciliation")
   for settled in settlements {
-    for rebate in settled.rebates {
+    for at, rebate in settled.rebates {
       report += "\n" + workings(settled.publisher, rebate) + destinations(rebate.distribution())
+      if rebate.distribution().unplaced_space > 0 and settled.passed_on.get(at) is some(passed) {
+        report += amount_line("Of that, passed on to other clients", passed.given.sum())
+        report += amount_line("Of that, still unused", passed.unplaced)
+      }
     }
   }
 
@@ -53,7 +57,7 @@ fn clients_table(books: Ledger, settlements: [Settlement]) -> Text {
     amounts: [
       statement.total(payout => payout.payment),
       statement.total(payout => payout.kept_by_agency()),
-      statement.total(payout => payout.space),
+      statement.free_space(),
     ],
   })
 
