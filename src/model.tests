@@ -57,6 +57,23 @@ test "the random input reaches each kind of payout, at each scale" {
   }
 }
 
+test "the random input passes on space from deals and bonuses, both in full and in part" {
+  scale = each(Scale.all)
+  var passing = List<Outcome>()
+  for seed in 0..100 {
+    (agreed, booked) = random_input.generate(u32(seed), scale)
+    passing.append(outcomes(agreed, booked).filter(one => one.cuts.any(cut => cut.passed_on > 0)))
+  }
+
+  expect passing.any(one => one.pool.source is :deal(_))
+  expect passing.any(one => one.pool.source is :bonus(_))
+  expect passing.any(one => one.cuts.sum(cut => cut.space + cut.passed_on) < one.pool.space)
+  expect passing.any(one => {
+    one.cuts.count(cut => cut.passed_on > 0) > 1
+      and one.cuts.sum(cut => cut.space + cut.passed_on) == one.pool.space
+  })
+}
+
 // ## The model
 
 // The bookings that a rebate rests on.
@@ -73,10 +90,10 @@ pub data BonusSource {
 
 pub data Pool { name: Text, source: Source, cash: Int, space: Int, weights: List<Int> }
 
-pub data Cut { share: Int, fee: Int, replaced: Int, payment: Int, space: Int }
+pub data Cut { share: Int, fee: Int, replaced: Int, payment: Int, space: Int, passed_on: Int = 0 }
 
 // A rebate, with a cut for every client in the terms.
-pub data Outcome { publisher: Text, pool: Pool, cuts: List<Cut> }
+pub data Outcome { publisher: Text, pool: Pool, cuts: List<Cut>, may_pass_on: Bool = false }
 
 pub fn outcomes(agreed: Terms, booked: [Booking]) -> List<Outcome> {
   var found = List<Outcome>()
@@ -85,6 +102,7 @@ pub fn outcomes(agreed: Terms, booked: [Booking]) -> List<Outcome> {
     pools = deal_pools(publisher.deals, agreed.clients, live)
       + publisher.growth_bonuses.map(bonus => bonus_pool(bonus, agreed.clients, live))
     var room = agreed.clients.map(client => (client.usable_space.get(publisher.name) else 0).units)
+    var own = List<Outcome>()
     for pool in pools {
       shares = largest_remainders(pool.cash, pool.weights)
       spaces = fill(pool.space, pool.weights, room)
@@ -103,16 +121,41 @@ pub fn outcomes(agreed: Terms, booked: [Booking]) -> List<Outcome> {
         })
       }
 
-      found.push(Outcome { publisher: publisher.name, pool, cuts })
+      own.push(Outcome { publisher: publisher.name, pool, cuts })
     }
+
+    if publisher.pass_on_spare_space { pass_on(edit own, agreed.clients, live) }
+    found.append(own)
   }
 
   found
 }
 
+// `own` is all of one publisher's rebates, already shared.
+fn pass_on(edit own: List<Outcome>, all_clients: [Client], live: [Booking]) {
+  spent = by_client(all_clients, live)
+  for at in 0..own.size {
+    room = List.filled_by(all_clients.size, i => {
+      if spent[i] == 0 or has_fallen(own[at].pool, all_clients, i) { return 0 }
+      usable = (all_clients[i].usable_space.get(own[at].publisher) else 0).units
+      usable - own.sum(outcome => outcome.cuts[i].space + outcome.cuts[i].passed_on)
+    })
+
+    spare = own[at].pool.space - own[at].cuts.sum(cut => cut.space)
+    given = if spare >= room.sum() { room } else { largest_remainders(spare, room) }
+    for i, cents in given { own[at].cuts[i].passed_on = cents }
+    own[at].may_pass_on = true
+  }
+}
+
+fn has_fallen(pool: Pool, all_clients: [Client], at: Int) -> Bool {
+  :bonus(source) = pool.source else return false
+  by_client(all_clients, source.before)[at] > by_client(all_clients, source.after)[at]
+}
+
 fn model_rows(agreed: Terms, booked: [Booking]) -> List<Row> {
   var rows = List<Row>()
-  for Outcome { publisher, pool, cuts } in outcomes(agreed, booked) {
+  for Outcome { publisher, pool, cuts, .. } in outcomes(agreed, booked) {
     for i, cut in cuts {
       if cut.share + cut.space == 0 { continue }
       rows.push(Row {

@@ -34,7 +34,7 @@ pub fn generate(seed: u32, scale: Scale) -> (Terms, List<Booking>) {
   var all_clients = client_names.map(name => random_client(edit rng, name, scale))
   rng.shuffle(edit all_clients)
 
-  publishers = publisher_names.map(name => Publisher {
+  var publishers = publisher_names.map(name => Publisher {
     name,
     deals: List.filled_by(rng.below(5), i => random_deal(edit rng, "Deal {i}", scale)),
     growth_bonuses: List.filled_by(rng.below(3), i => random_bonus(edit rng, "Bonus {i}")),
@@ -50,6 +50,7 @@ pub fn generate(seed: u32, scale: Scale) -> (Terms, List<Booking>) {
     status: if rng.below(5) == 0 { :canceled } else { :delivered },
   })
 
+  for edit publisher in publishers { publisher.pass_on_spare_space = rng.below(2) == 0 }
   (Terms { clients: all_clients, publishers }, booked)
 }
 

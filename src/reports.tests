@@ -122,13 +122,19 @@ fn statement_lines(client: Client, at: Int, expected: [Outcome]) -> List<Text> {
     entries = ["You had no spending under any deal or growth bonus."]
   }
 
+  passing = expected.filter(outcome => outcome.cuts[at].passed_on > 0)
+  if passing.size > 0 { entries.push("Spare space passed on to you") }
+  for outcome in passing {
+    entries.push("{outcome.publisher}: {outcome.pool.name} {money(outcome.cuts[at].passed_on)}")
+  }
+
   cuts = expected.map(outcome => outcome.cuts[at])
   entries.insert(0, "Rebate statement for {client.name}")
   entries + [
     "In all",
     "Kept by the agency {money(cuts.sum(cut => cut.share - cut.payment))}",
     "Payment to you {money(cuts.sum(cut => cut.payment))}",
-    "Free space for you {money(cuts.sum(cut => cut.space))}",
+    "Free space for you {money(cuts.sum(cut => cut.space + cut.passed_on))}",
   ]
 }
 
@@ -170,13 +176,19 @@ fn spent_by(client: Client, booked: [Booking]) -> Int {
 fn destination_lines(outcome: Outcome) -> List<Text> {
   Outcome { pool, cuts, .. } = outcome
   given = cuts.sum(cut => cut.space)
-  lines: List<Text> = [
+  var lines: List<Text> = [
     "Paid to clients {money(cuts.sum(cut => cut.payment))}",
     "Kept by the agency as fees {money(cuts.sum(cut => cut.fee))}",
     "Kept by the agency in place of free space {money(cuts.sum(cut => cut.replaced))}",
     "Free space given to clients {money(given)}",
     "Free space that its earners couldn't use {money(pool.space - given)}",
   ]
+
+  if outcome.may_pass_on and given < pool.space {
+    passed = cuts.sum(cut => cut.passed_on)
+    lines.push("Of that, passed on to other clients {money(passed)}")
+    lines.push("Of that, still unused {money(pool.space - given - passed)}")
+  }
 
   if pool.space > 0 { lines } else { lines[..2] }
 }
@@ -199,7 +211,8 @@ fn total_lines(agreed: Terms, expected: [Outcome]) -> List<Text> {
 
 fn client_line(label: Str, cuts: [Cut]) -> Text {
   kept = cuts.sum(cut => cut.share - cut.payment)
-  "{label} {money(cuts.sum(cut => cut.payment))} {money(kept)} {money(cuts.sum(cut => cut.space))}"
+  space = cuts.sum(cut => cut.space + cut.passed_on)
+  "{label} {money(cuts.sum(cut => cut.payment))} {money(kept)} {money(space)}"
 }
 
 fn uncovered_lines(booked: [Booking], expected: [Outcome]) -> List<Text> {

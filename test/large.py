@@ -40,7 +40,12 @@ def make_deal(number):
 def make_publisher(name):
     tiers = [{"from_growth_percent": 5, "cash_percent": 3.125, "space_percent": 1}]
     bonus = {"name": "Growth", "baseline": year(2025), "period": year(2026), "tiers": tiers}
-    return {"name": name, "deals": [make_deal(n) for n in range(8)], "growth_bonuses": [bonus]}
+    return {
+        "name": name,
+        "deals": [make_deal(n) for n in range(8)],
+        "growth_bonuses": [bonus],
+        "pass_on_spare_space": name in PUBLISHERS[::2],
+    }
 
 
 def write_input():
@@ -106,6 +111,16 @@ totals = "\n".join(block for block in statements.split("\n\n") if block.startswi
 assert len(amounts("Payment to you", totals)) == len(CLIENTS)
 cash = sum(amounts("Cash rebate", reconciliation))
 assert sum(amounts("(?:Payment to you|Kept by the agency)", totals)) == cash > 0
+
+# The space that's passed on reaches the statements, and no space goes missing.
+passed_on = sum(amounts("Of that, passed on to other clients", reconciliation))
+assert sum(amounts(r"Publisher \d+: (?:Deal \d|Growth)", statements)) == passed_on > 0
+given = sum(amounts("Free space given to clients", reconciliation))
+assert sum(amounts("Free space for you", totals)) == given + passed_on
+for block in rebates:
+    if "Of that" in block:
+        spare = amounts("Free space that its earners couldn't use", block)
+        assert [sum(amounts("Of that, .*?", block))] == spare, block
 
 # The bookings that are said to earn are the ones that each deal paid on.
 earning = Counter()
