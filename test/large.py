@@ -8,6 +8,7 @@ BOOKINGS = int(os.environ.get("BOOKINGS", 200_000))
 CLIENTS = [f"Client {n}" for n in range(500)]
 PUBLISHERS = [f"Publisher {n}" for n in range(50)]
 CHANNELS = ["tv", "radio", "print", "online", "barter"]
+BARTER_ONLY = set(CLIENTS[:25])  # They earn under no deal, so they have room for spare space.
 rng = random.Random(1)
 
 
@@ -56,7 +57,8 @@ def write_input():
     with open("bookings.csv", "w") as file:
         file.write("id,client,publisher,channel,date,amount,status\n")
         for n in range(BOOKINGS):
-            names = ",".join(map(rng.choice, (CLIENTS, PUBLISHERS, CHANNELS)))
+            client, publisher, channel = map(rng.choice, (CLIENTS, PUBLISHERS, CHANNELS))
+            names = f"{client},{publisher},{'barter' if client in BARTER_ONLY else channel}"
             date = f"{2025 if rng.random() < 0.47 else 2026}-{rng.randint(1, 12):02}-15"
             status = "canceled" if n % 20 == 0 else "delivered"
             file.write(f"B{n},{names},{date},{rng.randrange(10**7) / 100:.2f},{status}\n")
