@@ -111,6 +111,8 @@ pub spec fn GrowthRebate.is_for(self, accounts: [Account]) -> Bool {
     and paid.size == accounts.size
     and every i, account in accounts {
       paid[i].stake.client == account.client
+        and @change_by_client[i].after.units - @change_by_client[i].before.units
+          == rise(account, @bonus)
         and paid[i].stake.contract == account.contract
         and paid[i].stake.basis.units == max(rise(account, @bonus), 0)
     }

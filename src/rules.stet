@@ -10,6 +10,7 @@ import ./deals { Deal }
 import ./growth { Bonus, bonus_owed }
 import ./ledger { Publisher }
 import ./settlement { Rebate, Settlement }
+import ./spare_space { passed_to }
 import ./tiers { Form, Rate, overall_rate, owed }
 
 pub spec fn delivered_by(publisher: Str, booked: [Booking]) -> [Booking] {
@@ -218,4 +219,49 @@ pub spec fn places_space_for(settled: Settlement, client: Client) -> Bool {
 pub spec fn has_spare_space_for(rebate: Rebate, client: Str) -> Bool {
   rebate.distribution().unplaced_space > 0 and rebate.distribution().payouts
     .any(payout => { payout.stake.client == client and payout.stake.basis > 0 })
+}
+
+// ## Spare space
+
+// The client spent with this publisher, and this isn't a bonus under which its spending fell.
+pub spec fn may_be_passed(rebate: Rebate, live: [Booking], client: Str) -> Bool {
+  has_fallen = rebate is :growth(grown)
+    and spent_by(client, grown.bonus.period, grown.bonus.channels, live)
+      < spent_by(client, grown.bonus.baseline, grown.bonus.channels, live)
+  live.sum(booking => cents_if(booking.client == client, booking)) > 0 and not has_fallen
+}
+
+// The room that the client at `position` has for the spare space of the rebate at `at`. That's what
+// it can use, less all that it earned and what the earlier rebates passed on to it.
+pub spec fn room_for_spare(
+  settled: Settlement,
+  at: Int,
+  position: Int,
+  all_clients: [Client],
+  live: [Booking],
+) -> Int {
+  name = settled.clients.get(position) else return 0
+  client = all_clients.first_where(one => one.name == name) else return 0
+  if not 0 <= at < settled.passed_on.size or not may_be_passed(settled.rebates[at], live, name) {
+    return 0
+  }
+
+  room_for(client, settled.publisher)
+    - settled.cents_for(name, :space)
+    - passed_to(settled.passed_on[..at], position)
+}
+
+// If the publisher allows it, each rebate in turn divides its spare space by that room.
+pub spec fn passes_on_space(
+  settled: Settlement,
+  publisher: Publisher,
+  all_clients: [Client],
+  live: [Booking],
+) -> Bool {
+  settled.passed_on.size == (if publisher.pass_on_spare_space { settled.rebates.size } else { 0 })
+    and every at, placement in settled.passed_on {
+      room = range_list(0, settled.clients.size)
+        .map(position => room_for_spare(settled, at, position, all_clients, live))
+      placement.is_by_room(settled.rebates[at].distribution().unplaced_space, room)
+    }
 }

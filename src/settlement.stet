@@ -1,7 +1,7 @@
 // Works out every rebate in a ledger. Publishers don't affect each other, so each is settled alone.
 part proofs/settlement
 
-import ./bookings { Account, Booking }
+import ./bookings { Account, Booking, Channels, Period }
 import ./clients { Client }
 import ./deals {
   BaseRebate, Deal, Standing, base_rebate, counted_in, earning_in, is_earning, is_ranking, rank,
@@ -14,7 +14,7 @@ import ./payouts { Distribution, Part, Payout }
 import ./promises
 import ./rules { cents_if, delivered_by }
 import ./space { Placement }
-import ./spare_space
+import ./spare_space { are_passed_on, open_room, passed_to }
 import ./sums
 
 pub type Rebate = base(BaseRebate) | growth(GrowthRebate)
@@ -51,6 +51,14 @@ pub type Settlement {
   claim @clients.all_distinct(name => name)
   claim every rebate in @rebates { rebate.is_paid_to(@clients) }
 
+  // All of a rebate's spare space is either passed on or still unused.
+  claim @passed_on.size == 0 or @passed_on.size == @rebates.size
+  claim every at, placement in @passed_on {
+    placement.given.size == @clients.size
+      and placement.given.sum(value => value.units) + placement.unplaced.units
+        == @rebates[at].distribution().unplaced_space.units
+  }
+
 pub spec fn Rebate.is_paid_to(self, names: [Text]) -> Bool {
   paid = @distribution().payouts
   paid.size == names.size and every i, payout in paid { payout.stake.client == names[i] }
@@ -71,6 +79,11 @@ pub spec fn Settlement.cents_for(self, client: Str, part: Part) -> Int {
   }
 
   @rebates.sum(rebate => rebate.cents_for(client, part))
+}
+
+pub spec fn Settlement.cents_passed_to(self, client: Str) -> Int {
+  at = @clients.find_where(name => name == client) else return 0
+  passed_to(@passed_on, at)
 }
 
 // The client's share of the cash, whether it's paid or kept by the agency.
@@ -99,6 +112,11 @@ pub fn settle(books: Ledger) -> List<Settlement> {
       and every client in books.terms.clients { rules.places_space_for(result[at], client) }
   }
 
+  claim every at, publisher in books.terms.publishers {
+    live = delivered_by(publisher.name, books.bookings)
+    rules.passes_on_space(result[at], publisher, books.terms.clients, live)
+  }
+
   claim every settled in result { promises.are_kept(settled, books.bookings) }
 
   by_publisher = books.bookings.group_by(booking => booking.publisher)
@@ -119,11 +137,13 @@ fn settle_bookings(publisher: Publisher, all_clients: [Client], booked: [Booking
   claim rules.has_rebates_of(result, publisher, delivered(booked))
   claim rules.pays_its_clients(result, all_clients, delivered(booked))
   claim every client in all_clients { rules.places_space_for(result, client) }
+  claim rules.passes_on_space(result, publisher, all_clients, delivered(booked))
 
   accounts = open_accounts(all_clients, publisher.name, booked)
   settled = settle_publisher(publisher, accounts)
   proof settlement_follows_rules(settled, publisher, accounts, booked)
   proof contracts_are_kept(settled, publisher, all_clients, accounts)
+  proof passing_on_follows_rules(settled, publisher, all_clients, accounts, booked)
   prove every client in all_clients { rules.places_space_for(settled, client) } by {
     space_follows_rules(settled, accounts, client)
   }
@@ -179,6 +199,14 @@ fn settle_publisher(publisher: Publisher, accounts: [Account]) -> Settlement {
     }
   }
 
+  claim result.passed_on.size == if publisher.pass_on_spare_space { result.rebates.size } else { 0 }
+  claim are_passed_on(
+    result.passed_on,
+    result.rebates,
+    accounts,
+    room_left(accounts, result.rebates),
+  )
+
   standings = publisher.deals.map(deal => standing(deal, accounts))
   ranking = rank(standings)
   names = accounts.map(account => account.client)
@@ -204,6 +232,7 @@ fn settle_publisher(publisher: Publisher, accounts: [Account]) -> Settlement {
     rebates.push(:growth(rebate))
   }
 
+  prove room.map(amount => amount.units) == room_left(accounts, rebates)
   passed_on = if publisher.pass_on_spare_space {
     spare_space.pass_on(rebates, accounts, room)
   } else {
@@ -228,6 +257,11 @@ spec fn is_passed_over(rebates: [Rebate], at: Int) -> Bool {
       and rebate.distribution().payouts.get(at) is some(payout)
       and payout.stake.basis > 0
   })
+}
+
+spec fn room_left(accounts: [Account], rebates: [Rebate]) -> [Int] {
+  range_list(0, accounts.size)
+    .map(i => (accounts.get(i)?.usable_space.units else 0) - space_given(rebates, i))
 }
 
 spec fn is_room_left(room: [Amount], accounts: [Account], rebates: [Rebate]) -> Bool {

@@ -1,5 +1,5 @@
 // Places free advertising space with the clients that can use it. Space is measured by its value.
-import ./money { Amount, Money, divide }
+import ./money { Amount, Money, divide, is_proportional, part_is_within_share }
 
 pub data Placement { given: List<Amount>, unplaced: Amount }
 
@@ -47,10 +47,32 @@ spec fn is_consistent(weight: Amount, open: Amount, given: Amount, room: Amount)
   (open == weight and given == 0) or (weight > 0 and open == 0 and given == room)
 }
 
+// Says that as much of `total` as fits is given, in proportion to `room`, and the rest is left
+// over.
+pub spec fn Placement.is_by_room(self, total: Amount, room: [Int]) -> Bool {
+  fitting = min(total.units, room.sum())
+  @given.size == room.size
+    and @given.sum(value => value.units) == fitting
+    and @unplaced.units == total.units - fitting
+    and every i, value in @given {
+      value.units <= room[i]
+        and (room.sum() == 0 or is_proportional(value.units, fitting, room[i], room.sum()))
+    }
+}
+
 // Divides as much of `total` as fits, in proportion to `room`.
 pub fn place_by_room(total: Amount, room: [Amount]) -> Placement {
+  claim result.is_by_room(total, room.map(amount => amount.units))
+
   // The terms don't limit anyone's room, so together it may not fit in an Amount.
   all_room = room.sum(amount => i128(amount.units))
   fitting: Amount = Money.units(Int(min(i128(total.units), all_room)))
-  Placement { given: divide(fitting, room), unplaced: total - fitting }
+  given = divide(fitting, room)
+  spec whole = room.sum(amount => amount.units)
+  prove room.map(amount => amount.units).sum() == whole
+  prove every i, value in given { value <= room[i] } by {
+    part_is_within_share(value.units, fitting.units, room[i].units, whole)
+  }
+
+  Placement { given, unplaced: total - fitting }
 }

@@ -289,3 +289,90 @@ proof fn space_follows_rules(settled: Settlement, accounts: [Account], client: C
     }
   }
 }
+
+// ## Spare space
+
+proof fn spenders_follow_rules(account: Account, booked: [Booking]) {
+  require account.bookings == booked.filter(booking => booking.client == account.client)
+
+  claim spare_space.has_spent(account)
+    == (delivered(booked).sum(booking => cents_if(booking.client == account.client, booking)) > 0)
+
+  account_adds_up(account.client, booked, _ => true)
+  prove spare_space.has_spent(account)
+    == (account.bookings.sum(booking => cents_if(booking.status is :delivered, booking)) > 0)
+}
+
+proof fn spent_follows_rules(
+  account: Account,
+  period: Period,
+  channels: Channels,
+  booked: [Booking],
+) {
+  require account.bookings == booked.filter(booking => booking.client == account.client)
+
+  claim spent(account, period, channels)
+    == rules.spent_by(account.client, period, channels, delivered(booked))
+
+  account_adds_up(account.client, booked, booking => rules.is_in(booking, period, channels))
+}
+
+proof fn receivers_follow_rules(rebate: Rebate, accounts: [Account], booked: [Booking], at: Int) {
+  require are_accounts_of(accounts, booked), 0 <= at < accounts.size
+  require rebate is not :growth(grown) or grown.is_for(accounts)
+
+  claim rules.may_be_passed(rebate, delivered(booked), accounts[at].client)
+    == (spare_space.has_spent(accounts[at]) and not spare_space.is_barred(rebate, at))
+
+  spenders_follow_rules(accounts[at], booked)
+  if rebate is :growth(grown) {
+    spent_follows_rules(accounts[at], grown.bonus.baseline, grown.bonus.channels, booked)
+    spent_follows_rules(accounts[at], grown.bonus.period, grown.bonus.channels, booked)
+  }
+}
+
+proof fn passing_on_follows_rules(
+  settled: Settlement,
+  publisher: Publisher,
+  all_clients: [Client],
+  accounts: [Account],
+  booked: [Booking],
+) {
+  spec room = room_left(accounts, settled.rebates)
+
+  require all_clients.all_distinct(client => client.name)
+  require are_accounts_of(accounts, booked), settled.is_for(publisher, accounts)
+  require every account in accounts {
+    all_clients.any(
+      client => client.name == account.client
+        and account.usable_space.units == rules.room_for(client, publisher.name)
+    )
+  }
+
+  require settled.passed_on.size
+    == if publisher.pass_on_spare_space { settled.rebates.size } else { 0 }
+  require are_passed_on(settled.passed_on, settled.rebates, accounts, room)
+
+  claim rules.passes_on_space(settled, publisher, all_clients, delivered(booked))
+
+  prove every i, name in settled.clients {
+    settled.cents_for(name, :space) == space_given(settled.rebates, i)
+  } by {
+    prove every rebate in settled.rebates {
+      rebate.cents_for(name, :space) == rebate.distribution().payouts[i].space.units
+    }
+  }
+
+  prove every at in 0..settled.passed_on.size {
+    open_room(settled.rebates[at], accounts, room, settled.passed_on[..at])
+      == range_list(0, settled.clients.size)
+        .map(i => rules.room_for_spare(settled, at, i, all_clients, delivered(booked)))
+  } by {
+    prove every i in 0..accounts.size {
+      open_room(settled.rebates[at], accounts, room, settled.passed_on[..at])[i]
+        == rules.room_for_spare(settled, at, i, all_clients, delivered(booked))
+    } by {
+      receivers_follow_rules(settled.rebates[at], accounts, booked, i)
+    }
+  }
+}
