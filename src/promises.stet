@@ -4,12 +4,14 @@
 part proofs/promises
 
 import ./bookings { Booking, Period }
+import ./clients { Client }
 import ./deals { Deal }
 import ./growth { Bonus }
 import ./ledger { Ledger, Publisher }
 import ./payouts { Payout }
 import ./rules { cents_if, delivered_by, has_rebates_of }
 import ./settlement { Rebate, Settlement, settle }
+import ./spare_space { passed_to }
 
 pub spec fn are_kept(settled: Settlement, booked: [Booking]) -> Bool {
   canceled_bookings_earn_nothing(settled, booked)
@@ -114,4 +116,37 @@ spec fn exclusive_stake(rebate: Rebate, position: Int) -> Int {
   :base(base) = rebate else return 0
   if base.standing.deal.overlap is not :exclusive { return 0 }
   base.distribution.payouts.get(position)?.stake.basis.units else 0
+}
+
+// ## Spare space
+
+pub spec fn spare_space_does_no_harm(
+  settled: Settlement,
+  all_clients: [Client],
+  booked: [Booking],
+) -> Bool {
+  every client in all_clients { is_not_overfilled(settled, client) }
+    and every at, placement in settled.passed_on {
+      every position, client in settled.clients {
+        placement.given[position] == 0
+          or deserves_space(booked, settled.publisher, client, settled.rebates[at])
+      }
+    }
+}
+
+spec fn is_not_overfilled(settled: Settlement, client: Client) -> Bool {
+  settled.cents_for(client.name, :space) + settled.cents_passed_to(client.name)
+    <= (client.usable_space.get(settled.publisher)?.units else 0)
+}
+
+// A client that canceled everything is passed nothing, and one whose spending fell is passed none
+// of that bonus.
+spec fn deserves_space(booked: [Booking], publisher: Str, client: Str, rebate: Rebate) -> Bool {
+  spending(booked, publisher, client, _ => true) > 0
+    and (rebate is not :growth(grown) or not has_fallen(booked, publisher, client, grown.bonus))
+}
+
+spec fn has_fallen(booked: [Booking], publisher: Str, client: Str, bonus: Bonus) -> Bool {
+  spending(booked, publisher, client, booking => is_covered(booking, bonus, bonus.period))
+    < spending(booked, publisher, client, booking => is_covered(booking, bonus, bonus.baseline))
 }

@@ -118,6 +118,9 @@ pub fn settle(books: Ledger) -> List<Settlement> {
   }
 
   claim every settled in result { promises.are_kept(settled, books.bookings) }
+  claim every settled in result {
+    promises.spare_space_does_no_harm(settled, books.terms.clients, books.bookings)
+  }
 
   by_publisher = books.bookings.group_by(booking => booking.publisher)
   books.terms.publishers.map(publisher => {
@@ -125,6 +128,9 @@ pub fn settle(books: Ledger) -> List<Settlement> {
     prove booked == books.bookings.filter(booking => booking.publisher == publisher.name)
     settled = settle_bookings(publisher, books.terms.clients, booked)
     proof promises.follow_from_rules(settled, publisher, books.bookings)
+    proof promises.spare_space_follows_from_rules(
+      settled, publisher, books.terms.clients, books.bookings,
+    )
     settled
   })
 }

@@ -4,6 +4,7 @@ import ./clients { Client }
 import ./layout { amount_line, heading, percent_text, workings }
 import ./money { Amount }
 import ./payouts { Part, Payout }
+import ./spare_space { passed_to }
 import ./settlement { Rebate, Settlement, position_finds_the_client, shares_add_up }
 
 // A client's part in one rebate. `at` is the client's position in that rebate's lists.
@@ -31,11 +32,13 @@ pub spec fn Statement.cents(self, part: Part) -> Int {
 
 pub spec fn Statement.share(self) -> Int { @cents(:payment) + @cents(:fee) + @cents(:replaced) }
 
-// Says that the entries add up to all that these settlements give the client.
+pub spec fn Statement.cents_passed_on(self) -> Int { @passed_on.sum(passed => passed.space.units) }
+
+// Says that the statement adds up to all that these settlements give the client.
 pub spec fn Statement.is_complete(self, settlements: [Settlement]) -> Bool {
   every part: Part {
     @cents(part) == settlements.sum(settled => settled.cents_for(@client, part))
-  }
+  } and @cents_passed_on() == settlements.sum(settled => settled.cents_passed_to(@client))
 }
 
 // Returns a statement for each client, with an entry for each rebate that it had spending in.
@@ -55,7 +58,7 @@ pub fn for_clients(all_clients: [Client], settlements: [Settlement]) -> List<Sta
   var by_client = Map<Str, Statement>()
   for at, client in all_clients {
     invariant every name, statement in by_client {
-      statement.client == name and statement.entries.size == 0
+      statement.client == name and statement.entries.size == 0 and statement.passed_on.size == 0
     }
 
     invariant if all_clients.all_distinct(one => one.name) {
@@ -104,7 +107,7 @@ fn Statement.add_entries(edit self, settled: Settlement, at: Size) {
 
   proved require at < settled.clients.size and settled.clients[at] == @client
 
-  claim @client == old @client
+  claim @client == old @client and @cents_passed_on() == (old self).cents_passed_on()
   claim every part: Part {
     @cents(part) == (old self).cents(part) + settled.cents_for(@client, part)
   }
@@ -130,7 +133,15 @@ fn Statement.add_entries(edit self, settled: Settlement, at: Size) {
 fn Statement.add_passed_space(edit self, settled: Settlement, at: Size) {
   from settled
 
+  proved require at < settled.clients.size and settled.clients[at] == @client
+
+  claim @client == old @client and identical(@entries, old @entries)
+  claim @cents_passed_on() == (old self).cents_passed_on() + settled.cents_passed_to(@client)
+
   for position, placement in settled.passed_on {
+    invariant @cents_passed_on()
+      == (old self).cents_passed_on() + passed_to(settled.passed_on[..position], at)
+
     space = placement.given[at]
     if space == 0 { continue }
     rebate = settled.rebates[position].name()
@@ -157,6 +168,8 @@ pub fn Statement.total(self, part: fn(Payout) -> Amount) -> Amount {
 
 // Returns all of the client's free space, whether it was earned or passed on.
 pub fn Statement.free_space(self) -> Amount {
+  claim result.units == @cents(:space) + @cents_passed_on()
+
   @total(payout => payout.space) + @passed_on.sum(passed => passed.space)
 }
 

@@ -214,3 +214,89 @@ proof fn one_more_deal(all_deals: [Deal], at: Int, live: [Booking], client: Str)
         0
       }
 }
+
+// ## Spare space
+
+pub proof fn spare_space_follows_from_rules(
+  settled: Settlement,
+  publisher: Publisher,
+  all_clients: [Client],
+  booked: [Booking],
+) {
+  spec live = delivered_by(settled.publisher, booked)
+
+  require all_clients.all_distinct(client => client.name)
+  require rules.passes_on_space(settled, publisher, all_clients, live)
+  require every client in all_clients { rules.places_space_for(settled, client) }
+
+  claim spare_space_does_no_harm(settled, all_clients, booked)
+
+  prove every client in all_clients { is_not_overfilled(settled, client) } by {
+    if settled.clients.find_where(name => name == client.name) is some(position) {
+      first_placements_fit(
+        settled, publisher, all_clients, live, client, position, settled.passed_on.size,
+      )
+    }
+  }
+
+  prove every at, placement in settled.passed_on {
+    every position, client in settled.clients {
+      placement.given[position] == 0
+        or deserves_space(booked, settled.publisher, client, settled.rebates[at])
+    }
+  } by {
+    placement_fits(settled, publisher, all_clients, live, at, position)
+    receivers_deserve_space(booked, settled.publisher, client, settled.rebates[at])
+  }
+}
+
+proof fn placement_fits(
+  settled: Settlement,
+  publisher: Publisher,
+  all_clients: [Client],
+  live: [Booking],
+  at: Int,
+  position: Int,
+) {
+  require rules.passes_on_space(settled, publisher, all_clients, live)
+  require 0 <= at < settled.passed_on.size, 0 <= position < settled.clients.size
+
+  claim settled.passed_on[at].given[position].units
+    <= rules.room_for_spare(settled, at, position, all_clients, live)
+}
+
+proof fn first_placements_fit(
+  settled: Settlement,
+  publisher: Publisher,
+  all_clients: [Client],
+  live: [Booking],
+  client: Client,
+  position: Int,
+  count: Int,
+) {
+  require rules.passes_on_space(settled, publisher, all_clients, live)
+  require all_clients.first_where(one => one.name == client.name) is some(found)
+    and rules.room_for(found, settled.publisher) == rules.room_for(client, settled.publisher)
+  require settled.clients.get(position) == client.name, rules.places_space_for(settled, client)
+  require 0 <= count <= settled.passed_on.size
+
+  claim settled.cents_for(client.name, :space) + passed_to(settled.passed_on[..count], position)
+    <= rules.room_for(client, settled.publisher)
+
+  if count > 0 {
+    first_placements_fit(settled, publisher, all_clients, live, client, position, count - 1)
+    placement_fits(settled, publisher, all_clients, live, count - 1, position)
+  }
+}
+
+proof fn receivers_deserve_space(booked: [Booking], publisher: Str, client: Str, rebate: Rebate) {
+  claim if rules.may_be_passed(rebate, delivered_by(publisher, booked), client) {
+    deserves_space(booked, publisher, client, rebate)
+  }
+
+  spending_is_delivered(booked, publisher, client, _ => true)
+  if rebate is :growth(grown) {
+    spending_is_spent_by(booked, publisher, client, grown.bonus, grown.bonus.baseline)
+    spending_is_spent_by(booked, publisher, client, grown.bonus, grown.bonus.period)
+  }
+}
