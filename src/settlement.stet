@@ -122,6 +122,13 @@ pub fn settle(books: Ledger) -> List<Settlement> {
     promises.spare_space_does_no_harm(settled, books.terms.clients, books.bookings)
   }
 
+  // Each publisher's settlement depends on no other publisher's terms.
+  claim every at, publisher in books.terms.publishers {
+    own = booked_with(publisher, books.bookings)
+    settle_bookings(publisher, books.terms.clients, own) returns _
+      and identical(result[at], settle_bookings(publisher, books.terms.clients, own))
+  }
+
   by_publisher = books.bookings.group_by(booking => booking.publisher)
   books.terms.publishers.map(publisher => {
     booked = by_publisher.get(publisher.name) else []
@@ -133,6 +140,28 @@ pub fn settle(books: Ledger) -> List<Settlement> {
     )
     settled
   })
+}
+
+// Letting space be passed on, or not, changes no rebate: nobody's cash, and no earner's space.
+pub proof fn passing_on_changes_no_rebate(one: Ledger, other: Ledger, at: Size) {
+  require identical(one.terms.clients, other.terms.clients), one.bookings == other.bookings
+  require at < one.terms.publishers.size and at < other.terms.publishers.size
+  require differ_only_in_setting(one.terms.publishers[at], other.terms.publishers[at])
+
+  claim if settle(one) returns first and settle(other) returns second {
+    identical(first[at].rebates, second[at].rebates)
+  }
+
+  setting_is_unseen(
+    one.terms.publishers[at],
+    other.terms.publishers[at],
+    one.terms.clients,
+    booked_with(one.terms.publishers[at], one.bookings),
+  )
+}
+
+spec fn differ_only_in_setting(one: Publisher, other: Publisher) -> Bool {
+  one.name == other.name and one.deals == other.deals and one.growth_bonuses == other.growth_bonuses
 }
 
 // `booked` is all of this publisher's bookings.
@@ -216,6 +245,33 @@ fn settle_publisher(publisher: Publisher, accounts: [Account]) -> Settlement {
   standings = publisher.deals.map(deal => standing(deal, accounts))
   ranking = rank(standings)
   names = accounts.map(account => account.client)
+  (rebates, room) = share_rebates(standings, ranking, publisher.growth_bonuses, accounts)
+  prove room.map(amount => amount.units) == room_left(accounts, rebates)
+  passed_on = if publisher.pass_on_spare_space {
+    spare_space.pass_on(rebates, accounts, room)
+  } else {
+    []
+  }
+
+  Settlement { publisher: publisher.name, clients: names, standings, ranking, rebates, passed_on }
+}
+
+// Returns each rebate, shared among its earners, and the room for space that each account has left.
+fn share_rebates(
+  standings: [Standing],
+  ranking: [Size],
+  bonuses: [Bonus],
+  accounts: [Account],
+) -> (List<Rebate>, List<Amount>) {
+  proved require is_ranking(ranking, standings)
+
+  spec made = result.0
+  claim made.size == standings.size + bonuses.size and is_room_left(result.1, accounts, made)
+  claim every rebate in made { rebate.is_paid_to(accounts.map(account => account.client)) }
+  claim are_base_rebates(made[..standings.size], standings, accounts)
+  claim are_bonuses(made[standings.size..], bonuses, accounts)
+
+  spec names = accounts.map(account => account.client)
   var rebates = List<Rebate>(), room = accounts.map(account => account.usable_space)
   for at in 0..standings.size {
     invariant rebates.size == at and is_room_left(room, accounts, rebates)
@@ -227,25 +283,18 @@ fn settle_publisher(publisher: Publisher, accounts: [Account]) -> Settlement {
     rebates.push(:base(rebate))
   }
 
-  for at, bonus in publisher.growth_bonuses {
+  for at, bonus in bonuses {
     invariant rebates.size == standings.size + at and is_room_left(room, accounts, rebates)
     invariant every earlier in rebates { earlier.is_paid_to(names) }
     invariant are_base_rebates(rebates[..standings.size], standings, accounts)
-    invariant are_bonuses(rebates[standings.size..], publisher.growth_bonuses[..at], accounts)
+    invariant are_bonuses(rebates[standings.size..], bonuses[..at], accounts)
 
     rebate = growth_rebate(bonus, accounts, room)
     room = room_after(room, rebate.distribution.payouts)
     rebates.push(:growth(rebate))
   }
 
-  prove room.map(amount => amount.units) == room_left(accounts, rebates)
-  passed_on = if publisher.pass_on_spare_space {
-    spare_space.pass_on(rebates, accounts, room)
-  } else {
-    []
-  }
-
-  Settlement { publisher: publisher.name, clients: names, standings, ranking, rebates, passed_on }
+  (rebates, room)
 }
 
 fn room_after(room: [Amount], paid: [Payout]) -> List<Amount> {

@@ -376,3 +376,22 @@ proof fn passing_on_follows_rules(
     }
   }
 }
+
+spec fn booked_with(publisher: Publisher, booked: [Booking]) -> [Booking] {
+  booked.filter(booking => booking.publisher == publisher.name)
+}
+
+proof fn setting_is_unseen(
+  one: Publisher,
+  other: Publisher,
+  all_clients: [Client],
+  booked: [Booking],
+) {
+  require differ_only_in_setting(one, other)
+  require all_clients.all_distinct(client => client.name), have_contracts(booked, all_clients)
+
+  claim if settle_bookings(one, all_clients, booked) returns first
+      and settle_bookings(other, all_clients, booked) returns second {
+    identical(first.rebates, second.rebates)
+  }
+}
