@@ -34,17 +34,6 @@ pub spec fn is_proportional(share: Int, total: Int, weight: Int, whole: Int) -> 
   (share - 1) * whole < total * weight < (share + 1) * whole
 }
 
-pub proof fn part_is_within_share(part: Int, collected: Int, share: Int, cash: Int) {
-  require 0 <= collected <= cash, share >= 0
-  require if cash == 0 {
-    part == 0 and share == 0
-  } else {
-    is_proportional(part, collected, share, cash)
-  }
-
-  claim part <= share and (collected < cash or part == share)
-}
-
 // Divides `total` in proportion to `weights`, by the largest remainder method.
 pub fn divide(total: Amount, weights: [Amount]) -> List<Amount> {
   require total == 0 or weights.any(weight => weight > 0)

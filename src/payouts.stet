@@ -1,9 +1,7 @@
 // Divides one rebate among the clients that earned it, and applies their contracts. Only this
 // module can make a Payout or a Distribution, so their claims hold of everything that's reported.
 import ./clients { Contract }
-import ./money {
-  Amount, divide, hundred_percent, is_proportional, part_is_within_share, percent_of,
-}
+import ./money { Amount, divide, hundred_percent, is_proportional, percent_of }
 import ./space { place }
 import ./tiers { Reward }
 
@@ -167,6 +165,17 @@ pub fn Distribution.so_far(self, collected: Amount) -> List<Payout> {
   }
 
   made
+}
+
+proof fn part_is_within_share(part: Int, collected: Int, share: Int, cash: Int) {
+  require 0 <= collected <= cash, share >= 0
+  require if cash == 0 {
+    part == 0 and share == 0
+  } else {
+    is_proportional(part, collected, share, cash)
+  }
+
+  claim part <= share and (collected < cash or part == share)
 }
 
 // Rounding the fee and the replaced cash down never lets a smaller share pay more.

@@ -151,13 +151,6 @@ pub proof fn passing_on_changes_no_rebate(one: Ledger, other: Ledger, at: Size) 
   claim if settle(one) returns first and settle(other) returns second {
     identical(first[at].rebates, second[at].rebates)
   }
-
-  setting_is_unseen(
-    one.terms.publishers[at],
-    other.terms.publishers[at],
-    one.terms.clients,
-    booked_with(one.terms.publishers[at], one.bookings),
-  )
 }
 
 spec fn differ_only_in_setting(one: Publisher, other: Publisher) -> Bool {

@@ -17,6 +17,7 @@ pub fn pass_on(rebates: [Rebate], accounts: [Account], room: [Amount]) -> List<P
     List.filled_by(accounts.size, i => if has_spent(accounts[i]) { room[i] } else { 0 })
   var passed = List<Placement>()
   for at, rebate in rebates {
+    // Each rebate so far went by the room that the ones before it left.
     invariant passed.size == at and are_passed_on(passed, rebates, accounts, cents)
     invariant left.size == accounts.size and every i, account in accounts {
       passed_to(passed, i) <= room[i].units

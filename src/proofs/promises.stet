@@ -245,7 +245,6 @@ pub proof fn spare_space_follows_from_rules(
         or deserves_space(booked, settled.publisher, client, settled.rebates[at])
     }
   } by {
-    placement_fits(settled, publisher, all_clients, live, at, position)
     receivers_deserve_space(booked, settled.publisher, client, settled.rebates[at])
   }
 }
@@ -297,6 +296,8 @@ proof fn receivers_deserve_space(booked: [Booking], publisher: Str, client: Str,
   spending_is_delivered(booked, publisher, client, _ => true)
   if rebate is :growth(grown) {
     spending_is_spent_by(booked, publisher, client, grown.bonus, grown.bonus.baseline)
+
+    // A fall compares two periods, and the same holds of the second.
     spending_is_spent_by(booked, publisher, client, grown.bonus, grown.bonus.period)
   }
 }

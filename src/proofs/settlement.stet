@@ -298,7 +298,6 @@ proof fn spenders_follow_rules(account: Account, booked: [Booking]) {
   claim spare_space.has_spent(account)
     == (delivered(booked).sum(booking => cents_if(booking.client == account.client, booking)) > 0)
 
-  account_adds_up(account.client, booked, _ => true)
   prove spare_space.has_spent(account)
     == (account.bookings.sum(booking => cents_if(booking.status is :delivered, booking)) > 0)
 }
@@ -313,8 +312,6 @@ proof fn spent_follows_rules(
 
   claim spent(account, period, channels)
     == rules.spent_by(account.client, period, channels, delivered(booked))
-
-  account_adds_up(account.client, booked, booking => rules.is_in(booking, period, channels))
 }
 
 proof fn receivers_follow_rules(rebate: Rebate, accounts: [Account], booked: [Booking], at: Int) {
@@ -327,6 +324,8 @@ proof fn receivers_follow_rules(rebate: Rebate, accounts: [Account], booked: [Bo
   spenders_follow_rules(accounts[at], booked)
   if rebate is :growth(grown) {
     spent_follows_rules(accounts[at], grown.bonus.baseline, grown.bonus.channels, booked)
+
+    // A fall compares two periods, and the same holds of the second.
     spent_follows_rules(accounts[at], grown.bonus.period, grown.bonus.channels, booked)
   }
 }
@@ -379,19 +378,4 @@ proof fn passing_on_follows_rules(
 
 spec fn booked_with(publisher: Publisher, booked: [Booking]) -> [Booking] {
   booked.filter(booking => booking.publisher == publisher.name)
-}
-
-proof fn setting_is_unseen(
-  one: Publisher,
-  other: Publisher,
-  all_clients: [Client],
-  booked: [Booking],
-) {
-  require differ_only_in_setting(one, other)
-  require all_clients.all_distinct(client => client.name), have_contracts(booked, all_clients)
-
-  claim if settle_bookings(one, all_clients, booked) returns first
-      and settle_bookings(other, all_clients, booked) returns second {
-    identical(first.rebates, second.rebates)
-  }
 }
