@@ -37,7 +37,8 @@ export doesn't mark thousands with one.
 period's bookings if there's a growth bonus. Write a partly canceled booking as two rows.
 
 **[Terms](example/terms.json)** are JSON, with a list of `clients` and a list of `publishers`. Each
-publisher has a `name`, and may have `deals` and `growth_bonuses`.
+publisher has a `name`, and may have `deals`, `growth_bonuses` and
+[`pass_on_spare_space`](#spare-space).
 
 **We recommend giving the terms a top-level `channels` list too,** as the example does. Any channel
 that isn't exactly in it is then refused, in a deal, a bonus or any booking, even a canceled one or
@@ -75,6 +76,26 @@ threshold is `from_growth_percent`. The highest tier reached is paid on the net 
 spending, on top of any deal, and is shared among the clients that grew by the size of their increase.
 A bonus is refused if its baseline and period differ in length by more than seven days, which allows
 for leap years and 53-week years.
+
+## Spare space
+Free space goes to the clients that earned it, and what they can't use is normally lost. If a
+publisher lets you give that to your other advertisers, give it `"pass_on_spare_space": true` in the
+terms. The default is `false`, and any other value is refused.
+
+1. All of that publisher's deals and bonuses are first shared as usual.
+2. Then each in turn, in the reports' order, passes on the space that its earners couldn't use. It
+   goes to the clients whose delivered spending with that publisher is above zero, on any date and in
+   any channel, in proportion to their room. A client's room is its `usable_space`, less what it has
+   been given so far, earned or passed on.
+3. Spare cents go as they do for shares. What still doesn't fit stays unused.
+
+**A client whose spending fell in a growth bonus's channels gets none of that bonus,** not even its
+spare space. It can still get spare space from that publisher's other rebates.
+
+Space that's passed on never replaces cash, so `explain` and `balances` are the same either way. A
+statement lists it under "Spare space passed on to you", and it's in the client's total of free
+space, there and in the reconciliation. For each of that publisher's rebates that had space left
+over, the reconciliation also shows how much was passed on, and how much is still unused.
 
 ## Balances
 Publishers pay in installments, and clients are paid as the cash arrives. `balances` shows where each
@@ -134,7 +155,18 @@ fn to_pay_now(books: Ledger, payments_csv: Str) -> List<(Text, Amount)> {
   found = rebates.balances_after(books, rebates.read_payments(payments_csv))
   found.clients.map(balance => (balance.client, balance.to_pay()))
 }
+
+fn free_space(books: Ledger) -> List<(Text, Amount)> {
+  settlements = rebates.settle(books)
+  rebates.client_statements(books, settlements)
+    .map(statement => (statement.client, statement.free_space()))
+}
 ```
+
+A payout's `space` is only what its client earned. A statement's `passed_on` lists the rest, and
+`free_space()` adds up both. A settlement's `passed_on` has a `Placement` for each rebate, or is empty
+if the publisher doesn't allow it. That holds what was `given` to each of the settlement's `clients`,
+and what's still `unplaced`.
 
 ## What's proved
 These hold for whatever `settle` returns, from any ledger that `Ledger.new` accepts.
@@ -160,10 +192,19 @@ These hold for whatever `settle` returns, from any ledger that `Ledger.new` acce
   given and the space that's left over add up to the space that was earned, and some is only left
   over if every client that earned it ends up with all that it can use.
 
+**Spare space**
+- Nothing is passed on unless the publisher allows it. If it does, each rebate in turn passes on as
+  much as there's room for, to the clients that [may have it](#spare-space). Each one's part is less
+  than a cent from its proportion of the room.
+- What's passed on and what's still unused add up to the space that the earners couldn't use.
+- Counting what's passed on, no client gets more space from a publisher than it can use.
+- The setting changes no rebate, and so nobody's cash, and none of the space that a client earned.
+
 **What never happens** (mostly in [src/promises.stet](src/promises.stet))
 - Adding, removing or changing canceled bookings changes no rebate's size, and none of the spending
   or increases that it's shared by. A client that canceled everything with a publisher gets nothing.
-- A client whose spending in a bonus's channels fell, or stayed the same, gets none of that bonus.
+- A client whose spending in a bonus's channels fell gets none of that bonus. One whose spending
+  stayed the same earns none of it, and can only be passed its spare space.
 - No booking earns under two exclusive deals, or under a deal that lists its channel as count-only,
   though it may still earn under another deal or a bonus. A publisher's exclusive deals together pay
   a client on no more than it spent there.
@@ -172,8 +213,8 @@ These hold for whatever `settle` returns, from any ledger that `Ledger.new` acce
 
 **Statements**, as the values that `client_statements` returns
 - Each of a ledger's clients has one, which holds only its own payouts.
-- Its totals are all that the settlements give that client, so a rebate that it leaves out gave the
-  client no cash and no space.
+- Its totals are all that the settlements give that client, including the space that's passed on, so
+  a rebate that it leaves out gave the client no cash and no space.
 - Over all the statements, payments and what the agency keeps add up to what the publishers owe.
 
 **Balances**, as the values that `balances_after` returns for any payments that it accepts
@@ -208,7 +249,8 @@ These are only tested:
 - That a publisher's deals together pay the same cash in any order, and no less on more spending if
   no cash rate falls from one tier to the next. Both are tried on random input, to within a cent for
   each deal.
-- Who gets the spare cents, and the proportions in which space is given, against that model.
+- Who gets the spare cents, and the proportions in which earners get space, against that model.
+- That a statement lists the space that's passed on under the right rebates, in order.
 - Reading the files, the command line and its exit codes, and using the library from another project.
 - That valid input is accepted, and the other refusals, such as of a second spelling, and the
   wording of them all.

@@ -17,6 +17,11 @@ const example_payments: Str = embed "payments.csv"
 expect payments(example_terms, example_bookings)
   == [("Alder Foods", 27_333.33), ("Birch Bank", 10_781.26), ("Cedar Motors", 9350)]
 
+test "free space" {
+  books = Ledger.new(rebates.read_terms(example_terms), rebates.read_bookings(example_bookings))
+  expect free_space(books) == [("Alder Foods", 3000), ("Birch Bank", 5000), ("Cedar Motors", 0)]
+}
+
 test "balances" {
   books = Ledger.new(rebates.read_terms(example_terms), rebates.read_bookings(example_bookings))
   expect to_pay_now(books, example_payments)
