@@ -174,23 +174,24 @@ These hold for whatever `settle` returns, from any ledger that `Ledger.new` acce
 **The size of each rebate**
 - Each listed publisher has one rebate for each of its deals and bonuses. Its cash and space are
   exactly what the tiers give on that publisher's delivered bookings, to the nearest cent.
-  [src/rules.stet](src/rules.stet) says which bookings count and earn, and `owed` and `bonus_owed`
-  say what tiers pay.
+  [src/rules.stet](src/rules.stet) says which bookings count and earn. `owed` in
+  [src/tiers.stet](src/tiers.stet) and `bonus_owed` in [src/growth.stet](src/growth.stet) say what
+  tiers pay.
 - A deal's cash and its space are each at most the spending that earned. A bonus's are each at most
   the rise in combined spending.
 
 **Who gets it**
-- Every client with a delivered booking has one payout in each of that publisher's rebates, under
-  its own contract.
-- Each share of the cash is less than a cent from its exact proportion, by the client's spending
-  that earned for a deal, and by its increase for a bonus.
+- A client that has a delivered booking with a publisher has one payout, which may be zero, in each
+  of that publisher's rebates, under its own contract.
+- A deal's cash is shared by each client's spending that earned, and a bonus's by each client's
+  increase. Each share is less than a cent from its exact proportion.
 - Client payments and what the agency keeps add up to the cash rebate, to the cent.
 - The agency's fee is the contract's percentage of the share, rounded down.
 - The part of a share that the contract requires in cash is paid in cash. Any other part is replaced
   only by space of at least the same value, which that client gets from that rebate.
-- No client gets more space from a publisher's rebates together than it can use. The space that's
-  given and the space that's left over add up to the space that was earned, and some is only left
-  over if every client that earned it ends up with all that it can use.
+- No client gets more space from a publisher's rebates together than it can use.
+- The space that's given and the space that's left over add up to the space that was earned. Space
+  is left over only if every client that earned it ends up with all that it can use.
 
 **Spare space**
 - Nothing is passed on unless the publisher allows it. If it does, each rebate in turn passes on as
@@ -198,21 +199,24 @@ These hold for whatever `settle` returns, from any ledger that `Ledger.new` acce
   than a cent from its proportion of the room.
 - What's passed on and what's still unused add up to the space that the earners couldn't use.
 - Counting what's passed on, no client gets more space from a publisher than it can use.
-- The setting changes no rebate, and so nobody's cash, and none of the space that a client earned.
+- Passing on space changes nobody's cash, and none of the space that a client earned.
 
 **What never happens** (mostly in [src/promises.stet](src/promises.stet))
 - Adding, removing or changing canceled bookings changes no rebate's size, and none of the spending
   or increases that it's shared by. A client that canceled everything with a publisher gets nothing.
 - A client whose spending in a bonus's channels fell gets none of that bonus. One whose spending
   stayed the same earns none of it, and can only be passed its spare space.
-- No booking earns under two exclusive deals, or under a deal that lists its channel as count-only,
-  though it may still earn under another deal or a bonus. A publisher's exclusive deals together pay
-  a client on no more than it spent there.
+- No booking earns under a deal that lists its channel as count-only, though it may still earn under
+  another deal or a bonus.
+- No booking earns under two exclusive deals. A publisher's exclusive deals together pay a client on
+  no more than it spent there.
 - No booking earns under one exclusive deal when another exclusive deal would pay a better cash rate
   on it. If any of them would pay on a booking, it earns under one.
 
 **Statements**, as the values that `client_statements` returns
-- Each of a ledger's clients has one, which holds only its own payouts.
+- Each of a ledger's clients has one, which lists only its own payouts. **Give a client only the
+  printed statement,** since each entry of the value also refers to its whole rebate, with the other
+  clients' names, contracts and payouts.
 - Its totals are all that the settlements give that client, including the space that's passed on, so
   a rebate that it leaves out gave the client no cash and no space.
 - Over all the statements, payments and what the agency keeps add up to what the publishers owe.
@@ -221,21 +225,21 @@ These hold for whatever `settle` returns, from any ledger that `Ledger.new` acce
 - Every listed publisher and client has one, with the net total of its own payments. No payment's id
   is repeated, its party is listed, and any rebate that it names is that publisher's.
 - Every cent received is due to a client, kept by the agency, or to be refunded.
-- A rebate collects the receipts that name it, up to what it earned. Its part of that publisher's
-  other receipts is less than a cent from its proportion of what the rebates lacked. A publisher is
-  asked for just what it hasn't paid, and refunded just what it overpaid.
-- A client's part of the collected cash is less than a cent from its proportion, and the agency keeps
-  of that part just what the client's contract permits.
+- A rebate collects the receipts that name it, up to what it earned. That publisher's other receipts
+  fill its rebates in proportion to what each still lacks, to within a cent.
+- A publisher is asked for just what it hasn't paid, and refunded just what it overpaid.
+- Each rebate's collected cash is divided in proportion to the clients' shares, to within a cent. The
+  agency keeps just what each client's contract permits.
 - A client is never due more than its statement's total payment, and is due exactly that once every
   publisher has paid in full.
 - Paying and recovering what a balance says leaves the client with what it's due and any advance.
   Only what it was paid beyond what it earned is recovered.
 - What one client has been paid changes no other client's balance, and no publisher's.
 
-**The ledger** holds the terms and bookings that it was given. No client or publisher is in it twice,
-and nor is a booking id, even with other white space around it. Every booking's client has a
-contract. No bonus's baseline and period differ in length by more than seven days. If the terms list
-their channels, no deal, bonus or booking has any other.
+**The ledger** holds the terms and bookings that it was given. No two clients, and no two
+publishers, have exactly the same name. No booking id is repeated, even with other white space around
+it. Every booking's client has a contract. No bonus's baseline and period differ in length by more
+than seven days. If the terms list their channels, no deal, bonus or booking has any other.
 
 ## Where the proofs stop
 They start at a `Ledger` and end at those values, and they say nothing about a call that panics.
@@ -249,8 +253,12 @@ These are only tested:
 - That a publisher's deals together pay the same cash in any order, and no less on more spending if
   no cash rate falls from one tier to the next. Both are tried on random input, to within a cent for
   each deal.
-- Who gets the spare cents, and the proportions in which earners get space, against that model.
-- That a statement lists the space that's passed on under the right rebates, in order.
+- Who gets the spare cents, and the proportions in which earners get space, against that model. Where
+  a contract lets space replace cash, those proportions affect the client's payment too.
+- That a statement lists each payout under the right publisher, and the space that's passed on under
+  the right rebates, in order.
+- The working that a library caller can read from a rebate, such as the growth tier that was reached
+  and each client's spending that counted.
 - Reading the files, the command line and its exit codes, and using the library from another project.
 - That valid input is accepted, and the other refusals, such as of a second spelling, and the
   wording of them all.
