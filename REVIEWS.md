@@ -55,3 +55,59 @@ I also tried two gaps that you've already settled, and they're as README.md says
 `450.000` earns 16,263.50 in all, and its channel as "tb", with no `channels` list, earns 22,375.00.
 The open question in NOTES.md, on a bonus's spare space, still needs your answer. The program does
 what that note says.
+
+## 2027-01-07, a second look at the same code (0d4b867)
+I looked where the review above didn't, and found no new bug. Its bug and its questions still stand.
+
+### What I tried
+- 600 random ledgers of up to 150 clients, each changed in ways that shouldn't matter. Splitting and
+  shuffling bookings, and dropping canceled ones, changed no statement. Reordering publishers changed
+  no client's totals. Reordering deals and clients changed no publisher's cash beyond rounding.
+- Paying each of those in four installments, and doing what `balances` said each time. Nobody was
+  asked to repay, no advance was over a cent, and every client ended with just what it earned.
+- 600 rebates of space with up to 150 earners, many with no room. Each earner's space was less than a
+  cent from its exact proportion.
+- Extra CSV columns, text that resembles CSV or a formula, `null` and escaped keys in the terms, names
+  in other scripts, wrong command lines, and terms that change after clients have been paid.
+- A file replaced or rewritten during a run, signals, a reader and a writer that stall for 75 seconds,
+  and the program's output as its input. Each gave a whole, right report, or a failing exit code.
+- Library values built by hand in another project, and the working that a caller can read.
+- 5,000 clients with 5,000 publishers, 50,000 clients under four bonuses, and two million bookings
+  with space passed on. Each report took under 6 seconds. One contrived input took 22: a single cent
+  of space, earned by 50,000 clients with no room.
+
+### For the owner to decide
+Each could hurt a user, and none gives an error or a warning. Except in 1, the inputs are changes to
+example/, where 53,750.00 is earned.
+
+1. **This year's deal can change last year's payments,** since room for space has no period, and deals
+   use it before bonuses do. A and B each grow from 50,000 in 2025 to 100,000 in 2026, under a bonus
+   of 4% cash and 2% space. A can use 1,000 of space. B can use 5,000, and lets space replace all of
+   its cash. The publisher pays in full, and B is rightly paid 1,000.00. Now add a deal of 2% space
+   for 2027, and a booking of 50,000 by A under it. A's space from 2026 moves to B, the agency keeps
+   that much more cash, and `balances` says to recover B's 1,000.00. Should room be used in order of
+   date, or be given for a period?
+2. **A new contract applies to rebates that were already paid.** Pay everyone in full, and then raise
+   Birch Bank's `agency_percent` to 20 for the next year. `balances` says to recover 1,197.92 from
+   it. Should contracts have dates, or README.md say to keep separate files for each year?
+3. **Bookings that cover only part of a baseline inflate the bonus.** Without B01 and B02, as in an
+   export that starts in July 2025, TV growth is 25,000.00, and not 5,000.00. Without just B03, Cedar
+   Motors, whose spending fell, is paid 6,800.00 of it. README.md does say to include those bookings.
+   Should the input say which dates it covers, so that at least the first can be refused?
+4. **An ignored column can swallow a row, or part of an amount.** Both files below are valid CSV, but
+   could come from editing by hand. Should a line break in a cell be refused, and should the second
+   case be warned of in README.md?
+   - Add a last column, `note`, to the bookings, with a ditto mark (`"`) on B04 and on B05. B05 then
+     becomes part of B04's note, and is in no report, not even `explain`. 21,500.00 is earned, and
+     `balances` says to recover 6,000.00 from Birch Bank.
+   - Add it to the payments, and end P3's row with `10,000.00` and no note. That's read as 10.00, and
+     Alder Foods is to be paid 12,740.00, and not 2,750.00.
+5. **A bonus can count twice under names that look the same.** Repeat TV growth as "TV growth ", with
+   a space at the end, and 58,750.00 is earned. Should such names be refused for deals and bonuses,
+   as they are for clients, publishers and channels?
+6. **`"channels": null` in a deal means every channel,** though `[]` is refused as unclear. On TV
+   volume, it makes 61,250.00 earned. Should it be refused too?
+7. **`client_statements` accepts settlements that aren't the ledger's,** as long as their clients are
+   listed. Its comment forbids that. Given a ledger without B04, and the settlements from before, it
+   pays Alder Foods 27,333.33, and not 1,200.00. Given each settlement twice, it pays double. Should
+   it take only the ledger, as `reconcile` and `balances_after` do?
