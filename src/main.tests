@@ -1,11 +1,15 @@
 // These tests run the real main on a simulated machine, with the files in example/.
 import json
 import server/scenarios { CommandResult, run_command, write_file }
+import ./bookings { Period }
 import ./clients { Client, Contract }
 import ./deals { Deal, Overlap }
+import ./growth { Bonus, GrowthTier }
 import ./ledger { Publisher, Terms }
 import ./money { Amount, Percent }
-import ./samples { client, client_with_room, deal, passing_terms, space_deal, terms, tv_growth }
+import ./samples {
+  client, client_with_room, day, deal, passing_terms, space_deal, terms, tv_growth, year,
+}
 import ./tiers { Tier }
 
 const example_terms: Str = embed "../example/terms.json"
@@ -866,4 +870,157 @@ test "each publisher has its own setting, and a client's room is with one publis
 test "a setting that isn't true or false is refused" {
   expect with_three_publishers(`"sometimes"`)
     == failure(1, `terms: "publishers[2].pass_on_spare_space": must be true or false`)
+}
+
+// ## Worked cases of the order in which room is used
+
+fn between(from: Str, to: Str) -> Period { Period { from: day(from), to: day(to) } }
+
+fn dated_deal(name: Str, period: Period, cash_percent: Percent, space_percent: Percent) -> Deal {
+  Deal {
+    ..deal(0, 0, :on_top),
+    name,
+    period,
+    tiers: [Tier { from: 0, cash_percent, space_percent }],
+  }
+}
+
+fn dated_bonus(name: Str, baseline: Period, period: Period) -> Bonus {
+  tier = GrowthTier { from_growth_percent: 10, cash_percent: 4, space_percent: 2 }
+  Bonus { name, baseline, period, tiers: [tier] }
+}
+
+// Returns a client whose contract lets space replace all of its cash.
+fn client_taking_space(name: Str, room: Amount) -> Client {
+  Client { ..client_with_room(name, room), contract: Contract { space_may_replace_percent: 100 } }
+}
+
+test "a new year's deal takes back nothing that was paid from last year's bonus" {
+  var agreed = terms(
+    [client_with_room("Alder Foods", 1000), client_taking_space("Birch Bank", 5000)],
+    [dated_deal("Volume 2027", year(2027), 0, 2)],
+  )
+  agreed.publishers[0].growth_bonuses = [dated_bonus("Growth 2026", year(2025), year(2026))]
+  booked = """
+    B01,Alder Foods,Northcast,tv,2025-03-03,50000.00,delivered
+    B02,Birch Bank,Northcast,tv,2025-03-03,50000.00,delivered
+    B03,Alder Foods,Northcast,tv,2026-03-02,100000.00,delivered
+    B04,Birch Bank,Northcast,tv,2026-03-02,100000.00,delivered
+    B05,Alder Foods,Northcast,tv,2027-01-04,50000.00,delivered
+    """
+  moved = """
+    P1,received,Northcast,Growth 2026,4000.00
+    P2,paid,Alder Foods,,2000.00
+    P3,paid,Birch Bank,,1000.00
+    """
+  report = """
+    Rebate balances
+
+    Publisher  Rebate         Earned  Collected
+    Northcast  Volume 2027      0.00       0.00
+    Northcast  Growth 2026  4,000.00   4,000.00
+
+    Publisher    Earned  Received  To collect  To refund
+    Northcast  4,000.00  4,000.00        0.00       0.00
+    In all     4,000.00  4,000.00        0.00       0.00
+
+    Client         Earned  Due so far      Paid  To pay  Advanced  To recover
+    Alder Foods  2,000.00    2,000.00  2,000.00    0.00      0.00        0.00
+    Birch Bank   1,000.00    1,000.00  1,000.00    0.00      0.00        0.00
+    In all       3,000.00    3,000.00  3,000.00    0.00      0.00        0.00
+
+    Where the cash received belongs
+      Due to clients so far                                 3,000.00
+      Kept by the agency                                    1,000.00
+      To refund to publishers                                   0.00
+      Received in all                                       4,000.00
+    """
+  expect run_on("balances terms bookings payments", agreed, booked, moved)
+    == CommandResult { stdout: "{report}\n" }
+}
+
+test "room is used by last day, and then as listed, while the statement keeps its order" {
+  var agreed = terms(
+    [client_taking_space("Birch Bank", 2500)],
+    [
+      dated_deal("Second half", between("2026-07-01", "2026-12-31"), 2, 1),
+      dated_deal("Full year", year(2026), 1, 0.5),
+      dated_deal("Spring", between("2026-03-01", "2026-05-31"), 2, 1),
+    ],
+  )
+  agreed.publishers[0].growth_bonuses = [
+    dated_bonus(
+      "First half growth",
+      between("2025-01-01", "2025-06-30"),
+      between("2026-01-01", "2026-06-30"),
+    ),
+  ]
+  booked = """
+    B01,Birch Bank,Northcast,tv,2025-04-01,50000.00,delivered
+    B02,Birch Bank,Northcast,tv,2026-04-01,100000.00,delivered
+    B03,Birch Bank,Northcast,tv,2026-09-01,100000.00,delivered
+    """
+  report = """
+    Rebate statement for Birch Bank
+
+    Northcast: Second half, 2026-07-01 to 2026-12-31
+      Reached the tier from 0.00: 2% cash, 1% space
+      Combined spending that counted                      100,000.00
+      Combined spending that earned                       100,000.00
+      Cash rebate                                           2,000.00
+      Free space earned                                     1,000.00
+      Your spending that counted                          100,000.00
+      Your spending that earned                           100,000.00
+      Your share of the cash                                2,000.00
+      Less cash replaced by free space                        500.00
+      Payment to you                                        1,500.00
+      Free space for you                                      500.00
+
+    Northcast: Full year, 2026-01-01 to 2026-12-31
+      Reached the tier from 0.00: 1% cash, 0.5% space
+      Combined spending that counted                      200,000.00
+      Combined spending that earned                       200,000.00
+      Cash rebate                                           2,000.00
+      Free space earned                                     1,000.00
+      Your spending that counted                          200,000.00
+      Your spending that earned                           200,000.00
+      Your share of the cash                                2,000.00
+      Payment to you                                        2,000.00
+
+    Northcast: Spring, 2026-03-01 to 2026-05-31
+      Reached the tier from 0.00: 2% cash, 1% space
+      Combined spending that counted                      100,000.00
+      Combined spending that earned                       100,000.00
+      Cash rebate                                           2,000.00
+      Free space earned                                     1,000.00
+      Your spending that counted                          100,000.00
+      Your spending that earned                           100,000.00
+      Your share of the cash                                2,000.00
+      Less cash replaced by free space                      1,000.00
+      Payment to you                                        1,000.00
+      Free space for you                                    1,000.00
+
+    Northcast: First half growth, 2026-01-01 to 2026-06-30
+      Compared with a baseline of 2025-01-01 to 2025-06-30
+      Reached the tier from 10% growth: 4% cash, 2% space
+      Combined spending in the baseline                    50,000.00
+      Combined spending in the period                     100,000.00
+      Increases of the clients that grew                   50,000.00
+      Cash rebate                                           2,000.00
+      Free space earned                                     1,000.00
+      Your spending in the baseline                        50,000.00
+      Your spending in the period                         100,000.00
+      Your increase                                        50,000.00
+      Your share of the cash                                2,000.00
+      Less cash replaced by free space                      1,000.00
+      Payment to you                                        1,000.00
+      Free space for you                                    1,000.00
+
+    In all
+      Kept by the agency                                    2,500.00
+      Payment to you                                        5,500.00
+      Free space for you                                    2,500.00
+    """
+  expect run_on("statements terms bookings", agreed, booked, "")
+    == CommandResult { stdout: "{report}\n" }
 }
