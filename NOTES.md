@@ -33,6 +33,8 @@
 15. One publisher's cash never covers another's rebates.
 16. I'm only asked to repay what I was paid beyond what I earned.
 17. Passing on space changes nobody's cash, and takes no space from a client that earned it.
+18. Adding a deal or bonus never changes my payment or my earned space from a rebate whose period
+    ended before the new one's began.
 
 ## Other rules
 - Names are matched exactly. Two clients, publishers or channels whose names differ only in case or
@@ -63,9 +65,8 @@
 - Free space goes first to clients that earned some of that rebate, in the same proportions as the
   cash. What one has no room for goes to the other earners. It replaces cash only within the same
   rebate, and never if it was passed on.
-- A client's room for space is used up by a publisher's deals in their listed order, and then by its
-  bonuses. Space isn't moved afterward to make more of it fit. What's left over is offered to a
-  client that didn't earn it only if the publisher has `pass_on_spare_space`.
+- Once a rebate has used a client's room, space isn't moved to make more of it fit. What's left over
+  is offered to a client that didn't earn it only if the publisher has `pass_on_spare_space`.
 - `pass_on_spare_space` can't be `null`.
 - A statement shows the clients' combined spending, so that a client can check its share. It names
   no other client, but if a deal has only two, each can work out the other's spending.

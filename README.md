@@ -77,6 +77,17 @@ spending, on top of any deal, and is shared among the clients that grew by the s
 A bonus is refused if its baseline and period differ in length by more than seven days, which allows
 for leap years and 53-week years.
 
+## Several years in one file
+A publisher's rebates use up a client's `usable_space` in order of the last day of their `period`,
+earliest first. In a tie, deals go first, as listed, and then bonuses. The reports list deals and then
+bonuses, whatever their dates. So adding a deal or bonus changes nobody's payment or earned space from
+a rebate that ended before the new one began. It can change the [spare space](#spare-space) that's
+passed on, which gets only the room that's left, and what's [due so far](#balances) from receipts
+that name no rebate.
+
+**Contracts and `usable_space` have no dates,** so a change to either reaches back to every rebate in
+the terms, even one that's been paid. Years under different ones need separate files.
+
 ## Spare space
 Free space goes to the clients that earned it, and what they can't use is normally lost. If a
 publisher lets you give that to your other advertisers, give it `"pass_on_spare_space": true` in the

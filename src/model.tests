@@ -1,5 +1,6 @@
 // Compares `settle` with a slow model that shares no logic with it. The model counts in cents.
 import big { Integer }
+import time { Date }
 import ./bookings { Booking, Channels, Period }
 import ./clients { Client }
 import ./deals { Deal }
@@ -60,7 +61,7 @@ test "the random input reaches each kind of payout, at each scale" {
 test "the random input passes on space from deals and bonuses, both in full and in part" {
   scale = each(Scale.all)
   var passing = List<Outcome>()
-  for seed in 0..100 {
+  for seed in 0..200 {
     (agreed, booked) = random_input.generate(u32(seed), scale)
     passing.append(outcomes(agreed, booked).filter(one => one.cuts.any(cut => cut.passed_on > 0)))
   }
@@ -102,8 +103,9 @@ pub fn outcomes(agreed: Terms, booked: [Booking]) -> List<Outcome> {
     pools = deal_pools(publisher.deals, agreed.clients, live)
       + publisher.growth_bonuses.map(bonus => bonus_pool(bonus, agreed.clients, live))
     var room = agreed.clients.map(client => (client.usable_space.get(publisher.name) else 0).units)
-    var own = List<Outcome>()
-    for pool in pools {
+    var own = pools.map(pool => Outcome { publisher: publisher.name, pool, cuts: [] })
+    for at in turns(pools) {
+      pool = pools[at]
       shares = largest_remainders(pool.cash, pool.weights)
       spaces = fill(pool.space, pool.weights, room)
       var cuts = List<Cut>()
@@ -121,7 +123,7 @@ pub fn outcomes(agreed: Terms, booked: [Booking]) -> List<Outcome> {
         })
       }
 
-      own.push(Outcome { publisher: publisher.name, pool, cuts })
+      own[at].cuts = cuts
     }
 
     if publisher.pass_on_spare_space { pass_on(edit own, agreed.clients, live) }
@@ -129,6 +131,20 @@ pub fn outcomes(agreed: Terms, booked: [Booking]) -> List<Outcome> {
   }
 
   found
+}
+
+// Goes through the last days from the earliest, and takes the pools that end on each as listed.
+fn turns(pools: [Pool]) -> List<Int> {
+  positions = List.filled_by(pools.size, at => Int(at))
+  days = Set.of(pools.map(last_day)).keys().sorted()
+  days.flat_map(day => positions.filter(at => last_day(pools[at]) == day))
+}
+
+fn last_day(pool: Pool) -> Date {
+  match pool.source {
+    :deal(source) => source.deal.period.to
+    :bonus(source) => source.bonus.period.to
+  }
 }
 
 // `own` is all of one publisher's rebates, already shared.

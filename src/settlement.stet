@@ -1,6 +1,7 @@
 // Works out every rebate in a ledger. Publishers don't affect each other, so each is settled alone.
 part proofs/settlement
 
+import time { Date }
 import ./bookings { Account, Booking, Channels, Period }
 import ./clients { Client }
 import ./deals {
@@ -250,6 +251,7 @@ fn settle_publisher(publisher: Publisher, accounts: [Account]) -> Settlement {
 }
 
 // Returns each rebate, shared among its earners, and the room for space that each account has left.
+// They use up that room in the order in which they end, so a later one can't change an earlier one.
 fn share_rebates(
   standings: [Standing],
   ranking: [Size],
@@ -265,46 +267,63 @@ fn share_rebates(
   claim are_bonuses(made[standings.size..], bonuses, accounts)
 
   spec names = accounts.map(account => account.client)
-  var rebates = List<Rebate>(), room = accounts.map(account => account.usable_space)
-  for at in 0..standings.size {
-    invariant rebates.size == at and is_room_left(room, accounts, rebates)
-    invariant every earlier in rebates { earlier.is_paid_to(names) }
-    invariant are_base_rebates(rebates, standings, accounts)
+  last_days = standings.map(found => found.deal.period.to) + bonuses.map(bonus => bonus.period.to)
+  order = in_order_of(last_days)
+  var shared: List<Rebate?> = last_days.map(_ => none)
+  var room = accounts.map(account => account.usable_space)
+  for turn, at in order {
+    invariant shared.size == last_days.size and is_room_left_so_far(room, accounts, shared)
+    invariant every position, found in shared { (found is not none) == order[..turn].has(position) }
+    invariant every position, found in shared {
+      found is not some(rebate)
+        or (rebate.is_paid_to(names)
+          and rebate.is_listed_at(position, standings, bonuses, accounts))
+    }
 
-    rebate = base_rebate(standings, ranking, at, accounts, room)
-    room = room_after(room, rebate.distribution.payouts)
-    rebates.push(:base(rebate))
+    rebate: Rebate = if at < standings.size {
+      :base(base_rebate(standings, ranking, at, accounts, room))
+    } else {
+      :growth(growth_rebate(bonuses[at - standings.size], accounts, room))
+    }
+
+    room = room_after(room, rebate.distribution().payouts)
+    shared[at] = rebate
   }
 
-  for at, bonus in bonuses {
-    invariant rebates.size == standings.size + at and is_room_left(room, accounts, rebates)
-    invariant every earlier in rebates { earlier.is_paid_to(names) }
-    invariant are_base_rebates(rebates[..standings.size], standings, accounts)
-    invariant are_bonuses(rebates[standings.size..], bonuses[..at], accounts)
+  (shared.map(rebate => rebate else panic("each rebate has had its turn")), room)
+}
 
-    rebate = growth_rebate(bonus, accounts, room)
-    room = room_after(room, rebate.distribution.payouts)
-    rebates.push(:growth(rebate))
-  }
+// Returns the positions of the days, earliest first, and as they're listed in a tie.
+fn in_order_of(days: [Date]) -> List<Size> {
+  claim every at in result { at < days.size }
+  claim every at in 0..days.size { result.has(at) }
+  claim result.all_distinct(at => at)
 
-  (rebates, room)
+  positions: List<Size> = List.filled_by(days.size, at => at)
+  positions.sorted_by(at => (days[at], at))
 }
 
 fn room_after(room: [Amount], paid: [Payout]) -> List<Amount> {
   List.filled_by(room.size, i => room[i] - paid[i].space)
 }
 
+spec fn Rebate.space_at(self, at: Int) -> Int {
+  @distribution().payouts.get(at)?.space.units else 0
+}
+
 spec fn space_given(rebates: [Rebate], at: Int) -> Int {
-  rebates.sum(rebate => rebate.distribution().payouts.get(at)?.space.units else 0)
+  rebates.sum(rebate => rebate.space_at(at))
 }
 
 // Says that the client at this position earned space that nobody was given.
+spec fn Rebate.passes_over(self, at: Int) -> Bool {
+  @distribution().unplaced_space > 0
+    and @distribution().payouts.get(at) is some(payout)
+    and payout.stake.basis > 0
+}
+
 spec fn is_passed_over(rebates: [Rebate], at: Int) -> Bool {
-  rebates.any(rebate => {
-    rebate.distribution().unplaced_space > 0
-      and rebate.distribution().payouts.get(at) is some(payout)
-      and payout.stake.basis > 0
-  })
+  rebates.any(rebate => rebate.passes_over(at))
 }
 
 spec fn room_left(accounts: [Account], rebates: [Rebate]) -> [Int] {
@@ -317,4 +336,18 @@ spec fn is_room_left(room: [Amount], accounts: [Account], rebates: [Rebate]) -> 
     room[i].units == account.usable_space.units - space_given(rebates, i)
       and (room[i] == 0 or not is_passed_over(rebates, i))
   }
+}
+
+// The same, while some of the rebates haven't been shared yet.
+spec fn is_room_left_so_far(room: [Amount], accounts: [Account], shared: [Rebate?]) -> Bool {
+  room.size == accounts.size and every i, account in accounts {
+    room[i].units == account.usable_space.units - shared.sum(found => space_if_shared(found, i))
+      and every found in shared {
+        room[i] == 0 or found is not some(rebate) or not rebate.passes_over(i)
+      }
+  }
+}
+
+spec fn space_if_shared(found: Rebate?, at: Int) -> Int {
+  if found is some(rebate) { rebate.space_at(at) } else { 0 }
 }

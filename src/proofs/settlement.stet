@@ -122,6 +122,20 @@ spec fn are_bonuses(rebates: [Rebate], bonuses: [Bonus], accounts: [Account]) ->
   }
 }
 
+// This is the rebate for that position, among the deals and then the bonuses.
+spec fn Rebate.is_listed_at(
+  self,
+  at: Int,
+  standings: [Standing],
+  bonuses: [Bonus],
+  accounts: [Account],
+) -> Bool {
+  match self {
+    :base(base) => standings.get(at) == base.standing and base.is_for(standings, at, accounts)
+    :growth(grown) => bonuses.get(at - standings.size) == grown.bonus and grown.is_for(accounts)
+  }
+}
+
 spec fn are_standings(standings: [Standing], all_deals: [Deal], accounts: [Account]) -> Bool {
   standings.size == all_deals.size
     and every at, found in standings { found.deal == all_deals[at] and found.is_for(accounts) }
