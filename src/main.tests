@@ -162,6 +162,30 @@ test "a wrong command line prints no report" {
   })
 }
 
+test "an option that's given twice is refused, in either spelling, even with the same value" {
+  (option, value, other) =
+    each(("--payments", "payments", "received"), ("--client", "'Alder Foods'", "'Birch Bank'"))
+  first = "{option}{each(" ", "=")}{value}"
+  second = "{option}{each(" ", "=")}{each(value, other)}"
+  with_example(() => {
+    write_file("received", example_payments)
+    outcome = run_command("statements terms bookings {first} {second}")
+    expect outcome.exit_code == 2 and outcome.stdout == "" and outcome.stderr.contains(option)
+  })
+}
+
+test "a second --payments is refused with another option between them" {
+  with_example(() => {
+    rows = example_payments.lines()
+    write_file("received", rows[..3].join("\n"))
+    write_file("paid", (rows[..1] + rows[3..]).join("\n"))
+    outcome = run_command(
+      "statements terms bookings --payments paid --client 'Alder Foods' --payments received"
+    )
+    expect outcome.exit_code == 2 and outcome.stdout == "" and outcome.stderr.contains("--payments")
+  })
+}
+
 // ## Balances
 
 test "the example's balances" {
