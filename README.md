@@ -21,9 +21,11 @@ also shows what to pay now. A small command drives it.
 | `balances` | [What to collect, pay and recover now](example/balances.txt), given the payments so far |
 
 It exits with 1 if it refuses the input, 2 for a wrong command line or a file that it can't read, and
-3 if output was lost. Two million bookings under 450 deals and bonuses take 3 to 12 seconds, by
-report and machine, and about 800 MB. With two million payments too, they take 6 to 15 seconds and
-1.1 GB. [NOTES.md](NOTES.md) has the rules that must always hold, and those for rounding.
+3 if output was lost. An option can be given only once, so put all of the payments in one file.
+[NOTES.md](NOTES.md) has the rules that must always hold, and those for rounding.
+
+Two million bookings under 450 deals and bonuses take 3 to 12 seconds, by report and machine, and
+about 800 MB. With two million payments too, they take 6 to 15 seconds and 1.1 GB.
 
 ## Input
 All amounts are in one currency, have at most two decimal places, and can't be negative. Free space

@@ -95,7 +95,7 @@ fn report_error(exit_code: u8, message: Str) -> u8 {
 }
 
 fn main() -> u8 {
-  command = cli.read<Command>("rebates") catch e { return cli.report(e) }
+  command = cli.read<Command>("rebates", reject_repeats: true) catch e { return cli.report(e) }
   run(command) catch failure {
     return match failure {
       Failure(:refused(message)) => report_error(1, message)
