@@ -155,6 +155,31 @@ test "a mistyped channel is refused" {
   })
 }
 
+// Returns the example's terms with this JSON as their `other_publishers`.
+fn with_other_publishers(listed: Str) -> Text {
+  example_terms.replace(`"clients":`, `"other_publishers": ` + listed + `, "clients":`)
+}
+
+test "a mistyped publisher is refused" {
+  command = each(
+    "statements terms bookings",
+    "reconcile terms bookings",
+    "explain terms bookings",
+    "balances terms bookings payments",
+  )
+  with_example(() => {
+    write_file("terms", with_other_publishers(`["Harbor Press"]`))
+    write_file(
+      "bookings",
+      example_bookings.replace("Northcast,tv,2026-03-02", "North cast,tv,2026-03-02"),
+    )
+    expect run_command(command) == failure(
+      1,
+      `booking "B04" is with "North cast", which isn't in publishers or other_publishers`,
+    )
+  })
+}
+
 test "a wrong command line prints no report" {
   with_example(() => {
     outcome = run_command("statements terms")
