@@ -18,6 +18,9 @@ pub data Terms {
   channels: List<Name>? = none,  // If there's a list, no other channel may be used.
   clients: List<Client>,
   publishers: List<Publisher>,
+
+  // Those that we book with and have no terms for. If there's a list, no other may be booked with.
+  other_publishers: List<Text>? = none,
 }
 
 pub Terms is Json
@@ -85,6 +88,17 @@ pub type Ledger { pub readonly terms: Terms, pub readonly bookings: List<Booking
 
   // No booking misses a deal or a bonus because either has a channel that doesn't exist.
   claim use_listed_channels(@terms, @bookings)
+
+  // No booking's spending is lost because its publisher was mistyped.
+  claim are_with_known_publishers(@bookings, @terms)
+
+spec fn are_with_known_publishers(booked: [Booking], terms: Terms) -> Bool {
+  others = terms.other_publishers else return true
+  every booking in booked {
+    terms.publishers.any(publisher => publisher.name == booking.publisher)
+      or others.any(name => name == booking.publisher)
+  }
+}
 
 spec fn use_listed_channels(terms: Terms, booked: [Booking]) -> Bool {
   listed = terms.channels else return true
