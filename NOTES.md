@@ -35,6 +35,8 @@
 17. Passing on space changes nobody's cash, and takes no space from a client that earned it.
 18. Adding a deal or bonus never changes my payment or my earned space from a rebate whose period
     ended before the new one's began.
+19. If the terms have `other_publishers`, every accepted booking's publisher is in that list or in
+    `publishers`.
 
 ## Other rules
 - Names are matched exactly. Two clients, publishers or channels whose names differ only in case or
@@ -42,7 +44,9 @@
 - An empty `channels` list at the top of the terms allows no channel. Two spellings of a channel may
   both be in that list, but can't both be used.
 - Every booking needs a unique id and a listed client, even if it's canceled or only in a baseline.
-  Its publisher needn't be listed.
+  Its publisher needn't be listed, unless the terms have `other_publishers`.
+- `other_publishers` may hold any strings, even blank or repeated ones, or two spellings of a name.
+  Bookings still can't use a second spelling.
 - Two ids that differ only in surrounding white space, which includes tabs and no-break spaces, are
   the same id. Ids that differ in case are distinct. A lone padded id is accepted, and kept as it is.
 - Input is refused if its delivered bookings, times the most deals and bonuses that one publisher

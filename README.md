@@ -47,6 +47,13 @@ that isn't exactly in it is then refused, in a deal, a bonus or any booking, eve
 one with an unlisted publisher. A listed channel needn't be used. Without the list, a mistyped
 channel can miss its deal with no warning.
 
+**We also recommend a top-level `other_publishers` list,** of the names that you book with and have
+no terms for. Any booking, even a canceled one, is then refused unless its publisher is exactly in
+that list or in `publishers`, so `[]` allows no others. A name needn't be used, and may be in both.
+It must be a list of strings, and not `null`. It changes no report, and doesn't make a publisher
+listed for payments or `usable_space`. Without it, a mistyped publisher's spending earns nothing, and
+only `reconcile` and `explain` show that.
+
 | A client's field | Meaning |
 |-|-|
 | `name` | As in the bookings |
@@ -252,7 +259,8 @@ These hold for whatever `settle` returns, from any ledger that `Ledger.new` acce
 **The ledger** holds the terms and bookings that it was given. No two clients, and no two
 publishers, have exactly the same name. No booking id is repeated, even with other white space around
 it. Every booking's client has a contract. No bonus's baseline and period differ in length by more
-than seven days. If the terms list their channels, no deal, bonus or booking has any other.
+than seven days. If the terms list their channels, no deal, bonus or booking has any other. If they
+have `other_publishers`, every booking's publisher is in that list or in `publishers`.
 
 ## Where the proofs stop
 They start at a `Ledger` and end at those values, and they say nothing about a call that panics.

@@ -1,5 +1,6 @@
 {
   "channels": ["tv", "radio", "print", "barter"],
+  "other_publishers": ["Harbor Press"],
   "clients": [
     { "name": "Alder Foods", "contract": {}, "usable_space": { "Northcast": 3000 } },
     {

@@ -23,7 +23,7 @@ test "the example's terms are read exactly" {
 
 test "a mistake in the terms is refused, with its place" {
   expect terms_error(`"agency_percent": 15`, `"agency_pct": 15`)
-    == `"clients[2].contract": line 10: the name at column 45 isn't allowed here. Did you mean agency_percent?`
+    == `"clients[2].contract": line 11: the name at column 45 isn't allowed here. Did you mean agency_percent?`
   expect terms_error(`"agency_percent": 15`, `"agency_percent": 101`)
     == `"clients[2].contract.agency_percent": must be from 0 to 100`
   expect terms_error(`"from": 500000`, `"from": 1000000`)
@@ -38,7 +38,7 @@ test "a mistake in the terms is refused, with its place" {
     == `"publishers[0].deals[0].channels": must name a channel, or be left out`
   expect terms_error(`"overlap": "exclusive",`, "") == `"publishers[0].deals[0].overlap": is needed`
   expect terms_error(`"Northcast": 3000`, `"Northcast": 3000, "Northcast": 1`)
-    == `"clients[0].usable_space.*, line 4": appears twice`
+    == `"clients[0].usable_space.*, line 5": appears twice`
 }
 
 test "pass_on_spare_space is false by default, and can only be true or false" {
@@ -47,6 +47,21 @@ test "pass_on_spare_space is false by default, and can only be true or false" {
   value = each(`"sometimes"`, `"true"`, "1", "null", "[]")
   expect terms_error(`"deals"`, `"pass_on_spare_space": ` + value + `, "deals"`)
     .starts_with(`"publishers[0].pass_on_spare_space"`)
+}
+
+test "other_publishers may be left out, and is otherwise a list of any strings" {
+  expect read_terms(
+    example_terms.replace(`"other_publishers": ["Harbor Press"],`, "")
+  ).other_publishers is none
+  expect terms_error(`["Harbor Press"]`, each("[]", `["", " ", "Quay", "Quay"]`)) == "accepted"
+
+  value = each("null", `"Harbor Press"`, "true", "1", `{}`, "[null]", "[1]", `[["Harbor Press"]]`)
+  expect terms_error(`["Harbor Press"]`, value).starts_with(`"other_publishers`)
+}
+
+test "a null list of channels is taken as no list" {
+  source = example_terms.replace(`["tv", "radio", "print", "barter"]`, "null")
+  expect read_terms(source).channels is none
 }
 
 test "a bonus needs tiers that rise" {

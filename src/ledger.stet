@@ -42,6 +42,7 @@ pub type Problem =
   | channel_earns_and_only_counts(deal: Text, channel: Text)
   | uneven_periods(bonus: Text)
   | unknown_channel(place: Place, name: Text, channel: Text)
+  | unknown_publisher(booking: Text, publisher: Text)
   | two_spellings(Text, Text)
   | too_large
 
@@ -63,6 +64,8 @@ Problem is Shown {
           + "{most_days_apart} days"
       :unknown_channel(place, name, channel) =>
         "{place.name} \"{name}\" has \"{channel}\", which isn't a listed channel"
+      :unknown_publisher(id, publisher) =>
+        "booking \"{id}\" is with \"{publisher}\", which isn't in publishers or other_publishers"
       :two_spellings(first, second) => "\"{first}\" is also spelled \"{second}\""
       :too_large => "the bookings are too large for their rebates to be added up"
     }
@@ -132,6 +135,7 @@ pub fn Ledger.new(take terms: Terms, take booked: List<Booking>) -> Ledger fails
   check_terms(terms)
   check_bookings(terms, booked)
   check_channels(terms, booked)
+  check_booked_publishers(terms, booked)
   check_spellings(terms, booked)
   check_size(terms, booked)
   Ledger { terms, bookings: booked }
@@ -245,6 +249,18 @@ fn check_listed(channels: [Name], listed: Set<Name>, place: Place, name: Str) fa
 
   for channel in channels {
     if not listed.has(channel) { fail :unknown_channel(place, name, channel) }
+  }
+}
+
+fn check_booked_publishers(terms: Terms, booked: [Booking]) fails Problem {
+  claim succeeds == are_with_known_publishers(booked, terms)
+
+  others = Set.of(terms.other_publishers else return)
+  listed = Set.of(terms.publishers.map(publisher => publisher.name))
+  for booking in booked {
+    if not listed.has(booking.publisher) and not others.has(booking.publisher) {
+      fail :unknown_publisher(booking.id, booking.publisher)
+    }
   }
 }
 

@@ -155,11 +155,6 @@ test "a mistyped channel is refused" {
   })
 }
 
-// Returns the example's terms with this JSON as their `other_publishers`.
-fn with_other_publishers(listed: Str) -> Text {
-  example_terms.replace(`"clients":`, `"other_publishers": ` + listed + `, "clients":`)
-}
-
 test "a mistyped publisher is refused" {
   command = each(
     "statements terms bookings",
@@ -168,7 +163,6 @@ test "a mistyped publisher is refused" {
     "balances terms bookings payments",
   )
   with_example(() => {
-    write_file("terms", with_other_publishers(`["Harbor Press"]`))
     write_file(
       "bookings",
       example_bookings.replace("Northcast,tv,2026-03-02", "North cast,tv,2026-03-02"),
@@ -176,6 +170,36 @@ test "a mistyped publisher is refused" {
     expect run_command(command) == failure(
       1,
       `booking "B04" is with "North cast", which isn't in publishers or other_publishers`,
+    )
+  })
+}
+
+test "other_publishers changes no report, even with a name that's unused or in both lists" {
+  line = `"other_publishers": ["Harbor Press"],`
+  replacement = each("", `"other_publishers": ["Harbor Press", "Quay Radio", "Northcast"],`)
+  (command, report) = each(
+    ("statements terms bookings", example_statements),
+    ("reconcile terms bookings", example_reconciliation),
+    ("explain terms bookings", example_explanation),
+    ("balances terms bookings payments", example_balances),
+  )
+  expect example_terms.contains(line)
+  with_example(() => {
+    write_file("terms", example_terms.replace(line, replacement))
+    expect run_command(command) == CommandResult { stdout: report }
+  })
+}
+
+test "one of the other publishers isn't listed for payments or for space" {
+  with_example(() => {
+    write_file("payments", example_payments + "P5,2027-01-06,received,Harbor Press,,1.00\n")
+    expect run_command("balances terms bookings payments")
+      == failure(1, `payment "P5" has "Harbor Press", which isn't a listed publisher`)
+
+    write_file("terms", example_terms.replace(`"Northcast": 3000`, `"Harbor Press": 3000`))
+    expect run_command("statements terms bookings") == failure(
+      1,
+      `"Alder Foods" can use space from "Harbor Press", which isn't a listed publisher`,
     )
   })
 }

@@ -140,6 +140,28 @@ test "an empty list allows no channel" {
   expect refusal(agreed, [booking("Ann", 1)]) is not none
 }
 
+// As with channels, a near miss is refused as unlisted.
+test "an unlisted publisher is refused in any booking, even a canceled one" {
+  (at, publisher) = (each(0, 1), each("North cast", "NORTHCAST", "Harbor ", "quay", "Quay "))
+  var booked = valid_bookings()
+  booked[at] = Booking { ..booked[at], id: "B1", publisher }
+  expect refusal(Terms { ..valid(), other_publishers: ["Dock", "Quay"] }, booked)
+    == "booking \"B1\" is with \"{publisher}\", which isn't in publishers or other_publishers"
+}
+
+test "a booking may be with a publisher in either list, and an empty list allows no others" {
+  booked = ["Northcast", "Harbor", "Quay"].map(publisher => {
+    Booking { ..booking("Ann", 1), id: publisher, publisher }
+  })
+
+  expect Ledger.new(Terms { ..valid(), other_publishers: ["HARBOR", "Quay"] }, booked) succeeds
+  expect Ledger.new(Terms { ..valid(), other_publishers: [] }, booked[..2]) succeeds
+  expect Ledger.new(Terms { ..valid(), other_publishers: [] }, booked) fails :unknown_publisher(
+    "Quay",
+    "Quay",
+  )
+}
+
 fn lasting(days: Int, from: Str) -> Period {
   Period { from: day(from), to: day(from).plus_days(days - 1) else panic("the date exists") }
 }
