@@ -204,6 +204,28 @@ test "one of the other publishers isn't listed for payments or for space" {
   })
 }
 
+test "a tier with no rate is refused, in a deal or a bonus" {
+  (rates, place) = each(
+    (`, "cash_percent": 5, "space_percent": 1`, "deals[0].tiers[1]"),
+    (`, "cash_percent": 4`, "growth_bonuses[0].tiers[0]"),
+  )
+  with_example(() => {
+    write_file("terms", example_terms.replace(rates, ""))
+    expect run_command("reconcile terms bookings")
+      == failure(1, "terms: \"publishers[0].{place}\": needs a cash_percent or space_percent")
+  })
+}
+
+test "a rate that's written as 0 is accepted" {
+  first = `{ "from": 500000,`
+  zero = each(`{ "from": 0, "cash_percent": 0 }, `, `{ "from": 0, "space_percent": 0 }, `)
+  with_example(() => {
+    write_file("terms", example_terms.replace(first, zero + first))
+    expect run_command("reconcile terms bookings")
+      == CommandResult { stdout: example_reconciliation }
+  })
+}
+
 test "a wrong command line prints no report" {
   with_example(() => {
     outcome = run_command("statements terms")
