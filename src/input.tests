@@ -71,6 +71,32 @@ test "a bonus needs tiers that rise" {
   expect terms_error(tier, "{tier}, {tier}") == "{place}: must go from lowest to highest"
 }
 
+// Each of the example's tiers, with its threshold and its rates as they're written there.
+const example_tiers: List<(Text, Text, Text)> = [
+  ("deals[0].tiers[0]", `"from": 500000`, `"cash_percent": 3`),
+  ("deals[0].tiers[1]", `"from": 1000000`, `"cash_percent": 5, "space_percent": 1`),
+  ("deals[1].tiers[0]", `"from": 0`, `"cash_percent": 1`),
+  ("deals[1].tiers[1]", `"from": 1000000`, `"cash_percent": 2.5`),
+  ("growth_bonuses[0].tiers[0]", `"from_growth_percent": 10`, `"cash_percent": 4`),
+]
+
+test "any tier is accepted just if it has a rate, and each rate that's written is a number" {
+  (place, threshold, rates) = example_tiers[each(0..example_tiers.size)]
+  (cash, space) = (each("", "null", "0", "7.5"), each("", "null", "0", "7.5"))
+  var tier = copy threshold
+  if cash != "" { tier += ", \"cash_percent\": {cash}" }
+  if space != "" { tier += ", \"space_percent\": {space}" }
+
+  expected: Text = match (cash, space) {
+    ("", "") => "\"publishers[0].{place}\": needs a cash_percent or space_percent"
+    ("null", _) => "\"publishers[0].{place}.cash_percent\": is null"
+    (_, "null") => "\"publishers[0].{place}.space_percent\": is null"
+    else => "accepted"
+  }
+
+  expect terms_error("{threshold}, {rates}", tier) == expected
+}
+
 test "bookings may have their columns in any order, and others beside them" {
   source = "status,note,id,client,publisher,channel,date,amount\r\n"
     + "canceled,late,B1,\"Ann, Inc.\",Northcast,tv,2026-06-01,12.5\r\n"
