@@ -67,7 +67,7 @@ only `reconcile` and `explain` show that.
 | `name`, `period` | A period has `from` and `to`, and includes both days |
 | `channels` | The channels that count toward thresholds and earn. The default is all of them |
 | `count_only_channels` | Channels that count toward thresholds, and don't earn |
-| `tiers` | Lowest first, each with a threshold `from`, and a `cash_percent` or `space_percent` or both |
+| `tiers` | Lowest first, each with a threshold `from`, and a `cash_percent` or `space_percent` or both. A tier with neither is refused, here or in a bonus, so write 0 for one that pays nothing |
 | `method` | `retroactive` pays the highest tier reached on all the spending that earns. `marginal` gives each band of the spending that counts its own rate, and pays the average on the spending that earns |
 | `overlap` | A booking earns under every `on_top` deal that covers it, but under only the best `exclusive` one. It counts toward them all |
 

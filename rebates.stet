@@ -94,6 +94,7 @@ pub type PaymentProblem = cashbook.PaymentProblem
 
 pub type Deal = deals.Deal
 pub type Overlap = deals.Overlap
+pub type Form = tiers.Form
 pub type Method = tiers.Method
 pub type Tier = tiers.Tier
 pub type Tiers = tiers.Tiers

@@ -1,4 +1,5 @@
 // Growth bonuses, which pay on the rise in the clients' combined spending.
+import json { Json }
 import ./bookings { Account, Channels, Period }
 import ./clients { Name }
 import ./money { Amount, Money, Percent, hundred_percent, nearest }
@@ -9,8 +10,17 @@ pub type GrowthPercent = Decimal(4) where it >= 0, "can't be negative"
 
 pub data GrowthTier {
   from_growth_percent: GrowthPercent,
-  cash_percent: Percent = 0,
-  space_percent: Percent = 0,
+  cash_percent: Percent? = none,
+  space_percent: Percent? = none,
+}
+  where cash_percent is not none or space_percent is not none,
+    "needs a cash_percent or space_percent"
+
+pub GrowthTier is Json { null_is_none = false }
+
+// A tier pays nothing in a form that it has no rate for.
+pub fn GrowthTier.rate(self, form: Form) -> Percent {
+  if form is :cash { @cash_percent else 0 } else { @space_percent else 0 }
 }
 
 pub type GrowthTiers = List<GrowthTier>
@@ -46,7 +56,7 @@ spec fn highest_tier(ladder: [GrowthTier], before: Int, after: Int) -> GrowthTie
 pub spec fn bonus_owed(bonus: Bonus, form: Form, before: Int, after: Int) -> Int {
   tier = highest_tier(bonus.tiers, before, after) else return 0
   rate = if form is :cash { tier.cash_percent } else { tier.space_percent }
-  nearest((after - before) * rate.units, 1_000_000)
+  nearest((after - before) * (rate?.units else 0), 1_000_000)
 }
 
 // Growth from nothing has no percentage, so it reaches no tier.
@@ -62,8 +72,8 @@ fn tier_reached(ladder: GrowthTiers, combined: Change) -> GrowthTier? {
 
 fn GrowthTier.reward(self, increase: Amount) -> Reward {
   Reward {
-    cash: rounded_part(increase, @cash_percent),
-    space: rounded_part(increase, @space_percent),
+    cash: rounded_part(increase, @rate(:cash)),
+    space: rounded_part(increase, @rate(:space)),
   }
 }
 

@@ -73,7 +73,7 @@ fn tiers_text(deal: Deal, counted: Amount) -> Text {
     :marginal => {
       // Spending below the first tier is in the average too, at 0%.
       var bands = deal.tiers.filter(tier => tier.from <= counted)
-      if deal.tiers[0].from > 0 { bands.insert(0, Tier { from: 0 }) }
+      if deal.tiers[0].from > 0 { bands.insert(0, Tier { from: 0, cash_percent: 0 }) }
       lines = bands.map(band => "    {tier_text(band)}\n")
       "  Pays the average of these rates over the spending that counted\n{lines.join("")}"
     }
@@ -81,13 +81,13 @@ fn tiers_text(deal: Deal, counted: Amount) -> Text {
 }
 
 fn tier_text(tier: Tier) -> Text {
-  "from {amount_text(tier.from)}: {rates_text(tier.cash_percent, tier.space_percent)}"
+  "from {amount_text(tier.from)}: {rates_text(tier.rate(:cash), tier.rate(:space))}"
 }
 
 fn growth_workings(rebate: GrowthRebate) -> Text {
   outcome = if rebate.tier is some(tier) {
     growth = tier.from_growth_percent.text().without_trailing_zeros()
-    "Reached the tier from {growth}% growth: {rates_text(tier.cash_percent, tier.space_percent)}"
+    "Reached the tier from {growth}% growth: {rates_text(tier.rate(:cash), tier.rate(:space))}"
   } else if rebate.combined.before == 0 {
     "No bonus, since nothing was spent in the baseline"
   } else {

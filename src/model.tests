@@ -196,8 +196,8 @@ fn offer(deal: Deal, live: [Booking]) -> Offer {
   counting =
     within(live, deal.period, deal.channels.map(listed => listed + deal.count_only_channels))
   counted = total(counting)
-  cash = on_everything(deal, counted, deal.tiers.map(tier => tier.cash_percent.units))
-  space = on_everything(deal, counted, deal.tiers.map(tier => tier.space_percent.units))
+  cash = on_everything(deal, counted, deal.tiers.map(tier => tier.cash_percent?.units else 0))
+  space = on_everything(deal, counted, deal.tiers.map(tier => tier.space_percent?.units else 0))
   pays = rounded(max(cash, space), 1, 1) > 0
   var earning = within(live, deal.period, deal.channels)
   earning.retain(one => pays and not deal.count_only_channels.has(one.channel))
@@ -277,8 +277,8 @@ fn bonus_pool(bonus: Bonus, all_clients: [Client], live: [Booking]) -> Pool {
         and net > 0
         and i128(net) * 1_000_000 / before.sum() >= tier.from_growth_percent.units {
       reached = tier
-      cash = rounded(i128(net) * tier.cash_percent.units, 1, 1)
-      space = rounded(i128(net) * tier.space_percent.units, 1, 1)
+      cash = rounded(i128(net) * (tier.cash_percent?.units else 0), 1, 1)
+      space = rounded(i128(net) * (tier.space_percent?.units else 0), 1, 1)
     }
   }
 

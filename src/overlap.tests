@@ -45,7 +45,7 @@ test "offering one more deal never lowers the cash, apart from rounding" (seed: 
 
 // Space rates are left to rise and fall.
 fn with_rising_cash(original: Deal) -> Deal {
-  rates = original.tiers.map(tier => tier.cash_percent).sorted()
+  rates = original.tiers.map(tier => tier.rate(:cash)).sorted()
   tiers = List.filled_by(rates.size, i => Tier { ..original.tiers[i], cash_percent: rates[i] })
   Deal { ..original, tiers }
 }

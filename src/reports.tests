@@ -54,7 +54,8 @@ fn percent(millionths: Int) -> Text {
   "{digits.without_trailing_zeros()}%"
 }
 
-fn rates(cash: Percent, space: Percent) -> Text {
+fn rates(cash_percent: Percent?, space_percent: Percent?) -> Text {
+  (cash, space) = (cash_percent else 0, space_percent else 0)
   if space == 0 { return "{percent(cash.units)} cash" }
   "{percent(cash.units)} cash, {percent(space.units)} space"
 }

@@ -1,9 +1,14 @@
 // What a deal's tiers pay for a given amount of spending.
 import big { Integer }
+import json { Json }
 import ./money { Amount, Money, Percent, hundred_percent, is_nearest, nearest }
 
 // A tier is reached when the spending that counts is at least `from`.
-pub data Tier { from: Amount, cash_percent: Percent = 0, space_percent: Percent = 0 }
+pub data Tier { from: Amount, cash_percent: Percent? = none, space_percent: Percent? = none }
+  where cash_percent is not none or space_percent is not none,
+    "needs a cash_percent or space_percent"
+
+pub Tier is Json { null_is_none = false }
 
 pub type Tiers = List<Tier>
   where not it.is_empty(), "must have a tier",
@@ -21,7 +26,7 @@ pub type Form = cash | space
 // The rate, in millionths, of the highest tier that `level` cents reach.
 spec fn rate_at(tiers: [Tier], form: Form, level: Int) -> Int {
   tier = tiers.last_where(tier => tier.from.units <= level) else return 0
-  if form is :cash { tier.cash_percent.units } else { tier.space_percent.units }
+  if form is :cash { tier.cash_percent?.units else 0 } else { tier.space_percent?.units else 0 }
 }
 
 // What `counted` cents would earn if all of them did, in millionths of a cent.
@@ -49,8 +54,9 @@ pub spec fn Rate.is_above(self, other: Rate) -> Bool {
   @rebate * other.counted > other.rebate * @counted
 }
 
-fn Tier.rate(self, form: Form) -> Percent {
-  if form is :cash { @cash_percent } else { @space_percent }
+// A tier pays nothing in a form that it has no rate for.
+pub fn Tier.rate(self, form: Form) -> Percent {
+  if form is :cash { @cash_percent else 0 } else { @space_percent else 0 }
 }
 
 pub fn tier_reached(tiers: Tiers, counted: Amount) -> Tier? {
