@@ -1,12 +1,5 @@
 # Notes
 
-## Open questions for the owner
-- May a growth bonus's spare space be passed on to a client whose spending fell? The ticket for
-  `pass_on_spare_space` offers spare space to every client that spent with the publisher, but SPEC.md
-  and rule 3 give such a client none of the bonus, and the ticket doesn't mention them. For now rule 3
-  holds: that bonus passes its space to the others, or leaves it unused. The client can still get
-  spare space from deals and other bonuses.
-
 ## Rules that must always hold
 1. What clients are paid and what the agency keeps add up to each cash rebate, to the cent.
 2. The agency never keeps more than my contract permits.

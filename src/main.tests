@@ -749,6 +749,54 @@ test "a bonus passes on space too, with a spare cent for the first client in the
   ) == CommandResult { stdout: "{report}\n" }
 }
 
+test "a bonus passes space to a client whose spending held, and none to one whose spending fell" {
+  all_clients = [
+    client_with_room("Alder Foods", 500),
+    client_with_room("Birch Bank", 300),
+    client_with_room("Cedar Motors", 5000),
+  ]
+  agreed = passing_terms(all_clients, [], [dated_bonus("Growth 2026", year(2025), year(2026))])
+  booked = """
+    B01,Alder Foods,Northcast,tv,2025-03-03,100000.00,delivered
+    B02,Birch Bank,Northcast,tv,2025-03-03,50000.00,delivered
+    B03,Cedar Motors,Northcast,tv,2025-03-03,100000.00,delivered
+    B04,Alder Foods,Northcast,tv,2026-03-02,220000.00,delivered
+    B05,Birch Bank,Northcast,tv,2026-03-02,50000.00,delivered
+    B06,Cedar Motors,Northcast,tv,2026-03-02,80000.00,delivered
+    """
+  report = """
+    Rebate reconciliation
+
+    Northcast: Growth 2026, 2026-01-01 to 2026-12-31
+      Compared with a baseline of 2025-01-01 to 2025-12-31
+      Reached the tier from 10% growth: 4% cash, 2% space
+      Combined spending in the baseline                   250,000.00
+      Combined spending in the period                     350,000.00
+      Increases of the clients that grew                  120,000.00
+      Cash rebate                                           4,000.00
+      Free space earned                                     2,000.00
+      Paid to clients                                       4,000.00
+      Kept by the agency as fees                                0.00
+      Kept by the agency in place of free space                 0.00
+      Free space given to clients                             500.00
+      Free space that its earners couldn't use              1,500.00
+      Of that, passed on to other clients                     300.00
+      Of that, still unused                                 1,200.00
+
+    Publisher  Cash to collect
+    Northcast         4,000.00
+    In all            4,000.00
+
+    Client         Payment  Kept by the agency  Free space
+    Alder Foods   4,000.00                0.00      500.00
+    Birch Bank        0.00                0.00      300.00
+    Cedar Motors      0.00                0.00        0.00
+    In all        4,000.00                0.00      800.00
+    """
+  expect run_on("reconcile terms bookings", agreed, booked, "")
+    == CommandResult { stdout: "{report}\n" }
+}
+
 test "spare space goes by room, to the clients that spent with that publisher" {
   report = """
     Rebate reconciliation
