@@ -1,0 +1,82 @@
+#!/usr/bin/env python3
+# Runs the same bookings under the same 444 rebates twice: first spread over 37 publishers, and then
+# all at one. Each report has to give the same answers, in at most three times the processor time.
+import calendar, json, os, random, re, subprocess
+
+BOOKINGS = int(os.environ.get("BOOKINGS", 500_000))
+CLIENTS = [f"Client {n}" for n in range(200)]
+GROUPS, MONTHS = range(37), range(1, 13)
+REPORTS = ["statements", "reconcile", "explain", "balances payments.csv", "statements --payments payments.csv"]
+
+
+def month_period(year, month):
+    last = calendar.monthrange(year, month)[1]
+    return {"from": f"{year}-{month:02}-01", "to": f"{year}-{month:02}-{last}"}
+
+
+def random_day(rng, year, month):
+    return f"{year}-{month:02}-{rng.randint(1, calendar.monthrange(year, month)[1]):02}"
+
+
+def deal(**coverage):
+    tiers = [{"from": 0, "cash_percent": 1}, {"from": 1_000_000, "cash_percent": 2.5}]
+    return {"overlap": "exclusive", "method": "marginal", "tiers": tiers, **coverage}
+
+
+# A shape has twelve rebates in each group, and no booking is in two of them.
+class DealsByChannel:
+    field = "deals"
+
+    def rebate(group, month):
+        return deal(period=month_period(2026, month), channels=[f"channel {group}"])
+
+    def channel_and_date(rng, group, month):
+        return f"channel {group},{random_day(rng, 2026, month)}"
+
+
+def write_input(shape, publisher_of):
+    rng, rebates = random.Random(1), {}
+    for group in GROUPS:
+        own = [{"name": f"Rebate {group}-{month}", **shape.rebate(group, month)} for month in MONTHS]
+        rebates.setdefault(publisher_of(group), []).extend(own)
+
+    with open("terms.json", "w") as file:
+        clients = [{"name": name, "contract": {}} for name in CLIENTS]
+        publishers = [{"name": name, shape.field: own} for name, own in rebates.items()]
+        json.dump({"clients": clients, "publishers": publishers}, file)
+
+    with open("bookings.csv", "w") as file:
+        file.write("id,client,publisher,channel,date,amount,status\n")
+        for n in range(BOOKINGS):
+            client, group, month = map(rng.choice, (CLIENTS, GROUPS, MONTHS))
+            place = f"{publisher_of(group)},{shape.channel_and_date(rng, group, month)}"
+            file.write(f"B{n},{client},{place},{rng.randrange(10**7) / 100:.2f},delivered\n")
+
+    with open("payments.csv", "w") as file:
+        file.write("id,kind,party,rebate,amount\n")
+
+
+# Returns what a report says, apart from its publishers, and the processor time that it took.
+def run(report):
+    command, *more = report.split()
+    with open("out", "w") as out:
+        child = subprocess.Popen([os.environ["PROGRAM"], command, "terms.json", "bookings.csv", *more], stdout=out)
+        _, status, usage = os.wait4(child.pid, 0)
+    assert status == 0, report
+    with open("out") as out:
+        text = re.sub(r"Publisher \d\d", "P", out.read())
+    return re.sub(r"(?m)^P  +[\d,. ]+\n", "", text), usage.ru_utime + usage.ru_stime
+
+
+def compare(shape):
+    write_input(shape, lambda group: f"Publisher {group:02}")
+    spread = [run(report) for report in REPORTS]
+    write_input(shape, lambda group: "Publisher 00")
+    for report, (expected, usual) in zip(REPORTS, spread):
+        text, seconds = run(report)
+        print(f"{shape.__name__}, {report}: {seconds:.1f} s at one publisher, and {usual:.1f} s at 37")
+        assert text == expected, f"{report} gives other answers at one publisher"
+        assert seconds <= 3 * usual, f"{report} is over three times slower at one publisher"
+
+
+compare(DealsByChannel)
