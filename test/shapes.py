@@ -1,7 +1,8 @@
 #!/usr/bin/env python3
-# Runs the same bookings under the same 444 rebates twice: first spread over 37 publishers, and then
-# all at one. Each report has to give the same answers, in at most three times the processor time.
-import calendar, json, os, random, re, subprocess
+# Runs the same bookings and receipts under the same 444 rebates twice: first spread over 37
+# publishers, and then all at one. Each report has to give the same answers, in at most three times
+# the processor time.
+import calendar, datetime, json, os, random, re, subprocess
 
 BOOKINGS = int(os.environ.get("BOOKINGS", 500_000))
 CLIENTS = [f"Client {n}" for n in range(200)]
@@ -34,6 +35,34 @@ class DealsByChannel:
         return f"channel {group},{random_day(rng, 2026, month)}"
 
 
+class DealsByDay:
+    field = "deals"
+
+    def day(group, month):
+        return str(datetime.date(2026, 1, 1) + datetime.timedelta(12 * group + month))
+
+    def rebate(group, month):
+        return deal(period=dict.fromkeys(["from", "to"], DealsByDay.day(group, month)))
+
+    def channel_and_date(rng, group, month):
+        return f"{rng.choice(['tv', 'radio', 'print'])},{DealsByDay.day(group, month)}"
+
+
+class Bonuses:
+    field = "growth_bonuses"
+
+    def rebate(group, month):
+        return {
+            "baseline": month_period(2025, month),
+            "period": month_period(2026, month),
+            "channels": [f"channel {group}"],
+            "tiers": [{"from_growth_percent": 5, "cash_percent": 4}],
+        }
+
+    def channel_and_date(rng, group, month):
+        return f"channel {group},{random_day(rng, rng.choice([2025, 2026, 2026]), month)}"
+
+
 def write_input(shape, publisher_of):
     rng, rebates = random.Random(1), {}
     for group in GROUPS:
@@ -52,8 +81,12 @@ def write_input(shape, publisher_of):
             place = f"{publisher_of(group)},{shape.channel_and_date(rng, group, month)}"
             file.write(f"B{n},{client},{place},{rng.randrange(10**7) / 100:.2f},delivered\n")
 
+    # No rebate is overpaid, since the excess would go to its publisher's other rebates.
     with open("payments.csv", "w") as file:
         file.write("id,kind,party,rebate,amount\n")
+        for n in range(BOOKINGS):
+            group, month = rng.choice(GROUPS), rng.choice(MONTHS)
+            file.write(f"P{n},received,{publisher_of(group)},Rebate {group}-{month},0.01\n")
 
 
 # Returns what a report says, apart from its publishers, and the processor time that it took.
@@ -68,6 +101,7 @@ def run(report):
     return re.sub(r"(?m)^P  +[\d,. ]+\n", "", text), usage.ru_utime + usage.ru_stime
 
 
+# Yields the reports that are too slow.
 def compare(shape):
     write_input(shape, lambda group: f"Publisher {group:02}")
     spread = [run(report) for report in REPORTS]
@@ -76,7 +110,9 @@ def compare(shape):
         text, seconds = run(report)
         print(f"{shape.__name__}, {report}: {seconds:.1f} s at one publisher, and {usual:.1f} s at 37")
         assert text == expected, f"{report} gives other answers at one publisher"
-        assert seconds <= 3 * usual, f"{report} is over three times slower at one publisher"
+        if seconds > 3 * usual:
+            yield f"{shape.__name__}, {report}"
 
 
-compare(DealsByChannel)
+too_slow = [found for shape in (DealsByChannel, DealsByDay, Bonuses) for found in compare(shape)]
+assert not too_slow, f"over three times slower at one publisher: {too_slow}"
