@@ -1,4 +1,4 @@
-// Bookings, and adding up the spending in them.
+// Bookings, and the periods and channels that they fall in.
 import csv
 import time { Date }
 import ./clients { Contract, Name }
@@ -17,6 +17,11 @@ pub data Booking {
 }
 
 pub Booking is csv.Csv
+
+// A publisher's deals and bonuses treat all of its bookings in one slot alike.
+internal data Slot { channel: Str, date: Date, status: Status }
+
+internal fn Booking.slot(self) -> Slot { Slot { channel: @channel, date: @date, status: @status } }
 
 // Both days are included.
 pub data Period { from: Date, to: Date } where from <= to, "ends before it begins"
@@ -38,7 +43,3 @@ pub fn Booking.is_spending_in(self, period: Period, channels: Channels) -> Bool 
 
 // One client's bookings with one publisher.
 pub data Account { client: Text, contract: Contract, usable_space: Amount, bookings: List<Booking> }
-
-pub inline fn Account.spending(self, is_included: fn(Booking) -> Bool) -> Amount {
-  @bookings.sum(booking => if is_included(booking) { booking.amount } else { 0 })
-}

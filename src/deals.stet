@@ -5,6 +5,7 @@ import ./clients { Name }
 import ./money { Amount }
 import ./payouts { Distribution, Stake, distribute }
 import ./rules { cents_if }
+import ./spending { Spending }
 import ./tiers { Form, Method, Rate, Reward, Tiers, overall_rate, owed, unrounded_rebate }
 
 pub type Overlap =
@@ -48,10 +49,10 @@ pub spec fn Standing.is_for(self, accounts: [Account]) -> Bool {
     and @is_paying == (cash != 0 or space != 0)
 }
 
-pub fn standing(deal: Deal, accounts: [Account]) -> Standing {
-  claim result.deal == deal and result.is_for(accounts)
+pub fn standing(deal: Deal, spending: Spending) -> Standing {
+  claim result.deal == deal and result.is_for(spending.accounts)
 
-  counted: Amount = accounts.sum(account => account.spending(booking => deal.counts(booking)))
+  counted: Amount = spending.by_account(booking => deal.counts(booking)).sum()
   is_paying = tiers.reward(deal.tiers, deal.method, counted, counted) != Reward {}
   Standing { deal, counted, is_paying }
 }
@@ -204,7 +205,11 @@ pub fn role(standings: [Standing], ranking: [Size], at: Size, booking: Booking) 
 
   if deal.overlap is :on_top { return :earns }
 
-  best = ranking.first_where(other => standings[other].deal.may_pay_on(booking))
+  // Each caller's ranking is proved to be in range. An index would do as well, but the proof of
+  // `by_account` needs a test that can't panic for any ranking.
+  best = ranking.first_where(
+    other => standings.get(other) is some(rival) and rival.deal.may_pay_on(booking)
+  )
   if best == at { :earns } else { :earns_elsewhere }
 }
 
@@ -257,12 +262,13 @@ pub fn base_rebate(
   standings: [Standing],
   ranking: [Size],
   at: Size,
-  accounts: [Account],
+  spending: Spending,
   room: [Amount],
 ) -> BaseRebate {
-  require at < standings.size, room.size == accounts.size
+  require at < standings.size, room.size == spending.accounts.size
   proved require is_ranking(ranking, standings)
 
+  spec accounts = spending.accounts
   spec paid = result.distribution.payouts
   claim result.standing == standings[at] and result.is_for(standings, at, accounts)
   claim every i, payout in paid { payout.space <= room[i] }
@@ -276,10 +282,15 @@ pub fn base_rebate(
   }
 
   Standing { deal, counted, .. } = standings[at]
-  stakes = accounts.map(account => Stake {
-    client: account.client,
-    contract: account.contract,
-    basis: account.spending(booking => role(standings, ranking, at, booking) is :earns),
+  prove every booking: Booking {
+    (role(standings, ranking, at, booking) is :earns) == is_earning(standings, at, booking)
+  }
+
+  bases = spending.by_account(booking => role(standings, ranking, at, booking) is :earns)
+  stakes = List.filled_by(bases.size, i => Stake {
+    client: spending.accounts[i].client,
+    contract: spending.accounts[i].contract,
+    basis: bases[i],
   })
 
   earning: Amount = stakes.sum(stake => stake.basis)
@@ -289,7 +300,7 @@ pub fn base_rebate(
   earned = tiers.reward(deal.tiers, deal.method, counted, earning)
   BaseRebate {
     standing: standings[at],
-    counted_by_client: accounts.map(account => account.spending(booking => deal.counts(booking))),
+    counted_by_client: spending.by_account(booking => deal.counts(booking)),
     earning,
     distribution: distribute(earned, stakes, room),
   }

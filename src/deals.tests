@@ -4,7 +4,8 @@ import ./tiers { Tier }
 
 // Returns the roles of the first booking.
 fn roles(all_deals: [Deal], take booked: List<Booking>) -> List<Role> {
-  standings = all_deals.map(one => standing(one, [account(booked)]))
+  accounts = [account(booked)]
+  standings = all_deals.map(one => standing(one, Spending.new(accounts)))
   List.filled_by(standings.size, at => role(standings, rank(standings), at, booked[0]))
 }
 
@@ -84,7 +85,8 @@ test "a base rebate is shared by the spending that earned it" {
     account([booking("Cy", 400, "barter")]),
   ]
 
-  rebate = base_rebate([standing(tv, accounts)], [0], 0, accounts, [0, 0, 0])
+  spending = Spending.new(accounts)
+  rebate = base_rebate([standing(tv, spending)], [0], 0, spending, [0, 0, 0])
   expect rebate.counted_by_client == [300, 300, 400]
   expect rebate.earning == 400 and rebate.distribution.earned.cash == 40
   expect rebate.distribution.payouts.map(payout => payout.payment) == [30, 10, 0]

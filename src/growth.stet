@@ -4,6 +4,7 @@ import ./bookings { Account, Channels, Period }
 import ./clients { Name }
 import ./money { Amount, Money, Percent, hundred_percent, nearest }
 import ./payouts { Distribution, Stake, distribute }
+import ./spending { Spending }
 import ./tiers { Form, Reward }
 
 pub type GrowthPercent = Decimal(4) where it >= 0, "can't be negative"
@@ -128,20 +129,22 @@ pub spec fn GrowthRebate.is_for(self, accounts: [Account]) -> Bool {
     }
 }
 
-fn Bonus.change(self, account: Account) -> Change {
-  claim result.before.units == spent(account, @baseline, @channels)
-  claim result.after.units == spent(account, @period, @channels)
-
-  Change {
-    before: account.spending(booking => booking.is_spending_in(@baseline, @channels)),
-    after: account.spending(booking => booking.is_spending_in(@period, @channels)),
+fn Bonus.changes(self, spending: Spending) -> List<Change> {
+  claim result.size == spending.accounts.size and every i, account in spending.accounts {
+    result[i].before.units == spent(account, @baseline, @channels)
+      and result[i].after.units == spent(account, @period, @channels)
   }
+
+  before = spending.by_account(booking => booking.is_spending_in(@baseline, @channels))
+  after = spending.by_account(booking => booking.is_spending_in(@period, @channels))
+  List.filled_by(before.size, i => Change { before: before[i], after: after[i] })
 }
 
 // Works out the bonus on the net increase, and shares it among the clients whose spending rose.
-pub fn growth_rebate(bonus: Bonus, accounts: [Account], room: [Amount]) -> GrowthRebate {
-  require room.size == accounts.size
+pub fn growth_rebate(bonus: Bonus, spending: Spending, room: [Amount]) -> GrowthRebate {
+  require room.size == spending.accounts.size
 
+  spec accounts = spending.accounts
   spec paid = result.distribution.payouts
   claim result.bonus == bonus and result.is_for(accounts)
   claim every i, payout in paid { payout.space <= room[i] }
@@ -156,7 +159,7 @@ pub fn growth_rebate(bonus: Bonus, accounts: [Account], room: [Amount]) -> Growt
     if rise(account, bonus) <= 0 { paid[i].share == 0 and paid[i].space == 0 }
   }
 
-  changes = accounts.map(account => bonus.change(account))
+  changes = bonus.changes(spending)
   combined = Change {
     before: changes.sum(change => change.before),
     after: changes.sum(change => change.after),
@@ -164,9 +167,9 @@ pub fn growth_rebate(bonus: Bonus, accounts: [Account], room: [Amount]) -> Growt
 
   tier = tier_reached(bonus.tiers, combined)
   earned = tier.map(reached => reached.reward(combined.increase())) else Reward {}
-  stakes = List.filled_by(accounts.size, i => Stake {
-    client: accounts[i].client,
-    contract: accounts[i].contract,
+  stakes = List.filled_by(changes.size, i => Stake {
+    client: spending.accounts[i].client,
+    contract: spending.accounts[i].contract,
     basis: changes[i].increase(),
   })
 

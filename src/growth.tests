@@ -19,7 +19,8 @@ fn spender(client: Str, before: Amount, after: Amount) -> Account {
 
 fn shares(accounts: [Account]) -> List<Amount> {
   room: List<Amount> = accounts.map(_ => 0)
-  growth_rebate(bonus(), accounts, room).distribution.payouts.map(payout => payout.share)
+  growth_rebate(bonus(), Spending.new(accounts), room).distribution.payouts
+    .map(payout => payout.share)
 }
 
 test "the bonus is on the net increase, and is shared only by the clients that grew" {

@@ -16,6 +16,7 @@ import ./promises
 import ./rules { cents_if, delivered_by }
 import ./space { Placement }
 import ./spare_space { are_passed_on, open_room, passed_to }
+import ./spending { Spending }
 import ./sums
 
 pub type Rebate = base(BaseRebate) | growth(GrowthRebate)
@@ -236,10 +237,11 @@ fn settle_publisher(publisher: Publisher, accounts: [Account]) -> Settlement {
     room_left(accounts, result.rebates),
   )
 
-  standings = publisher.deals.map(deal => standing(deal, accounts))
+  spending = Spending.new(accounts)
+  standings = publisher.deals.map(deal => standing(deal, spending))
   ranking = rank(standings)
   names = accounts.map(account => account.client)
-  (rebates, room) = share_rebates(standings, ranking, publisher.growth_bonuses, accounts)
+  (rebates, room) = share_rebates(standings, ranking, publisher.growth_bonuses, spending)
   prove room.map(amount => amount.units) == room_left(accounts, rebates)
   passed_on = if publisher.pass_on_spare_space {
     spare_space.pass_on(rebates, accounts, room)
@@ -256,10 +258,11 @@ fn share_rebates(
   standings: [Standing],
   ranking: [Size],
   bonuses: [Bonus],
-  accounts: [Account],
+  spending: Spending,
 ) -> (List<Rebate>, List<Amount>) {
   proved require is_ranking(ranking, standings)
 
+  spec accounts = spending.accounts
   spec made = result.0
   claim made.size == standings.size + bonuses.size and is_room_left(result.1, accounts, made)
   claim every rebate in made { rebate.is_paid_to(accounts.map(account => account.client)) }
@@ -270,7 +273,7 @@ fn share_rebates(
   last_days = standings.map(found => found.deal.period.to) + bonuses.map(bonus => bonus.period.to)
   order = in_order_of(last_days)
   var shared: List<Rebate?> = last_days.map(_ => none)
-  var room = accounts.map(account => account.usable_space)
+  var room = spending.accounts.map(account => account.usable_space)
   for turn, at in order {
     invariant shared.size == last_days.size and is_room_left_so_far(room, accounts, shared)
     invariant every position, found in shared { (found is not none) == order[..turn].has(position) }
@@ -281,9 +284,9 @@ fn share_rebates(
     }
 
     rebate: Rebate = if at < standings.size {
-      :base(base_rebate(standings, ranking, at, accounts, room))
+      :base(base_rebate(standings, ranking, at, spending, room))
     } else {
-      :growth(growth_rebate(bonuses[at - standings.size], accounts, room))
+      :growth(growth_rebate(bonuses[at - standings.size], spending, room))
     }
 
     room = room_after(room, rebate.distribution().payouts)
