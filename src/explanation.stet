@@ -1,14 +1,21 @@
 // Says what each booking did in each deal and bonus, for someone who has to audit a rebate.
 import csv
-import ./bookings { Booking }
+import ./bookings { Booking, Slot }
 import ./deals { Role, role }
 import ./growth { Bonus }
 import ./settlement { Settlement }
 
 pub data Treatment { rebate: Str, description: Str }
 
-// Finds a booking's publisher without searching.
-pub type Explainer { by_publisher: Map<Str, read Settlement> }
+// What a booking did in the rebate at this position.
+data Finding { at: Size, description: Literal }
+
+// Finds a booking's publisher without searching, and goes through that publisher's rebates only
+// once for each slot.
+pub type Explainer {
+  by_publisher: Map<Str, read Settlement>,
+  by_slot: Map<(Str, Slot), List<Finding>> = Map(),
+}
 
 pub fn Explainer.new(settlements: [Settlement]) -> Explainer {
   var by_publisher = Map<Str, read Settlement>()
@@ -17,22 +24,29 @@ pub fn Explainer.new(settlements: [Settlement]) -> Explainer {
 }
 
 // Returns a treatment for each deal and bonus that covers the booking.
-pub fn Explainer.treatments(self, booking: Booking) -> List<Treatment> {
+pub fn Explainer.treatments(edit self, take booking: read Booking) -> List<Treatment> {
   settled = @by_publisher.get(booking.publisher) else return []
-  var found = List<Treatment>()
+  key = (booking.publisher[..], booking.slot())
+  @by_slot.get_or_insert_by(key, () => findings(settled, booking)).map(found => {
+    Treatment { rebate: settled.rebates[found.at].name(), description: found.description }
+  })
+}
+
+fn findings(settled: Settlement, booking: Booking) -> List<Finding> {
+  var found = List<Finding>()
   for at, rebate in settled.rebates {
     description = match rebate {
       :base(_) => describe(role(settled.standings, settled.ranking, at, booking))
       :growth(grown) => describe_growth(grown.bonus, booking)
     }
 
-    found.push(Treatment { rebate: rebate.name(), description: description else continue })
+    found.push(Finding { at, description: description else continue })
   }
 
   found
 }
 
-table describe(booking_role: Role) -> Str? {
+table describe(booking_role: Role) -> Literal? {
   :not_covered        => none
   :count_only_channel => "counts only: its channel doesn't earn"
   :below_threshold    => "counts only: the deal's threshold wasn't passed"
@@ -41,7 +55,7 @@ table describe(booking_role: Role) -> Str? {
   :earns              => "counts and earns"
 }
 
-fn describe_growth(bonus: Bonus, booking: Booking) -> Str? {
+fn describe_growth(bonus: Bonus, booking: Booking) -> Literal? {
   if booking.is_spending_in(bonus.baseline, bonus.channels) { return "in the growth baseline" }
   if booking.is_spending_in(bonus.period, bonus.channels) { return "in the growth period" }
   none
@@ -49,7 +63,7 @@ fn describe_growth(bonus: Bonus, booking: Booking) -> Str? {
 
 // Writes CSV with a row for each treatment, or one row for a booking that has none.
 pub fn write_csv<E>(booked: [Booking], settlements: [Settlement], add: fn([u8]) fails E) {
-  explainer = Explainer.new(settlements)
+  var explainer = Explainer.new(settlements)
   var writer = csv.Writer.for_people(',', line_ending: :lf)
   writer.write_row(["booking", "client", "publisher", "amount", "rebate", "treatment"])
   add(writer.take_text())

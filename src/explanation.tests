@@ -29,7 +29,8 @@ test "a deal that reached a tier isn't said to have missed its threshold" {
   agreed = terms([client("Ann")], [each(exactly_on_it, deal(500, 0), under_a_cent)])
   books = Ledger.new(agreed, [booking("Ann", 1000)])
   settlements = settle(books)
-  expect Explainer.new(settlements).treatments(books.bookings[0]).map(found => found.description)
+  var explainer = Explainer.new(settlements)
+  expect explainer.treatments(books.bookings[0]).map(found => found.description)
     == ["counts only: the deal reached a tier but pays nothing"]
 }
 
@@ -48,10 +49,13 @@ test "each booking earns under its own best exclusive deal, and the others say t
 
   books = Ledger.new(agreed, ["tv", "radio", "web"].map(channel => booking("Ann", 1000, channel)))
   settlements = settle(books)
-  explainer = Explainer.new(settlements)
-  said = books.bookings.flat_map(one => {
-    explainer.treatments(one).map(found => "{one.channel}, {found.rebate}: {found.description}")
-  })
+  var explainer = Explainer.new(settlements)
+  var said = List<Text>()
+  for one in books.bookings {
+    for found in explainer.treatments(one) {
+      said.push("{one.channel}, {found.rebate}: {found.description}")
+    }
+  }
 
   expect said == [
     "tv, All media: counts only: it earns under another exclusive deal",

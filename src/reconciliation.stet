@@ -67,7 +67,7 @@ fn clients_table(books: Ledger, settlements: [Settlement]) -> Text {
 // A mistyped publisher or channel, or a deal that was left out, shows up here, but only if no other
 // deal or bonus covers the booking.
 fn uncovered_table(booked: [Booking], settlements: [Settlement]) -> Text {
-  explainer = Explainer.new(settlements)
+  var explainer = Explainer.new(settlements)
   var uncovered = Map<(Str, Str), Amount>()
   for booking in booked {
     if booking.status is :delivered and explainer.treatments(booking).is_empty() {
