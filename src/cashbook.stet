@@ -1,5 +1,6 @@
 // Checks the payments against the terms, and adds them up for each publisher and client.
 import unicode
+import ./clients { Name }
 import ./ledger { Publisher, Terms }
 import ./money { Amount }
 import ./payments { Payment, PaymentKind, net_paid, net_received_for }
@@ -97,7 +98,7 @@ fn check_rows(terms: Terms, moved: [Payment]) fails PaymentProblem {
   }
 
   client_names = Set.of(terms.clients.map(client => client.name))
-  rebates_by_publisher = Map.of(terms.publishers, one => (one.name, one.rebate_names()))
+  rebates_by_publisher = rebate_names_by_publisher(terms.publishers)
   var ids = Set<Text>()
   for at, Payment { id, kind, party, rebate, .. } in moved {
     invariant moved[..at].all_distinct(earlier => unicode.trim(earlier.id))
@@ -109,7 +110,7 @@ fn check_rows(terms: Terms, moved: [Payment]) fails PaymentProblem {
     match kind {
       :received | :refunded => {
         rebate_names = rebates_by_publisher.get(party) else fail :unknown_publisher(id, party)
-        if rebate is some(name) and not rebate_names.any(listed => listed == name) {
+        if rebate is some(name) and not rebate_names.has(name) {
           fail :unknown_rebate(id, party, name)
         }
       }
@@ -119,6 +120,19 @@ fn check_rows(terms: Terms, moved: [Payment]) fails PaymentProblem {
       }
     }
   }
+}
+
+fn rebate_names_by_publisher(publishers: [Publisher]) -> Map<Text, Set<Name>> {
+  claim every party, names in result {
+    any publisher in publishers {
+      publisher.name == party
+        and every name in names { publisher.listed_rebates().any(listed => listed == name) }
+    }
+  }
+
+  var found = Map<Text, Set<Name>>()
+  for publisher in publishers { found[publisher.name] = Set.of(publisher.rebate_names()) }
+  found
 }
 
 // Any total of payments that's worked out later is at most that of one kind.
@@ -136,10 +150,14 @@ fn received_from(publisher: Publisher, rows: [Payment]) -> Receipts fails Paymen
     result.are_from(publisher, rows)
   }
 
-  Receipts {
-    named: publisher.rebate_names().map(name => received_for(publisher.name, name, rows)),
-    unnamed: received_for(publisher.name, none, rows),
-  }
+  by_rebate = rows.group_by(row => row.rebate)
+  named = publisher.rebate_names().map(name => {
+    own = by_rebate.get(name) else []
+    prove own == rows.filter(row => row.rebate == name)
+    received_for(publisher.name, name, own)
+  })
+
+  Receipts { named, unnamed: received_for(publisher.name, none, rows) }
 }
 
 fn received_for(publisher: Str, rebate: Text?, rows: [Payment]) -> Amount fails PaymentProblem {

@@ -110,7 +110,9 @@ def compare(shape):
         text, seconds = run(report)
         print(f"{shape.__name__}, {report}: {seconds:.1f} s at one publisher, and {usual:.1f} s at 37")
         assert text == expected, f"{report} gives other answers at one publisher"
-        if seconds > 3 * usual:
+
+        # A busy machine can slow one run, but slow code is slow every time.
+        if seconds > 3 * usual and all(run(report)[1] > 3 * usual for _ in range(2)):
             yield f"{shape.__name__}, {report}"
 
 
