@@ -15,6 +15,9 @@ data Finding { at: Size, description: Literal }
 pub type Explainer {
   by_publisher: Map<Str, read Settlement>,
   by_slot: Map<(Str, Slot), List<Finding>> = Map(),
+
+  // It's quicker to go through this many rebates again than to remember what they said.
+  most_to_repeat: Size = 16,
 }
 
 pub fn Explainer.new(settlements: [Settlement]) -> Explainer {
@@ -26,9 +29,17 @@ pub fn Explainer.new(settlements: [Settlement]) -> Explainer {
 // Returns a treatment for each deal and bonus that covers the booking.
 pub fn Explainer.treatments(edit self, take booking: read Booking) -> List<Treatment> {
   settled = @by_publisher.get(booking.publisher) else return []
+  if settled.rebates.size <= @most_to_repeat { return named(findings(settled, booking), settled) }
   key = (booking.publisher[..], booking.slot())
-  @by_slot.get_or_insert_by(key, () => findings(settled, booking)).map(found => {
-    Treatment { rebate: settled.rebates[found.at].name(), description: found.description }
+  named(@by_slot.get_or_insert_by(key, () => findings(settled, booking)), settled)
+}
+
+fn named(found: [Finding], settled: Settlement) -> List<Treatment> {
+  from settled
+
+  found.map(one => Treatment {
+    rebate: settled.rebates[one.at].name(),
+    description: one.description,
   })
 }
 

@@ -1,6 +1,7 @@
 import ./deals { Deal }
 import ./growth { GrowthTier }
 import ./ledger { Ledger }
+import ./random_input
 import ./samples { booking, canceled, client, deal, terms, year }
 import ./settlement { settle }
 import ./tiers { Tier }
@@ -68,4 +69,15 @@ test "each booking earns under its own best exclusive deal, and the others say t
     "web, All media: counts and earns",
     "web, Web: counts only: it earns under another exclusive deal",
   ]
+}
+
+test "remembering a slot's treatments changes none of them" (seed: u32) {
+  (agreed, booked) = random_input.generate(seed, :ordinary)
+  settlements = settle(Ledger.new(agreed, booked))
+  var repeating = Explainer.new(settlements), remembering = Explainer.new(settlements)
+  repeating.most_to_repeat = 1000
+  remembering.most_to_repeat = 0
+  for one in booked {
+    expect remembering.treatments(one) == repeating.treatments(one)
+  }
 }
