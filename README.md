@@ -212,6 +212,10 @@ These hold for whatever `settle` returns, from any ledger that `Ledger.new` acce
 - No client gets more space from a publisher's rebates together than it can use.
 - The space that's given and the space that's left over add up to the space that was earned. Space
   is left over only if every client that earned it ends up with all that it can use.
+- Each rebate's space is shared in the room that's left by those that
+  [go before it](#several-years-in-one-file).
+- Adding a deal or bonus to a publisher, anywhere in its list, changes nobody's payment or earned
+  space from a rebate that ended before the new one began.
 
 **Spare space**
 - Nothing is passed on unless the publisher allows it. If it does, each rebate in turn passes on as

@@ -272,7 +272,7 @@ pub fn base_rebate(
   spec paid = result.distribution.payouts
   claim result.standing == standings[at] and result.is_for(standings, at, accounts)
   claim every i, payout in paid { payout.space <= room[i] }
-  claim result.distribution.wastes_no_space(room)
+  claim result.distribution.wastes_no_space(room) and result.distribution.is_made_with(room)
 
   // A client that canceled everything gets nothing.
   claim every i, account in accounts {

@@ -148,7 +148,7 @@ pub fn growth_rebate(bonus: Bonus, spending: Spending, room: [Amount]) -> Growth
   spec paid = result.distribution.payouts
   claim result.bonus == bonus and result.is_for(accounts)
   claim every i, payout in paid { payout.space <= room[i] }
-  claim result.distribution.wastes_no_space(room)
+  claim result.distribution.wastes_no_space(room) and result.distribution.is_made_with(room)
 
   // A publisher is never asked for more than the rise in its sales.
   claim result.distribution.earned.cash <= result.combined.increase()

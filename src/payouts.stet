@@ -91,6 +91,25 @@ pub spec fn Distribution.wastes_no_space(self, room: [Amount]) -> Bool {
     or every i, payout in @payouts { payout.stake.basis == 0 or room.get(i) == payout.space }
 }
 
+// Says that this is what `distribute` makes of its stakes, when the clients have this much room.
+pub spec fn Distribution.is_made_with(self, room: [Amount]) -> Bool {
+  opaque
+  distributed(@earned, @payouts.map(payout => payout.stake), room) is some(made)
+    and identical(made, self)
+}
+
+pub proof fn same_room_gives_same_payouts(one: Distribution, other: Distribution, room: [Amount]) {
+  require one.is_made_with(room), other.is_made_with(room), one.earned == other.earned
+  require one.payouts.map(payout => payout.stake) == other.payouts.map(payout => payout.stake)
+
+  claim one.payouts == other.payouts
+}
+
+// A spec can't call `distribute` itself. To a proof, this is none if that wouldn't return.
+fn distributed(earned: Reward, stakes: [Stake], room: [Amount]) -> Distribution? {
+  distribute(earned, stakes, room)
+}
+
 // Returns a payout for each stake, in the same order. `room` is how much space each can still use.
 pub fn distribute(earned: Reward, stakes: [Stake], room: [Amount]) -> Distribution {
   require room.size == stakes.size

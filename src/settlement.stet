@@ -1,5 +1,5 @@
 // Works out every rebate in a ledger. Publishers don't affect each other, so each is settled alone.
-part proofs/settlement
+part proofs/settlement, proofs/turns
 
 import time { Date }
 import ./bookings { Account, Booking, Channels, Period }
@@ -32,6 +32,13 @@ pub fn Rebate.distribution(self) -> read Distribution {
   match self {
     :base(rebate) => rebate.distribution
     :growth(rebate) => rebate.distribution
+  }
+}
+
+pub spec fn Rebate.period(self) -> Period {
+  match self {
+    :base(rebate) => rebate.standing.deal.period
+    :growth(rebate) => rebate.bonus.period
   }
 }
 
@@ -159,6 +166,54 @@ spec fn differ_only_in_setting(one: Publisher, other: Publisher) -> Bool {
   one.name == other.name and one.deals == other.deals and one.growth_bonuses == other.growth_bonuses
 }
 
+// Adding a deal or bonus, at any position, changes no payout of a rebate that ended before it
+// began. That covers each client's payment, and the space that it earned.
+pub proof fn new_rebate_changes_none_that_ended(one: Ledger, other: Ledger, at: Size, added: Size) {
+  require identical(one.terms.clients, other.terms.clients), one.bookings == other.bookings
+  require at < one.terms.publishers.size and at < other.terms.publishers.size
+  require is_added(one.terms.publishers[at], other.terms.publishers[at], added)
+
+  claim if settle(one) returns first and settle(other) returns second {
+    keep_ended_payouts(first[at].rebates, second[at].rebates, added)
+  }
+
+  if settle(one) returns first and settle(other) returns second {
+    (before, after) = (one.terms.publishers[at], other.terms.publishers[at])
+    if open_accounts(
+      one.terms.clients,
+      before.name,
+      booked_with(before, one.bookings),
+    ) returns accounts {
+      ended_payouts_are_kept(first[at], second[at], before, after, added, accounts)
+    }
+  }
+}
+
+// `after` is `before` with one more rebate, at this position among its deals and then its bonuses.
+spec fn is_added(before: Publisher, after: Publisher, added: Int) -> Bool {
+  Publisher { deals: all_deals, growth_bonuses: bonuses, .. } = after
+  before.name == after.name
+    and 0 <= added < all_deals.size + bonuses.size
+    and if added < all_deals.size {
+      before.deals == all_deals.without(added) and before.growth_bonuses == bonuses
+    } else {
+      before.deals == all_deals and before.growth_bonuses == bonuses.without(added - all_deals.size)
+    }
+}
+
+spec fn keep_ended_payouts(before: [Rebate], after: [Rebate], added: Int) -> Bool {
+  0 <= added < after.size == before.size + 1 and every at, rebate in before {
+    if rebate.period().to < after[added].period().from {
+      rebate.distribution().payouts == after[moved(at, added)].distribution().payouts
+    }
+  }
+}
+
+// Where the item at `at` is once another has been added to the list.
+spec fn moved(at: Int, added: Int) -> Int {
+  if at < added { at } else { at + 1 }
+}
+
 // `booked` is all of this publisher's bookings.
 fn settle_bookings(publisher: Publisher, all_clients: [Client], booked: [Booking]) -> Settlement {
   proved require all_clients.all_distinct(client => client.name)
@@ -168,6 +223,9 @@ fn settle_bookings(publisher: Publisher, all_clients: [Client], booked: [Booking
   claim rules.pays_its_clients(result, all_clients, delivered(booked))
   claim every client in all_clients { rules.places_space_for(result, client) }
   claim rules.passes_on_space(result, publisher, all_clients, delivered(booked))
+  claim open_accounts(all_clients, publisher.name, booked) returns _
+    and result.is_for(publisher, open_accounts(all_clients, publisher.name, booked))
+    and take_turns(result.rebates, open_accounts(all_clients, publisher.name, booked))
 
   accounts = open_accounts(all_clients, publisher.name, booked)
   settled = settle_publisher(publisher, accounts)
@@ -216,7 +274,7 @@ fn open_accounts(all_clients: [Client], publisher: Str, booked: [Booking]) -> Li
 fn settle_publisher(publisher: Publisher, accounts: [Account]) -> Settlement {
   proved require accounts.all_distinct(account => account.client)
 
-  claim result.is_for(publisher, accounts)
+  claim result.is_for(publisher, accounts) and take_turns(result.rebates, accounts)
 
   // However the rebates overlap, together they give no client more space than it can use.
   claim every i, account in accounts {
@@ -268,6 +326,7 @@ fn share_rebates(
   claim every rebate in made { rebate.is_paid_to(accounts.map(account => account.client)) }
   claim are_base_rebates(made[..standings.size], standings, accounts)
   claim are_bonuses(made[standings.size..], bonuses, accounts)
+  claim take_turns(made, accounts)
 
   spec names = accounts.map(account => account.client)
   last_days = standings.map(found => found.deal.period.to) + bonuses.map(bonus => bonus.period.to)
@@ -283,17 +342,23 @@ fn share_rebates(
           and rebate.is_listed_at(position, standings, bonuses, accounts))
     }
 
+    invariant have_had_turns(shared, last_days, accounts)
+
     rebate: Rebate = if at < standings.size {
       :base(base_rebate(standings, ranking, at, spending, room))
     } else {
       :growth(growth_rebate(bonuses[at - standings.size], spending, room))
     }
 
+    prove every other, found in shared { (found is not none) == goes_before(last_days, other, at) }
+    proof next_turn(shared, last_days, at, rebate, room, accounts)
     room = room_after(room, rebate.distribution().payouts)
     shared[at] = rebate
   }
 
-  (shared.map(rebate => rebate else panic("each rebate has had its turn")), room)
+  rebates = shared.map(rebate => rebate else panic("each rebate has had its turn"))
+  prove identical(all_shared(rebates), shared) and last_days_of(rebates) == last_days
+  (rebates, room)
 }
 
 // Returns the positions of the days, earliest first, and as they're listed in a tie.
@@ -301,6 +366,9 @@ fn in_order_of(days: [Date]) -> List<Size> {
   claim every at in result { at < days.size }
   claim every at in 0..days.size { result.has(at) }
   claim result.all_distinct(at => at)
+  claim every turn, at in result {
+    every earlier in result[..turn] { goes_before(days, earlier, at) }
+  }
 
   positions: List<Size> = List.filled_by(days.size, at => at)
   positions.sorted_by(at => (days[at], at))
