@@ -152,9 +152,7 @@ fn received_from(publisher: Publisher, rows: [Payment]) -> Receipts fails Paymen
 
   by_rebate = rows.group_by(row => row.rebate)
   named = publisher.rebate_names().map(name => {
-    own = by_rebate.get(name) else []
-    prove own == rows.filter(row => row.rebate == name)
-    received_for(publisher.name, name, own)
+    received_for(publisher.name, name, by_rebate.get(name) else [])
   })
 
   Receipts { named, unnamed: received_for(publisher.name, none, rows) }

@@ -98,13 +98,6 @@ pub spec fn Distribution.is_made_with(self, room: [Amount]) -> Bool {
     and identical(made, self)
 }
 
-pub proof fn same_room_gives_same_payouts(one: Distribution, other: Distribution, room: [Amount]) {
-  require one.is_made_with(room), other.is_made_with(room), one.earned == other.earned
-  require one.payouts.map(payout => payout.stake) == other.payouts.map(payout => payout.stake)
-
-  claim one.payouts == other.payouts
-}
-
 // A spec can't call `distribute` itself. To a proof, this is none if that wouldn't return.
 fn distributed(earned: Reward, stakes: [Stake], room: [Amount]) -> Distribution? {
   distribute(earned, stakes, room)

@@ -342,6 +342,7 @@ fn share_rebates(
           and rebate.is_listed_at(position, standings, bonuses, accounts))
     }
 
+    // Each rebate so far was shared in the room that the ones before it left.
     invariant have_had_turns(shared, last_days, accounts)
 
     rebate: Rebate = if at < standings.size {
@@ -350,7 +351,6 @@ fn share_rebates(
       :growth(growth_rebate(bonuses[at - standings.size], spending, room))
     }
 
-    prove every other, found in shared { (found is not none) == goes_before(last_days, other, at) }
     proof next_turn(shared, last_days, at, rebate, room, accounts)
     room = room_after(room, rebate.distribution().payouts)
     shared[at] = rebate

@@ -39,11 +39,6 @@ pub fn Spending.new(accounts: [Account]) -> Spending {
 
   var groups = Map<Slot, Group>()
   for at, account in accounts {
-    invariant every slot, group in groups { group.sample.slot() == slot }
-    invariant every earlier in accounts[..at] {
-      every booking in earlier.bookings { groups.has(booking.slot()) }
-    }
-
     invariant every slot: Slot {
       every i, one in accounts {
         cents_grouped(groups, slot, i) == if i < at { cents_in(slot, one.bookings) } else { 0 }

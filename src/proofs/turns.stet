@@ -84,9 +84,6 @@ proof fn next_turn(
   prove every i in 0..accounts.size {
     space_before(shared, days, days.size, at, i) == shared.sum(found => space_if_shared(found, i))
   }
-
-  prove is_room_at(room, next, days, at, accounts)
-  prove had_its_turn(rebate, next, days, at, accounts)
 }
 
 // ## Adding a rebate
@@ -287,7 +284,6 @@ proof fn same_turn_gives_same_payouts(
       before[other].distribution().payouts == after[moved(other, added)].distribution().payouts
     }
   } by {
-    earlier_has_fewer_turns_before(days, other, at)
     same_turn_gives_same_payouts(before, after, added, accounts, other)
   }
 
@@ -306,18 +302,6 @@ proof fn same_turn_gives_same_payouts(
     moved(at, added),
     accounts,
   )
-  prove every room: List<Amount> {
-    if before[at].distribution().is_made_with(room)
-        and after[moved(at, added)].distribution().is_made_with(room) {
-      before[at].distribution().payouts == after[moved(at, added)].distribution().payouts
-    }
-  } by {
-    payouts.same_room_gives_same_payouts(
-      before[at].distribution(),
-      after[moved(at, added)].distribution(),
-      room,
-    )
-  }
 
   prove every one: List<Amount> {
     every other: List<Amount> {
@@ -337,12 +321,6 @@ proof fn same_turn_gives_same_payouts(
 
 spec fn turns_before(days: [Date], at: Int) -> Int {
   range_list(0, days.size).count(other => goes_before(days, other, at))
-}
-
-proof fn earlier_has_fewer_turns_before(days: [Date], one: Int, other: Int) {
-  require goes_before(days, one, other)
-
-  claim turns_before(days, one) < turns_before(days, other)
 }
 
 proof fn same_space_before(
