@@ -24,8 +24,16 @@ It exits with 1 if it refuses the input, 2 for a wrong command line or a file th
 3 if output was lost. An option can be given only once, so put all of the payments in one file.
 [NOTES.md](NOTES.md) has the rules that must always hold, and those for rounding.
 
-Two million bookings under 450 deals and bonuses take 3 to 12 seconds, by report and machine, and
-about 800 MB. With two million payments too, they take 6 to 15 seconds and 1.1 GB.
+Here's what a report took on our test machine, for two million bookings by 200 clients under 444
+deals, one for each month in each of 37 channels. `BOOKINGS=2000000` runs test/shapes.py at that size.
+
+| The deals are with | Bookings alone | With two million payments too |
+|-|-|-|
+| 37 publishers | 2 to 3 seconds, 1.0 GB | 3 to 5 seconds, 1.2 GB |
+| One publisher | 2 to 4 seconds, 1.6 GB | 3 to 5 seconds, 1.9 GB |
+
+Time also grows with a publisher's rebates times the pairs of channel and day that are booked with it.
+With 444 deals in 444 channels, booked on every day of two years, a report takes 20 to 50 seconds.
 
 ## Input
 All amounts are in one currency, have at most two decimal places, and can't be negative. Free space
@@ -183,6 +191,9 @@ fn free_space(books: Ledger) -> List<(Text, Amount)> {
 }
 ```
 
+A tier's `cash_percent` and `space_percent` are optional, and it must have one. Its `rate(:cash)` and
+`rate(:space)` give 0 for one that's left out.
+
 A payout's `space` is only what its client earned. A statement's `passed_on` lists the rest, and
 `free_space()` adds up both. A settlement's `passed_on` has a `Placement` for each rebate, or is empty
 if the publisher doesn't allow it. That holds what was `given` to each of the settlement's `clients`,
@@ -284,11 +295,12 @@ These are only tested:
   the right rebates, in order.
 - The working that a library caller can read from a rebate, such as the growth tier that was reached
   and each client's spending that counted.
+- That reports are at most three times slower when one publisher has all of the rebates.
 - Reading the files, the command line and its exit codes, and using the library from another project.
 - That valid input is accepted, and the other refusals, such as of a second spelling, and the
   wording of them all.
 - That no total overflows. Input that could make one do so is refused.
 
 These are checked at run time, and stop the program if they fail: that each sum fits, that no amount
-is negative, that the spending which earns is within the spending which counts, and that
-the ledger that `client_statements` is given lists every client in the settlements.
+is negative, that each tier has a rate, that the spending which earns is within the spending which
+counts, and that the ledger that `client_statements` is given lists every client in the settlements.
