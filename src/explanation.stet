@@ -7,11 +7,13 @@ import ./settlement { Settlement }
 
 pub data Treatment { rebate: Str, description: Str }
 
-// What a booking did in the rebate at this position.
-data Finding { at: Size, description: Literal }
+type Effect = in_deal(Role) | in_baseline | in_period
 
-// Finds a booking's publisher without searching, and goes through that publisher's rebates only
-// once for each slot.
+// What a booking did in the rebate at this position.
+data Finding { at: Size, effect: Effect }
+
+// Finds a booking's publisher without searching, and if that has many rebates, goes through them
+// only once for each slot.
 pub type Explainer {
   by_publisher: Map<Str, read Settlement>,
   by_slot: Map<(Str, Slot), List<Finding>> = Map(),
@@ -29,47 +31,52 @@ pub fn Explainer.new(settlements: [Settlement]) -> Explainer {
 // Returns a treatment for each deal and bonus that covers the booking.
 pub fn Explainer.treatments(edit self, take booking: read Booking) -> List<Treatment> {
   settled = @by_publisher.get(booking.publisher) else return []
-  if settled.rebates.size <= @most_to_repeat { return named(findings(settled, booking), settled) }
+  if settled.rebates.size <= @most_to_repeat {
+    return described(findings(settled, booking), settled)
+  }
+
   key = (booking.publisher[..], booking.slot())
-  named(@by_slot.get_or_insert_by(key, () => findings(settled, booking)), settled)
+  described(@by_slot.get_or_insert_by(key, () => findings(settled, booking)), settled)
 }
 
-fn named(found: [Finding], settled: Settlement) -> List<Treatment> {
+fn described(found: [Finding], settled: Settlement) -> List<Treatment> {
   from settled
 
-  found.map(one => Treatment {
+  found.filter_map(one => Treatment {
     rebate: settled.rebates[one.at].name(),
-    description: one.description,
+    description: try describe(one.effect),
   })
 }
 
 fn findings(settled: Settlement, booking: Booking) -> List<Finding> {
   var found = List<Finding>()
   for at, rebate in settled.rebates {
-    description = match rebate {
-      :base(_) => describe(role(settled.standings, settled.ranking, at, booking))
-      :growth(grown) => describe_growth(grown.bonus, booking)
+    effect: Effect = match rebate {
+      :base(_) => :in_deal(role(settled.standings, settled.ranking, at, booking))
+      :growth(grown) => effect_on(grown.bonus, booking) else continue
     }
 
-    found.push(Finding { at, description: description else continue })
+    if effect is not :in_deal(:not_covered) { found.push(Finding { at, effect }) }
   }
 
   found
 }
 
-table describe(booking_role: Role) -> Literal? {
-  :not_covered        => none
-  :count_only_channel => "counts only: its channel doesn't earn"
-  :below_threshold    => "counts only: the deal's threshold wasn't passed"
-  :pays_nothing       => "counts only: the deal reached a tier but pays nothing"
-  :earns_elsewhere    => "counts only: it earns under another exclusive deal"
-  :earns              => "counts and earns"
+fn effect_on(bonus: Bonus, booking: Booking) -> Effect? {
+  if booking.is_spending_in(bonus.baseline, bonus.channels) { return :in_baseline }
+  if booking.is_spending_in(bonus.period, bonus.channels) { return :in_period }
+  none
 }
 
-fn describe_growth(bonus: Bonus, booking: Booking) -> Literal? {
-  if booking.is_spending_in(bonus.baseline, bonus.channels) { return "in the growth baseline" }
-  if booking.is_spending_in(bonus.period, bonus.channels) { return "in the growth period" }
-  none
+table describe(effect: Effect) -> Str? {
+  :in_deal(:not_covered)        => none
+  :in_deal(:count_only_channel) => "counts only: its channel doesn't earn"
+  :in_deal(:below_threshold)    => "counts only: the deal's threshold wasn't passed"
+  :in_deal(:pays_nothing)       => "counts only: the deal reached a tier but pays nothing"
+  :in_deal(:earns_elsewhere)    => "counts only: it earns under another exclusive deal"
+  :in_deal(:earns)              => "counts and earns"
+  :in_baseline                  => "in the growth baseline"
+  :in_period                    => "in the growth period"
 }
 
 // Writes CSV with a row for each treatment, or one row for a booking that has none.

@@ -15,13 +15,13 @@ test "a booking is in a bonus's baseline or period only if it was delivered on i
     tiers: [GrowthTier { from_growth_percent: 10, cash_percent: 5 }],
   }
 
-  expect describe_growth(bonus, booking("Ann", 1, "tv", "2024-06-01")) == "in the growth baseline"
-  expect describe_growth(bonus, booking("Ann", 1, "tv", "2026-06-01")) == "in the growth period"
-  expect describe_growth(bonus, booking("Ann", 1, "tv", "2025-06-01")) is none
+  expect effect_on(bonus, booking("Ann", 1, "tv", "2024-06-01")) == :in_baseline
+  expect effect_on(bonus, booking("Ann", 1, "tv", "2026-06-01")) == :in_period
+  expect effect_on(bonus, booking("Ann", 1, "tv", "2025-06-01")) is none
 
   date = each("2024-06-01", "2026-06-01")
-  expect describe_growth(bonus, booking("Ann", 1, "radio", date)) is none
-  expect describe_growth(bonus, canceled(booking("Ann", 1, "tv", date))) is none
+  expect effect_on(bonus, booking("Ann", 1, "radio", date)) is none
+  expect effect_on(bonus, canceled(booking("Ann", 1, "tv", date))) is none
 }
 
 test "a deal that reached a tier isn't said to have missed its threshold" {
