@@ -4,6 +4,7 @@ pub module
 
 import csv
 import json
+import ./src/accounts
 import ./src/balance_report
 import ./src/balances
 import ./src/bookings
@@ -18,6 +19,7 @@ import ./src/ledger
 import ./src/money
 import ./src/payments
 import ./src/payouts
+import ./src/rebate
 import ./src/reconciliation
 import ./src/settlement
 import ./src/space
@@ -111,12 +113,12 @@ pub type Percent = money.Percent
 // ## What's worked out
 
 pub type Settlement = settlement.Settlement
-pub type Rebate = settlement.Rebate
+pub type Rebate = rebate.Rebate
 pub type BaseRebate = deals.BaseRebate
 pub type Standing = deals.Standing
 pub type GrowthRebate = growth.GrowthRebate
 pub type Change = growth.Change
-pub type Account = bookings.Account
+pub type Account = accounts.Account
 pub type Reward = tiers.Reward
 
 pub type Distribution = payouts.Distribution

@@ -1,7 +1,7 @@
 // Bookings, and the periods and channels that they fall in.
 import csv
 import time { Date }
-import ./clients { Contract, Name }
+import ./clients { Name }
 import ./money { Amount }
 
 pub type Status = delivered | canceled
@@ -40,6 +40,3 @@ pub fn Booking.is_spending_in(self, period: Period, channels: Channels) -> Bool 
     and period.from <= @date <= period.to
     and (channels is not some(listed) or listed.has(@channel))
 }
-
-// One client's bookings with one publisher.
-pub data Account { client: Text, contract: Contract, usable_space: Amount, bookings: List<Booking> }

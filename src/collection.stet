@@ -2,7 +2,8 @@
 import ./cashbook { Receipts }
 import ./money { Amount, divide, is_proportional }
 import ./payouts { Payout }
-import ./settlement { Rebate, Settlement }
+import ./rebate { Rebate }
+import ./settlement { Settlement }
 
 pub type RebateBalance {
   pub readonly name: Text,

@@ -1,6 +1,7 @@
 // Tiered deals: which spending counts toward a threshold, and which earns money.
 import big { Integer }
-import ./bookings { Account, Booking, Channels, Period }
+import ./accounts { Account }
+import ./bookings { Booking, Channels, Period }
 import ./clients { Name }
 import ./money { Amount }
 import ./payouts { Distribution, Stake, distribute }

@@ -1,6 +1,7 @@
 // Growth bonuses, which pay on the rise in the clients' combined spending.
 import json { Json }
-import ./bookings { Account, Channels, Period }
+import ./accounts { Account }
+import ./bookings { Channels, Period }
 import ./clients { Name }
 import ./money { Amount, Money, Percent, hundred_percent, nearest }
 import ./payouts { Distribution, Stake, distribute }

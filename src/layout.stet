@@ -4,7 +4,7 @@ import unicode { Align }
 import ./deals { BaseRebate, Deal, Standing }
 import ./growth { GrowthRebate }
 import ./money { Amount, Percent }
-import ./settlement { Rebate }
+import ./rebate { Rebate }
 import ./tiers { Tier, tier_reached }
 
 const label_width = 44

@@ -9,8 +9,9 @@ import ./deals { Deal }
 import ./growth { Bonus }
 import ./ledger { Ledger, Publisher }
 import ./payouts { Payout }
+import ./rebate { Rebate }
 import ./rules { cents_if, delivered_by, has_rebates_of }
-import ./settlement { Rebate, Settlement, settle }
+import ./settlement { Settlement, settle }
 import ./spare_space { passed_to }
 
 pub spec fn are_kept(settled: Settlement, booked: [Booking]) -> Bool {

@@ -9,7 +9,8 @@ import ./clients { Client }
 import ./deals { Deal }
 import ./growth { Bonus, bonus_owed }
 import ./ledger { Publisher }
-import ./settlement { Rebate, Settlement }
+import ./rebate { Rebate }
+import ./settlement { Settlement }
 import ./spare_space { passed_to }
 import ./tiers { Form, Rate, overall_rate, owed }
 

@@ -1,6 +1,7 @@
 // Short ways for tests to write their inputs.
 import time { Date }
-import ./bookings { Account, Booking, Period }
+import ./accounts { Account }
+import ./bookings { Booking, Period }
 import ./clients { Client, Contract }
 import ./deals { Deal, Overlap }
 import ./growth { Bonus, GrowthTier }

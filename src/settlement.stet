@@ -2,7 +2,8 @@
 part proofs/settlement, proofs/turns
 
 import time { Date }
-import ./bookings { Account, Booking, Channels, Period }
+import ./accounts { Account, open_accounts }
+import ./bookings { Booking, Channels, Period }
 import ./clients { Client }
 import ./deals {
   BaseRebate, Deal, Standing, base_rebate, counted_in, earning_in, is_earning, is_ranking, rank,
@@ -11,36 +12,14 @@ import ./deals {
 import ./growth { Bonus, GrowthRebate, growth_rebate, spent }
 import ./ledger { Ledger, Publisher, have_contracts }
 import ./money { Amount }
-import ./payouts { Distribution, Part, Payout }
+import ./payouts { Part, Payout }
 import ./promises
+import ./rebate { Rebate }
 import ./rules { cents_if, delivered_by }
 import ./space { Placement }
 import ./spare_space { are_passed_on, open_room, passed_to }
 import ./spending { Spending }
 import ./sums
-
-pub type Rebate = base(BaseRebate) | growth(GrowthRebate)
-
-pub fn Rebate.name(self) -> Str {
-  match self {
-    :base(rebate) => rebate.standing.deal.name
-    :growth(rebate) => rebate.bonus.name
-  }
-}
-
-pub fn Rebate.distribution(self) -> read Distribution {
-  match self {
-    :base(rebate) => rebate.distribution
-    :growth(rebate) => rebate.distribution
-  }
-}
-
-pub spec fn Rebate.period(self) -> Period {
-  match self {
-    :base(rebate) => rebate.standing.deal.period
-    :growth(rebate) => rebate.bonus.period
-  }
-}
 
 // One publisher's deals, and then its bonuses.
 pub type Settlement {
@@ -67,18 +46,6 @@ pub type Settlement {
       and placement.given.sum(value => value.units) + placement.unplaced.units
         == @rebates[at].distribution().unplaced_space.units
   }
-
-pub spec fn Rebate.is_paid_to(self, names: [Text]) -> Bool {
-  paid = @distribution().payouts
-  paid.size == names.size and every i, payout in paid { payout.stake.client == names[i] }
-}
-
-// What a client gets from a rebate. Its payout is found by name, and not by position.
-pub spec fn Rebate.cents_for(self, client: Str, part: Part) -> Int {
-  @distribution().payouts.sum(payout => {
-    if payout.stake.client == client { payout.cents(part) } else { 0 }
-  })
-}
 
 pub spec fn Settlement.cents_for(self, client: Str, part: Part) -> Int {
   claim result == 0 or @clients.any(name => name == client)
@@ -239,38 +206,6 @@ fn settle_bookings(publisher: Publisher, all_clients: [Client], booked: [Booking
   settled
 }
 
-// Returns an account for each client that has any of this publisher's bookings.
-fn open_accounts(all_clients: [Client], publisher: Str, booked: [Booking]) -> List<Account> {
-  proved require all_clients.all_distinct(client => client.name)
-
-  claim result.all_distinct(account => account.client)
-
-  // An account has all of its client's bookings and no others, under that client's contract.
-  claim every account in result {
-    account.bookings == booked.filter(booking => booking.client == account.client)
-      and any client in all_clients {
-        client.name == account.client
-          and client.contract == account.contract
-          and account.usable_space == (client.usable_space.get(publisher) else 0)
-      }
-  }
-
-  // Nobody is left out.
-  claim every client in all_clients {
-    if booked.any(booking => booking.client == client.name) {
-      result.any(account => account.client == client.name)
-    }
-  }
-
-  by_client = booked.group_by(booking => booking.client)
-  all_clients.filter_map(client => Account {
-    client: client.name,
-    contract: client.contract,
-    usable_space: client.usable_space.get(publisher) else 0,
-    bookings: try by_client.get(client.name),
-  })
-}
-
 fn settle_publisher(publisher: Publisher, accounts: [Account]) -> Settlement {
   proved require accounts.all_distinct(account => account.client)
 
@@ -339,7 +274,7 @@ fn share_rebates(
     invariant every position, found in shared {
       found is not some(rebate)
         or (rebate.is_paid_to(names)
-          and rebate.is_listed_at(position, standings, bonuses, accounts))
+          and is_listed_at(rebate, position, standings, bonuses, accounts))
     }
 
     // Each rebate so far was shared in the room that the ones before it left.
@@ -378,19 +313,8 @@ fn room_after(room: [Amount], paid: [Payout]) -> List<Amount> {
   List.filled_by(room.size, i => room[i] - paid[i].space)
 }
 
-spec fn Rebate.space_at(self, at: Int) -> Int {
-  @distribution().payouts.get(at)?.space.units else 0
-}
-
 spec fn space_given(rebates: [Rebate], at: Int) -> Int {
   rebates.sum(rebate => rebate.space_at(at))
-}
-
-// Says that the client at this position earned space that nobody was given.
-spec fn Rebate.passes_over(self, at: Int) -> Bool {
-  @distribution().unplaced_space > 0
-    and @distribution().payouts.get(at) is some(payout)
-    and payout.stake.basis > 0
 }
 
 spec fn is_passed_over(rebates: [Rebate], at: Int) -> Bool {

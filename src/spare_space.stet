@@ -1,7 +1,7 @@
 // Passes the free space that a rebate's earners couldn't use on to the publisher's other clients.
-import ./bookings { Account }
+import ./accounts { Account }
 import ./money { Amount }
-import ./settlement { Rebate }
+import ./rebate { Rebate }
 import ./space { Placement, place_by_room }
 
 // Returns where each rebate's spare space goes. `room` is how much space each account can still

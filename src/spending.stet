@@ -1,6 +1,7 @@
 // Adds up the spending that a deal or bonus covers. A publisher may have hundreds of those and
 // millions of bookings, so each decides once for a whole slot, and reads only the slots it covers.
-import ./bookings { Account, Booking, Slot }
+import ./accounts { Account }
+import ./bookings { Booking, Slot }
 import ./money { Amount }
 import ./rules { cents_if }
 

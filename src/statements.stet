@@ -4,8 +4,9 @@ import ./clients { Client }
 import ./layout { amount_line, heading, percent_text, workings }
 import ./money { Amount }
 import ./payouts { Part, Payout }
+import ./rebate { Rebate }
+import ./settlement { Settlement, position_finds_the_client, shares_add_up }
 import ./spare_space { passed_to }
-import ./settlement { Rebate, Settlement, position_finds_the_client, shares_add_up }
 
 // A client's part in one rebate. `at` is the client's position in that rebate's lists.
 pub type Entry {

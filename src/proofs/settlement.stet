@@ -9,10 +9,6 @@ pub proof fn position_finds_the_client(rebate: Rebate, names: [Text], at: Int, p
   claim rebate.cents_for(names[at], part) == rebate.distribution().payouts[at].cents(part)
 }
 
-spec fn Rebate.share_for(self, client: Str) -> Int {
-  @cents_for(client, :payment) + @cents_for(client, :fee) + @cents_for(client, :replaced)
-}
-
 proof fn shares_add_up_in_rebate(rebate: Rebate, names: [Text]) {
   require rebate.is_paid_to(names), names.all_distinct(name => name)
 
@@ -123,14 +119,14 @@ spec fn are_bonuses(rebates: [Rebate], bonuses: [Bonus], accounts: [Account]) ->
 }
 
 // This is the rebate for that position, among the deals and then the bonuses.
-spec fn Rebate.is_listed_at(
-  self,
+spec fn is_listed_at(
+  rebate: Rebate,
   at: Int,
   standings: [Standing],
   bonuses: [Bonus],
   accounts: [Account],
 ) -> Bool {
-  match self {
+  match rebate {
     :base(base) => standings.get(at) == base.standing and base.is_for(standings, at, accounts)
     :growth(grown) => bonuses.get(at - standings.size) == grown.bonus and grown.is_for(accounts)
   }
