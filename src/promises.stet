@@ -68,10 +68,10 @@ spec fn not_canceled(booked: [Booking]) -> [Booking] {
 
 spec fn are_alike(one: Settlement, other: Settlement) -> Bool {
   one.rebates.size == other.rebates.size
-    and every at, rebate in one.rebates { have_same_stakes(rebate, other.rebates[at]) }
+    and every at, rebate in one.rebates { have_same_size_and_bases(rebate, other.rebates[at]) }
 }
 
-spec fn have_same_stakes(one: Rebate, other: Rebate) -> Bool {
+spec fn have_same_size_and_bases(one: Rebate, other: Rebate) -> Bool {
   one.distribution().earned == other.distribution().earned
     and every mine in one.distribution().payouts {
       every theirs in other.distribution().payouts {

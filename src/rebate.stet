@@ -47,8 +47,8 @@ internal spec fn Rebate.space_at(self, at: Int) -> Int {
   @distribution().payouts.get(at)?.space.units else 0
 }
 
-// Says that the client at this position earned space that nobody was given.
-internal spec fn Rebate.passes_over(self, at: Int) -> Bool {
+// Says that the client at this position is among the earners, and that they left some space unused.
+internal spec fn Rebate.has_spare_space_earned_by(self, at: Int) -> Bool {
   @distribution().unplaced_space > 0
     and @distribution().payouts.get(at) is some(payout)
     and payout.stake.basis > 0

@@ -212,9 +212,9 @@ pub spec fn room_for(client: Client, publisher: Str) -> Int {
 // client that earned it has all that it can use.
 pub spec fn places_space_for(settled: Settlement, client: Client) -> Bool {
   given = settled.cents_for(client.name, :space)
-  is_passed_over = settled.rebates.any(rebate => has_spare_space_for(rebate, client.name))
+  has_earned_spare_space = settled.rebates.any(rebate => has_spare_space_for(rebate, client.name))
   room = room_for(client, settled.publisher)
-  if is_passed_over { given == room } else { given <= room }
+  if has_earned_spare_space { given == room } else { given <= room }
 }
 
 pub spec fn has_spare_space_for(rebate: Rebate, client: Str) -> Bool {

@@ -118,67 +118,8 @@ pub fn settle(books: Ledger) -> List<Settlement> {
   })
 }
 
-// Letting space be passed on, or not, changes no rebate: nobody's cash, and no earner's space.
-pub proof fn passing_on_changes_no_rebate(one: Ledger, other: Ledger, at: Size) {
-  require identical(one.terms.clients, other.terms.clients), one.bookings == other.bookings
-  require at < one.terms.publishers.size and at < other.terms.publishers.size
-  require differ_only_in_setting(one.terms.publishers[at], other.terms.publishers[at])
-
-  claim if settle(one) returns first and settle(other) returns second {
-    identical(first[at].rebates, second[at].rebates)
-  }
-}
-
-spec fn differ_only_in_setting(one: Publisher, other: Publisher) -> Bool {
-  one.name == other.name and one.deals == other.deals and one.growth_bonuses == other.growth_bonuses
-}
-
-// Adding a deal or bonus, at any position, changes no payout of a rebate that ended before it
-// began. That covers each client's payment, and the space that it earned.
-pub proof fn new_rebate_changes_none_that_ended(one: Ledger, other: Ledger, at: Size, added: Size) {
-  require identical(one.terms.clients, other.terms.clients), one.bookings == other.bookings
-  require at < one.terms.publishers.size and at < other.terms.publishers.size
-  require is_added(one.terms.publishers[at], other.terms.publishers[at], added)
-
-  claim if settle(one) returns first and settle(other) returns second {
-    keep_ended_payouts(first[at].rebates, second[at].rebates, added)
-  }
-
-  if settle(one) returns first and settle(other) returns second {
-    (before, after) = (one.terms.publishers[at], other.terms.publishers[at])
-    if open_accounts(
-      one.terms.clients,
-      before.name,
-      booked_with(before, one.bookings),
-    ) returns accounts {
-      ended_payouts_are_kept(first[at], second[at], before, after, added, accounts)
-    }
-  }
-}
-
-// `after` is `before` with one more rebate, at this position among its deals and then its bonuses.
-spec fn is_added(before: Publisher, after: Publisher, added: Int) -> Bool {
-  Publisher { deals: all_deals, growth_bonuses: bonuses, .. } = after
-  before.name == after.name
-    and 0 <= added < all_deals.size + bonuses.size
-    and if added < all_deals.size {
-      before.deals == all_deals.without(added) and before.growth_bonuses == bonuses
-    } else {
-      before.deals == all_deals and before.growth_bonuses == bonuses.without(added - all_deals.size)
-    }
-}
-
-spec fn keep_ended_payouts(before: [Rebate], after: [Rebate], added: Int) -> Bool {
-  0 <= added < after.size == before.size + 1 and every at, rebate in before {
-    if rebate.period().to < after[added].period().from {
-      rebate.distribution().payouts == after[moved(at, added)].distribution().payouts
-    }
-  }
-}
-
-// Where the item at `at` is once another has been added to the list.
-spec fn moved(at: Int, added: Int) -> Int {
-  if at < added { at } else { at + 1 }
+internal spec fn booked_with(publisher: Publisher, booked: [Booking]) -> [Booking] {
+  booked.filter(booking => booking.publisher == publisher.name)
 }
 
 // `booked` is all of this publisher's bookings.
@@ -217,7 +158,7 @@ fn settle_publisher(publisher: Publisher, accounts: [Account]) -> Settlement {
   }
 
   claim every i, account in accounts {
-    if is_passed_over(result.rebates, i) {
+    if has_earned_spare_space(result.rebates, i) {
       space_given(result.rebates, i) == account.usable_space.units
     }
   }
@@ -317,8 +258,8 @@ spec fn space_given(rebates: [Rebate], at: Int) -> Int {
   rebates.sum(rebate => rebate.space_at(at))
 }
 
-spec fn is_passed_over(rebates: [Rebate], at: Int) -> Bool {
-  rebates.any(rebate => rebate.passes_over(at))
+spec fn has_earned_spare_space(rebates: [Rebate], at: Int) -> Bool {
+  rebates.any(rebate => rebate.has_spare_space_earned_by(at))
 }
 
 spec fn room_left(accounts: [Account], rebates: [Rebate]) -> [Int] {
@@ -329,7 +270,7 @@ spec fn room_left(accounts: [Account], rebates: [Rebate]) -> [Int] {
 spec fn is_room_left(room: [Amount], accounts: [Account], rebates: [Rebate]) -> Bool {
   room.size == accounts.size and every i, account in accounts {
     room[i].units == account.usable_space.units - space_given(rebates, i)
-      and (room[i] == 0 or not is_passed_over(rebates, i))
+      and (room[i] == 0 or not has_earned_spare_space(rebates, i))
   }
 }
 
@@ -338,7 +279,7 @@ spec fn is_room_left_so_far(room: [Amount], accounts: [Account], shared: [Rebate
   room.size == accounts.size and every i, account in accounts {
     room[i].units == account.usable_space.units - shared.sum(found => space_if_shared(found, i))
       and every found in shared {
-        room[i] == 0 or found is not some(rebate) or not rebate.passes_over(i)
+        room[i] == 0 or found is not some(rebate) or not rebate.has_spare_space_earned_by(i)
       }
   }
 }

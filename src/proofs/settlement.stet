@@ -137,7 +137,7 @@ spec fn are_standings(standings: [Standing], all_deals: [Deal], accounts: [Accou
     and every at, found in standings { found.deal == all_deals[at] and found.is_for(accounts) }
 }
 
-spec fn Settlement.is_for(self, publisher: Publisher, accounts: [Account]) -> Bool {
+internal spec fn Settlement.is_for(self, publisher: Publisher, accounts: [Account]) -> Bool {
   @publisher == publisher.name
     and @clients == accounts.map(account => account.client)
     and are_standings(@standings, publisher.deals, accounts)
@@ -287,7 +287,8 @@ proof fn space_follows_rules(settled: Settlement, accounts: [Account], client: C
   require every i, account in accounts {
     if account.client == client.name {
       space_given(settled.rebates, i) <= room
-        and (space_given(settled.rebates, i) == room or not is_passed_over(settled.rebates, i))
+        and (space_given(settled.rebates, i) == room
+          or not has_earned_spare_space(settled.rebates, i))
     }
   }
 
@@ -384,8 +385,4 @@ proof fn passing_on_follows_rules(
       receivers_follow_rules(settled.rebates[at], accounts, booked, i)
     }
   }
-}
-
-spec fn booked_with(publisher: Publisher, booked: [Booking]) -> [Booking] {
-  booked.filter(booking => booking.publisher == publisher.name)
 }
