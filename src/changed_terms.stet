@@ -9,10 +9,9 @@ import ./growth { GrowthRebate }
 import ./ledger { Ledger, Publisher }
 import ./money { Amount }
 import ./rebate { Rebate }
-import ./settlement {
-  Settlement, all_shared, booked_with, goes_before, had_its_turn, is_room_at, last_days_of, settle,
-  space_before, take_turns,
-}
+import ./room { room_left, space_given }
+import ./settlement { Settlement, booked_with, settle }
+import ./turns { goes_before, going_before, last_days_of, take_turns }
 
 // Letting space be passed on, or not, changes no rebate: nobody's cash, and no earner's space.
 pub proof fn passing_on_changes_no_rebate(one: Ledger, other: Ledger, at: Size) {

@@ -2,6 +2,7 @@
 import ./bookings { Period }
 import ./deals { BaseRebate }
 import ./growth { GrowthRebate }
+import ./money { Amount }
 import ./payouts { Distribution, Part }
 
 pub type Rebate = base(BaseRebate) | growth(GrowthRebate)
@@ -52,4 +53,11 @@ internal spec fn Rebate.has_spare_space_earned_by(self, at: Int) -> Bool {
   @distribution().unplaced_space > 0
     and @distribution().payouts.get(at) is some(payout)
     and payout.stake.basis > 0
+}
+
+// Says that this is how the rebate is shared when its clients have these cents of room.
+internal spec fn Rebate.is_shared_in(self, cents: [Int]) -> Bool {
+  any room: List<Amount> {
+    room.map(amount => amount.units) == cents and @distribution().is_made_with(room)
+  }
 }

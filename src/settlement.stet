@@ -1,25 +1,25 @@
 // Works out every rebate in a ledger. Publishers don't affect each other, so each is settled alone.
-part proofs/settlement, proofs/turns
+part proofs/settlement
 
-import time { Date }
 import ./accounts { Account, open_accounts }
 import ./bookings { Booking, Channels, Period }
 import ./clients { Client }
 import ./deals {
-  BaseRebate, Deal, Standing, base_rebate, counted_in, earning_in, is_earning, is_ranking, rank,
-  standing,
+  BaseRebate, Deal, Standing, counted_in, earning_in, is_earning, is_ranking, rank, standing,
 }
-import ./growth { Bonus, GrowthRebate, growth_rebate, spent }
+import ./growth { GrowthRebate, spent }
 import ./ledger { Ledger, Publisher, have_contracts }
 import ./money { Amount }
-import ./payouts { Part, Payout }
+import ./payouts { Part }
 import ./promises
 import ./rebate { Rebate }
+import ./room { is_room_well_used, room_left, space_given }
 import ./rules { cents_if, delivered_by }
 import ./space { Placement }
 import ./spare_space { are_passed_on, open_room, passed_to }
 import ./spending { Spending }
 import ./sums
+import ./turns { are_base_rebates, are_bonuses, share_rebates, take_turns }
 
 // One publisher's deals, and then its bonuses.
 pub type Settlement {
@@ -151,18 +151,7 @@ fn settle_publisher(publisher: Publisher, accounts: [Account]) -> Settlement {
   proved require accounts.all_distinct(account => account.client)
 
   claim result.is_for(publisher, accounts) and take_turns(result.rebates, accounts)
-
-  // However the rebates overlap, together they give no client more space than it can use.
-  claim every i, account in accounts {
-    space_given(result.rebates, i) <= account.usable_space.units
-  }
-
-  claim every i, account in accounts {
-    if has_earned_spare_space(result.rebates, i) {
-      space_given(result.rebates, i) == account.usable_space.units
-    }
-  }
-
+  claim is_room_well_used(accounts, result.rebates)
   claim result.passed_on.size == if publisher.pass_on_spare_space { result.rebates.size } else { 0 }
   claim are_passed_on(
     result.passed_on,
@@ -176,7 +165,6 @@ fn settle_publisher(publisher: Publisher, accounts: [Account]) -> Settlement {
   ranking = rank(standings)
   names = accounts.map(account => account.client)
   (rebates, room) = share_rebates(standings, ranking, publisher.growth_bonuses, spending)
-  prove room.map(amount => amount.units) == room_left(accounts, rebates)
   passed_on = if publisher.pass_on_spare_space {
     spare_space.pass_on(rebates, accounts, room)
   } else {
@@ -184,106 +172,4 @@ fn settle_publisher(publisher: Publisher, accounts: [Account]) -> Settlement {
   }
 
   Settlement { publisher: publisher.name, clients: names, standings, ranking, rebates, passed_on }
-}
-
-// Returns each rebate, shared among its earners, and the room for space that each account has left.
-// They use up that room in the order in which they end, so a later one can't change an earlier one.
-fn share_rebates(
-  standings: [Standing],
-  ranking: [Size],
-  bonuses: [Bonus],
-  spending: Spending,
-) -> (List<Rebate>, List<Amount>) {
-  proved require is_ranking(ranking, standings)
-
-  spec accounts = spending.accounts
-  spec made = result.0
-  claim made.size == standings.size + bonuses.size and is_room_left(result.1, accounts, made)
-  claim every rebate in made { rebate.is_paid_to(accounts.map(account => account.client)) }
-  claim are_base_rebates(made[..standings.size], standings, accounts)
-  claim are_bonuses(made[standings.size..], bonuses, accounts)
-  claim take_turns(made, accounts)
-
-  spec names = accounts.map(account => account.client)
-  last_days = standings.map(found => found.deal.period.to) + bonuses.map(bonus => bonus.period.to)
-  order = in_order_of(last_days)
-  var shared: List<Rebate?> = last_days.map(_ => none)
-  var room = spending.accounts.map(account => account.usable_space)
-  for turn, at in order {
-    invariant shared.size == last_days.size and is_room_left_so_far(room, accounts, shared)
-    invariant every position, found in shared { (found is not none) == order[..turn].has(position) }
-    invariant every position, found in shared {
-      found is not some(rebate)
-        or (rebate.is_paid_to(names)
-          and is_listed_at(rebate, position, standings, bonuses, accounts))
-    }
-
-    // Each rebate so far was shared in the room that the ones before it left.
-    invariant have_had_turns(shared, last_days, accounts)
-
-    rebate: Rebate = if at < standings.size {
-      :base(base_rebate(standings, ranking, at, spending, room))
-    } else {
-      :growth(growth_rebate(bonuses[at - standings.size], spending, room))
-    }
-
-    proof next_turn(shared, last_days, at, rebate, room, accounts)
-    room = room_after(room, rebate.distribution().payouts)
-    shared[at] = rebate
-  }
-
-  rebates = shared.map(rebate => rebate else panic("each rebate has had its turn"))
-  prove identical(all_shared(rebates), shared) and last_days_of(rebates) == last_days
-  (rebates, room)
-}
-
-// Returns the positions of the days, earliest first, and as they're listed in a tie.
-fn in_order_of(days: [Date]) -> List<Size> {
-  claim every at in result { at < days.size }
-  claim every at in 0..days.size { result.has(at) }
-  claim result.all_distinct(at => at)
-  claim every turn, at in result {
-    every earlier in result[..turn] { goes_before(days, earlier, at) }
-  }
-
-  positions: List<Size> = List.filled_by(days.size, at => at)
-  positions.sorted_by(at => (days[at], at))
-}
-
-fn room_after(room: [Amount], paid: [Payout]) -> List<Amount> {
-  List.filled_by(room.size, i => room[i] - paid[i].space)
-}
-
-spec fn space_given(rebates: [Rebate], at: Int) -> Int {
-  rebates.sum(rebate => rebate.space_at(at))
-}
-
-spec fn has_earned_spare_space(rebates: [Rebate], at: Int) -> Bool {
-  rebates.any(rebate => rebate.has_spare_space_earned_by(at))
-}
-
-spec fn room_left(accounts: [Account], rebates: [Rebate]) -> [Int] {
-  range_list(0, accounts.size)
-    .map(i => (accounts.get(i)?.usable_space.units else 0) - space_given(rebates, i))
-}
-
-spec fn is_room_left(room: [Amount], accounts: [Account], rebates: [Rebate]) -> Bool {
-  room.size == accounts.size and every i, account in accounts {
-    room[i].units == account.usable_space.units - space_given(rebates, i)
-      and (room[i] == 0 or not has_earned_spare_space(rebates, i))
-  }
-}
-
-// The same, while some of the rebates haven't been shared yet.
-spec fn is_room_left_so_far(room: [Amount], accounts: [Account], shared: [Rebate?]) -> Bool {
-  room.size == accounts.size and every i, account in accounts {
-    room[i].units == account.usable_space.units - shared.sum(found => space_if_shared(found, i))
-      and every found in shared {
-        room[i] == 0 or found is not some(rebate) or not rebate.has_spare_space_earned_by(i)
-      }
-  }
-}
-
-spec fn space_if_shared(found: Rebate?, at: Int) -> Int {
-  if found is some(rebate) { rebate.space_at(at) } else { 0 }
 }

@@ -201,33 +201,26 @@ proof fn same_turn_gives_same_payouts(
     same_turn_gives_same_payouts(before, after, added, accounts, other)
   }
 
-  prove every i in 0..accounts.size {
-    space_before(all_shared(before), days, before.size, at, i)
-      == space_before(all_shared(after), last_days_of(after), after.size, shifted(at, added), i)
-  } by {
+  earlier = going_before(before, at, before.size)
+  now_earlier = going_before(after, shifted(at, added), after.size)
+  prove every i in 0..accounts.size { space_given(earlier, i) == space_given(now_earlier, i) } by {
     same_space_before(before, after, added, at, i, before.size)
   }
 
-  prove had_its_turn(before[at], all_shared(before), days, at, accounts)
-  prove had_its_turn(
-    after[shifted(at, added)],
-    all_shared(after),
-    last_days_of(after),
-    shifted(at, added),
-    accounts,
-  )
+  prove room_left(accounts, earlier) == room_left(accounts, now_earlier)
+  same_room_gives_same_payouts(before[at], after[shifted(at, added)], room_left(accounts, earlier))
+}
 
-  prove every one: List<Amount> {
-    every other: List<Amount> {
-      if is_room_at(one, all_shared(before), days, at, accounts)
-          and is_room_at(
-            other,
-            all_shared(after),
-            last_days_of(after),
-            shifted(at, added),
-            accounts,
-          ) {
-        identical(one, other)
+proof fn same_room_gives_same_payouts(one: Rebate, other: Rebate, cents: [Int]) {
+  require differ_only_in_room(one, other), one.is_shared_in(cents), other.is_shared_in(cents)
+
+  claim one.distribution().payouts == other.distribution().payouts
+
+  prove every first: List<Amount> {
+    every second: List<Amount> {
+      if first.map(amount => amount.units) == cents
+          and second.map(amount => amount.units) == cents {
+        identical(first, second)
       }
     }
   }
@@ -253,13 +246,8 @@ proof fn same_space_before(
     }
   }
 
-  claim space_before(all_shared(before), last_days_of(before), count, at, i) == space_before(
-    all_shared(after),
-    last_days_of(after),
-    shifted(count, added),
-    shifted(at, added),
-    i,
-  )
+  claim space_given(going_before(before, at, count), i)
+    == space_given(going_before(after, shifted(at, added), shifted(count, added)), i)
 
   if count > 0 { same_space_before(before, after, added, at, i, count - 1) }
 }

@@ -103,35 +103,6 @@ proof fn accounts_add_up(
   )
 }
 
-// These are the rebates of the first few deals, or of them all.
-spec fn are_base_rebates(rebates: [Rebate], standings: [Standing], accounts: [Account]) -> Bool {
-  rebates.size <= standings.size and every at, rebate in rebates {
-    rebate is :base(base)
-      and base.standing == standings[at]
-      and base.is_for(standings, at, accounts)
-  }
-}
-
-spec fn are_bonuses(rebates: [Rebate], bonuses: [Bonus], accounts: [Account]) -> Bool {
-  rebates.size == bonuses.size and every at, rebate in rebates {
-    rebate is :growth(grown) and grown.bonus == bonuses[at] and grown.is_for(accounts)
-  }
-}
-
-// This is the rebate for that position, among the deals and then the bonuses.
-spec fn is_listed_at(
-  rebate: Rebate,
-  at: Int,
-  standings: [Standing],
-  bonuses: [Bonus],
-  accounts: [Account],
-) -> Bool {
-  match rebate {
-    :base(base) => standings.get(at) == base.standing and base.is_for(standings, at, accounts)
-    :growth(grown) => bonuses.get(at - standings.size) == grown.bonus and grown.is_for(accounts)
-  }
-}
-
 spec fn are_standings(standings: [Standing], all_deals: [Deal], accounts: [Account]) -> Bool {
   standings.size == all_deals.size
     and every at, found in standings { found.deal == all_deals[at] and found.is_for(accounts) }
@@ -284,12 +255,9 @@ proof fn space_follows_rules(settled: Settlement, accounts: [Account], client: C
   spec room = rules.room_for(client, settled.publisher)
 
   require settled.clients == accounts.map(account => account.client)
-  require every i, account in accounts {
-    if account.client == client.name {
-      space_given(settled.rebates, i) <= room
-        and (space_given(settled.rebates, i) == room
-          or not has_earned_spare_space(settled.rebates, i))
-    }
+  require is_room_well_used(accounts, settled.rebates)
+  require every account in accounts {
+    if account.client == client.name { account.usable_space.units == room }
   }
 
   claim rules.places_space_for(settled, client)
