@@ -1,10 +1,9 @@
-import ./clients { Client, Contract }
 import ./ledger { Publisher }
 import ./samples { booking, canceled, client, deal, payment, terms }
 
 // Ann earns 60.00. Bo earns 36.00, after a fee of 4.00. Cy canceled.
 fn books() -> Ledger {
-  bo = Client { name: "Bo", contract: Contract { agency_percent: 10 } }
+  bo = client("Bo", agency_percent: 10)
   var agreed = terms([client("Ann"), bo, client("Cy")], [deal(0, 10)])
   agreed.publishers.push(Publisher { name: "Harbor" })
   Ledger.new(agreed, [booking("Ann", 600), booking("Bo", 400), canceled(booking("Cy", 50))])

@@ -1,19 +1,16 @@
-import ./deals { Deal }
-import ./growth { Bonus, GrowthTier }
 import ./money { Money }
-import ./samples { client, deal, payment, year }
+import ./samples { bonus, client, deal, payment }
 
 fn agreed() -> Terms {
-  tiers: List<GrowthTier> = [GrowthTier { from_growth_percent: 10, cash_percent: 5 }]
   Terms {
     clients: [client("Ann"), client("Bo")],
     publishers: [
       Publisher {
         name: "Northcast",
-        deals: [Deal { ..deal(0, 5), name: "TV" }],
-        growth_bonuses: [Bonus { name: "Growth", baseline: year(2025), period: year(2026), tiers }],
+        deals: [deal(0, 5, name: "TV")],
+        growth_bonuses: [bonus("Growth")],
       },
-      Publisher { name: "Harbor", deals: [Deal { ..deal(0, 5), name: "Print" }] },
+      Publisher { name: "Harbor", deals: [deal(0, 5, name: "Print")] },
     ],
   }
 }

@@ -1,6 +1,5 @@
 import ./money { Money, Percent }
 import ./samples { account, booking, canceled, deal }
-import ./tiers { Tier }
 
 // Returns the roles of the first booking.
 fn roles(all_deals: [Deal], take booked: List<Booking>) -> List<Role> {
@@ -44,7 +43,7 @@ test "the best exclusive deal that pays takes the booking, and others pay on top
 }
 
 fn flat(cash_percent: Percent, space_percent: Percent) -> Deal {
-  Deal { ..deal(0, 0), tiers: [Tier { from: 0, cash_percent, space_percent }] }
+  deal(0, cash_percent, space_percent: space_percent)
 }
 
 test "a tie in cash goes to the most space, and then to the first listed" {

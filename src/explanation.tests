@@ -1,27 +1,18 @@
 import ./deals { Deal }
-import ./growth { GrowthTier }
 import ./ledger { Ledger }
 import ./random_input
-import ./samples { booking, canceled, client, deal, terms, year }
+import ./samples { bonus, booking, canceled, client, deal, terms, year }
 import ./settlement { settle }
-import ./tiers { Tier }
 
 test "a booking is in a bonus's baseline or period only if it was delivered on its channels" {
-  bonus = Bonus {
-    name: "Growth",
-    baseline: year(2024),
-    period: year(2026),
-    channels: ["tv"],
-    tiers: [GrowthTier { from_growth_percent: 10, cash_percent: 5 }],
-  }
-
-  expect effect_on(bonus, booking("Ann", 1, "tv", "2024-06-01")) == :in_baseline
-  expect effect_on(bonus, booking("Ann", 1, "tv", "2026-06-01")) == :in_period
-  expect effect_on(bonus, booking("Ann", 1, "tv", "2025-06-01")) is none
+  tv = Bonus { ..bonus(channels: ["tv"]), baseline: year(2024) }
+  expect effect_on(tv, booking("Ann", 1, "tv", "2024-06-01")) == :in_baseline
+  expect effect_on(tv, booking("Ann", 1, "tv", "2026-06-01")) == :in_period
+  expect effect_on(tv, booking("Ann", 1, "tv", "2025-06-01")) is none
 
   date = each("2024-06-01", "2026-06-01")
-  expect effect_on(bonus, booking("Ann", 1, "radio", date)) is none
-  expect effect_on(bonus, canceled(booking("Ann", 1, "tv", date))) is none
+  expect effect_on(tv, booking("Ann", 1, "radio", date)) is none
+  expect effect_on(tv, canceled(booking("Ann", 1, "tv", date))) is none
 }
 
 test "a deal that reached a tier isn't said to have missed its threshold" {
@@ -36,15 +27,14 @@ test "a deal that reached a tier isn't said to have missed its threshold" {
 }
 
 test "each booking earns under its own best exclusive deal, and the others say that it lost" {
-  with_space: List<Tier> = [Tier { from: 0, cash_percent: 2, space_percent: 1 }]
   agreed = terms(
     [client("Ann")],
     [
-      Deal { ..deal(0, 2), name: "All media" },
-      Deal { ..deal(0, 2), name: "Broadcast", channels: ["tv", "radio"], tiers: with_space },
+      deal(0, 2, name: "All media"),
+      deal(0, 2, name: "Broadcast", space_percent: 1, channels: ["tv", "radio"]),
       Deal { ..deal(0, 4), name: "TV", channels: ["tv"], count_only_channels: ["radio"] },
-      Deal { ..deal(0, 2), name: "Web", channels: ["web"] },
-      Deal { ..deal(0, 9, :on_top), name: "Loyalty", channels: ["tv"] },
+      deal(0, 2, name: "Web", channels: ["web"]),
+      deal(0, 9, :on_top, name: "Loyalty", channels: ["tv"]),
     ],
   )
 

@@ -1,16 +1,9 @@
-import ./samples { account, booking, canceled, year }
+import ./samples { account, bonus, booking, canceled }
 
-fn bonus() -> Bonus {
-  Bonus {
-    name: "Growth",
-    baseline: year(2025),
-    period: year(2026),
-    channels: ["tv"],
-    tiers: [
-      GrowthTier { from_growth_percent: 10, cash_percent: 5 },
-      GrowthTier { from_growth_percent: 50, cash_percent: 10 },
-    ],
-  }
+// It pays 5% from 10% growth, and 10% from 50%.
+fn two_tier_bonus() -> Bonus {
+  tv = bonus(channels: ["tv"])
+  Bonus { ..tv, tiers: tv.tiers + [GrowthTier { from_growth_percent: 50, cash_percent: 10 }] }
 }
 
 fn spender(client: Str, before: Amount, after: Amount) -> Account {
@@ -19,7 +12,7 @@ fn spender(client: Str, before: Amount, after: Amount) -> Account {
 
 fn shares(accounts: [Account]) -> List<Amount> {
   room: List<Amount> = accounts.map(_ => 0)
-  growth_rebate(bonus(), Spending.new(accounts), room).distribution.payouts
+  growth_rebate(two_tier_bonus(), Spending.new(accounts), room).distribution.payouts
     .map(payout => payout.share)
 }
 

@@ -1,21 +1,11 @@
-import ./growth { GrowthTier }
 import ./money { Money }
-import ./samples { booking, canceled, client, deal, terms, year }
+import ./samples { bonus, booking, canceled, client, deal, terms }
 
-fn valid() -> Terms {
-  terms([client("Ann")], [Deal { ..deal(1, 5), channels: ["tv"] }])
-}
+fn valid() -> Terms { terms([client("Ann")], [deal(1, 5, channels: ["tv"])]) }
 
 fn with_bonus(name: Str, channel: Str) -> Terms {
   var agreed = valid()
-  agreed.publishers[0].growth_bonuses.push(Bonus {
-    name,
-    baseline: year(2025),
-    period: year(2026),
-    channels: [channel],
-    tiers: [GrowthTier { from_growth_percent: 10, cash_percent: 5 }],
-  })
-
+  agreed.publishers[0].growth_bonuses.push(bonus(name, channels: [channel]))
   agreed
 }
 

@@ -1,15 +1,11 @@
 // These tests run the real main on a simulated machine, with the files in example/.
 import json
 import server/scenarios { CommandResult, run_command, write_file }
-import ./bookings { Period }
-import ./clients { Client, Contract }
-import ./deals { Deal, Overlap }
-import ./growth { Bonus, GrowthTier }
+import ./clients { Client }
+import ./growth { Bonus }
 import ./ledger { Publisher, Terms }
-import ./money { Amount, Percent }
-import ./samples {
-  client, client_with_room, day, deal, passing_terms, space_deal, terms, tv_growth, year,
-}
+import ./money { Amount }
+import ./samples { between, bonus, client, deal, passing_terms, space_deal, terms, year }
 import ./tiers { Tier }
 
 const example_terms: Str = embed "../example/terms.json"
@@ -337,14 +333,6 @@ test "the largest payments that are accepted can be reported" {
 
 // ## Worked cases of balances
 
-fn listed_deal(name: Str, from: Amount, percent: Percent, overlap: Overlap = :exclusive) -> Deal {
-  Deal { ..deal(from, percent, overlap), name }
-}
-
-fn client_with_fee(name: Str, agency_percent: Percent) -> Client {
-  Client { name, contract: Contract { agency_percent } }
-}
-
 // The bookings and the payments are given without their headers.
 fn run_on(command: Str, agreed: Terms, booked: Str, moved: Str) -> CommandResult {
   var outcome = CommandResult {}
@@ -360,12 +348,12 @@ fn run_on(command: Str, agreed: Terms, booked: Str, moved: Str) -> CommandResult
 
 // Cedar's late cancellation took the deal from 5% down to 3%.
 fn after_cancellation(command: Str, moved: Str) -> CommandResult {
-  var volume = listed_deal("Volume", 500_000, 3)
+  var volume = deal(500_000, 3, name: "Volume")
   volume.tiers = [
     Tier { from: 500_000, cash_percent: 3 },
     Tier { from: 1_000_000, cash_percent: 5 },
   ]
-  agreed = terms([client("Alder"), client_with_fee("Birch", 10), client("Cedar")], [volume])
+  agreed = terms([client("Alder"), client("Birch", agency_percent: 10), client("Cedar")], [volume])
   booked = """
     B1,Alder,Northcast,tv,2026-03-01,600000.00,delivered
     B2,Birch,Northcast,tv,2026-04-01,350000.00,delivered
@@ -497,14 +485,14 @@ test "a mistyped rebate is refused, and so is a refund with no receipt under its
 
 test "an excess fills the same publisher's other rebates, and no other publisher's" {
   var agreed = terms(
-    [client("Alder"), client_with_fee("Birch", 20)],
+    [client("Alder"), client("Birch", agency_percent: 20)],
     [
-      listed_deal("All media", 0, 1),
-      Deal { ..listed_deal("TV", 100_000, 4), channels: ["tv"] },
-      Deal { ..listed_deal("Radio", 0, 2, :on_top), channels: ["radio"] },
+      deal(0, 1, name: "All media"),
+      deal(100_000, 4, name: "TV", channels: ["tv"]),
+      deal(0, 2, :on_top, name: "Radio", channels: ["radio"]),
     ],
   )
-  agreed.publishers.push(Publisher { name: "Harbor", deals: [listed_deal("Print", 0, 5)] })
+  agreed.publishers.push(Publisher { name: "Harbor", deals: [deal(0, 5, name: "Print")] })
   booked = """
     B1,Alder,Northcast,tv,2026-03-01,100000.00,delivered
     B2,Birch,Northcast,radio,2026-04-01,50000.00,delivered
@@ -548,7 +536,7 @@ test "an excess fills the same publisher's other rebates, and no other publisher
 test "spare cents go to the first rebate, and to the first clients in the terms" {
   agreed = terms(
     [client("Cedar"), client("Alder"), client("Birch")],
-    [listed_deal("Volume", 0, 1), listed_deal("Loyalty", 0, 1, :on_top)],
+    [deal(0, 1, name: "Volume"), deal(0, 1, :on_top, name: "Loyalty")],
   )
   booked = """
     B1,Alder,Northcast,tv,2026-03-01,10000.00,delivered
@@ -590,11 +578,11 @@ test "spare cents go to the first rebate, and to the first clients in the terms"
 // Only Alder earns. Birch and Cedar spent with Northcast outside its deal, and Dune and Elm didn't.
 fn with_one_earner(command: Str) -> CommandResult {
   all_clients = [
-    client_with_room("Alder Foods", 1000),
-    client_with_room("Birch Bank", 2000),
-    client_with_room("Cedar Motors", 1000),
-    client_with_room("Dune Travel", 5000),
-    client_with_room("Elm Books", 5000),
+    client("Alder Foods", room: 1000),
+    client("Birch Bank", room: 2000),
+    client("Cedar Motors", room: 1000),
+    client("Dune Travel", room: 5000),
+    client("Elm Books", room: 5000),
   ]
   booked = """
     B1,Alder Foods,Northcast,tv,2026-03-02,100000.00,delivered
@@ -608,10 +596,9 @@ fn with_one_earner(command: Str) -> CommandResult {
 
 // Only Birch has room to spare, and its contract lets space replace cash.
 fn with_three_deals(command: Str) -> CommandResult {
-  contract = Contract { agency_percent: 10, space_may_replace_percent: 100 }
-  birch = Client { ..client_with_room("Birch Bank", 2000), contract }
+  birch = client("Birch Bank", room: 2000, agency_percent: 10, space_may_replace_percent: 100)
   agreed = passing_terms(
-    [client_with_room("Alder Foods", 1000), birch, client("Cedar Motors")],
+    [client("Alder Foods", room: 1000), birch, client("Cedar Motors")],
     [
       space_deal("TV volume", "tv", 5, 2),
       space_deal("Radio volume", "radio", 10, 1),
@@ -682,9 +669,9 @@ test "space that's passed on replaces no cash, on a statement or in its balance"
 
 test "a bonus passes on space too, with a spare cent for the first client in the terms" {
   all_clients = [
-    client_with_room("Alder Foods", 300),
-    client_with_room("Cedar Motors", 800),
-    client_with_room("Birch Bank", 800),
+    client("Alder Foods", room: 300),
+    client("Cedar Motors", room: 800),
+    client("Birch Bank", room: 800),
   ]
   booked = """
     B1,Alder Foods,Northcast,tv,2025-03-03,50000.00,delivered
@@ -743,7 +730,7 @@ test "a bonus passes on space too, with a spare cent for the first client in the
     """
   expect run_on(
     "statements terms bookings",
-    passing_terms(all_clients, [], [tv_growth()]),
+    passing_terms(all_clients, [], [bonus("TV growth", 4, 5, channels: ["tv"])]),
     booked,
     "",
   ) == CommandResult { stdout: "{report}\n" }
@@ -751,11 +738,11 @@ test "a bonus passes on space too, with a spare cent for the first client in the
 
 test "a bonus passes space to a client whose spending held, and none to one whose spending fell" {
   all_clients = [
-    client_with_room("Alder Foods", 500),
-    client_with_room("Birch Bank", 300),
-    client_with_room("Cedar Motors", 5000),
+    client("Alder Foods", room: 500),
+    client("Birch Bank", room: 300),
+    client("Cedar Motors", room: 5000),
   ]
-  agreed = passing_terms(all_clients, [], [dated_bonus("Growth 2026", year(2025), year(2026))])
+  agreed = passing_terms(all_clients, [], [bonus("Growth 2026", 4, 2)])
   booked = """
     B01,Alder Foods,Northcast,tv,2025-03-03,100000.00,delivered
     B02,Birch Bank,Northcast,tv,2025-03-03,50000.00,delivered
@@ -1017,33 +1004,15 @@ test "a setting that isn't true or false is refused" {
 
 // ## Worked cases of the order in which room is used
 
-fn between(from: Str, to: Str) -> Period { Period { from: day(from), to: day(to) } }
-
-fn dated_deal(name: Str, period: Period, cash_percent: Percent, space_percent: Percent) -> Deal {
-  Deal {
-    ..deal(0, 0, :on_top),
-    name,
-    period,
-    tiers: [Tier { from: 0, cash_percent, space_percent }],
-  }
-}
-
-fn dated_bonus(name: Str, baseline: Period, period: Period) -> Bonus {
-  tier = GrowthTier { from_growth_percent: 10, cash_percent: 4, space_percent: 2 }
-  Bonus { name, baseline, period, tiers: [tier] }
-}
-
-// Returns a client whose contract lets space replace all of its cash.
-fn client_taking_space(name: Str, room: Amount) -> Client {
-  Client { ..client_with_room(name, room), contract: Contract { space_may_replace_percent: 100 } }
-}
-
 test "a new year's deal takes back nothing that was paid from last year's bonus" {
-  var agreed = terms(
-    [client_with_room("Alder Foods", 1000), client_taking_space("Birch Bank", 5000)],
-    [dated_deal("Volume 2027", year(2027), 0, 2)],
+  agreed = terms(
+    [
+      client("Alder Foods", room: 1000),
+      client("Birch Bank", room: 5000, space_may_replace_percent: 100),
+    ],
+    [deal(0, 0, :on_top, name: "Volume 2027", space_percent: 2, period: year(2027))],
+    [bonus("Growth 2026", 4, 2)],
   )
-  agreed.publishers[0].growth_bonuses = [dated_bonus("Growth 2026", year(2025), year(2026))]
   booked = """
     B01,Alder Foods,Northcast,tv,2025-03-03,50000.00,delivered
     B02,Birch Bank,Northcast,tv,2025-03-03,50000.00,delivered
@@ -1083,21 +1052,22 @@ test "a new year's deal takes back nothing that was paid from last year's bonus"
 }
 
 test "room is used by last day, and then as listed, while the statement keeps its order" {
-  var agreed = terms(
-    [client_taking_space("Birch Bank", 2500)],
+  (spring, second_half) = (between("2026-03-01", "2026-05-31"), between("2026-07-01", "2026-12-31"))
+  first_half_growth = Bonus {
+    ..bonus("First half growth", 4, 2),
+    baseline: between("2025-01-01", "2025-06-30"),
+    period: between("2026-01-01", "2026-06-30"),
+  }
+
+  agreed = terms(
+    [client("Birch Bank", room: 2500, space_may_replace_percent: 100)],
     [
-      dated_deal("Second half", between("2026-07-01", "2026-12-31"), 2, 1),
-      dated_deal("Full year", year(2026), 1, 0.5),
-      dated_deal("Spring", between("2026-03-01", "2026-05-31"), 2, 1),
+      deal(0, 2, :on_top, name: "Second half", space_percent: 1, period: second_half),
+      deal(0, 1, :on_top, name: "Full year", space_percent: 0.5, period: year(2026)),
+      deal(0, 2, :on_top, name: "Spring", space_percent: 1, period: spring),
     ],
+    [first_half_growth],
   )
-  agreed.publishers[0].growth_bonuses = [
-    dated_bonus(
-      "First half growth",
-      between("2025-01-01", "2025-06-30"),
-      between("2026-01-01", "2026-06-30"),
-    ),
-  ]
   booked = """
     B01,Birch Bank,Northcast,tv,2025-04-01,50000.00,delivered
     B02,Birch Bank,Northcast,tv,2026-04-01,100000.00,delivered

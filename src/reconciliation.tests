@@ -1,4 +1,3 @@
-import ./clients { Client }
 import ./deals { Deal }
 import ./ledger { Publisher }
 import ./samples { booking, canceled, client, deal, terms }
@@ -42,7 +41,7 @@ test "spending outside every deal is added up for each publisher and channel" {
 
 test "leftover space isn't called unusable while a client that didn't earn it has room" {
   free = Deal { ..deal(0, 0), tiers: [Tier { from: 0, space_percent: 10 }] }
-  bo = Client { ..client("Bo"), usable_space: Map.of_pairs([("Northcast", 500)]) }
+  bo = client("Bo", room: 500)
   books = Ledger.new(terms([client("Ann"), bo], [free]), [booking("Ann", 1000)])
   expect text(books, settle(books))
     .contains(amount_line("Free space that its earners couldn't use", 100))

@@ -2,17 +2,14 @@
 // publisher, deal or booking would pass the plain tests in ledger.tests.
 import ./bookings { Booking, Period }
 import ./deals { Deal }
-import ./growth { Bonus, GrowthTier }
+import ./growth { Bonus }
 import ./ledger { Ledger, Publisher, Terms }
 import ./money { Money }
-import ./samples { booking, canceled, client, day, deal, year }
+import ./samples { bonus, booking, canceled, client, day, deal }
 
-fn tv_deal(name: Str) -> Deal { Deal { ..deal(1, 5), name, channels: ["tv"] } }
+fn tv_deal(name: Str) -> Deal { deal(1, 5, name: name, channels: ["tv"]) }
 
-fn tv_bonus(name: Str) -> Bonus {
-  tiers: List<GrowthTier> = [GrowthTier { from_growth_percent: 10, cash_percent: 5 }]
-  Bonus { name, baseline: year(2025), period: year(2026), channels: ["tv"], tiers }
-}
+fn tv_bonus(name: Str) -> Bonus { bonus(name, channels: ["tv"]) }
 
 // It has two of everything.
 fn valid() -> Terms {

@@ -18,7 +18,7 @@ test "clients reach a threshold together, without another publisher's bookings" 
 
 test "overlapping deals share a client's room for space" {
   first = Deal { ..deal(0, 0, :on_top), tiers: [Tier { from: 0, space_percent: 10 }] }
-  ann = Client { ..client("Ann"), usable_space: Map.of_pairs([("Northcast", 150)]) }
+  ann = client("Ann", room: 150)
   agreed = terms([ann], [first, Deal { ..first, name: "Second" }])
   rebates = settle(Ledger.new(agreed, [booking("Ann", 1000)]))[0].rebates
   expect rebates.map(rebate => rebate.distribution().payouts[0].space) == [100, 50]

@@ -1,10 +1,7 @@
 import ./bookings { Booking }
 import ./deals { Deal }
-import ./growth { Bonus, GrowthTier }
 import ./ledger { Ledger, Terms }
-import ./samples {
-  booking, canceled, client, client_with_room, deal, passing_terms, space_deal, terms, year,
-}
+import ./samples { bonus, booking, canceled, client, deal, passing_terms, space_deal, terms }
 import ./settlement { settle }
 
 fn first_statement(agreed: Terms, booked: List<Booking>) -> Text {
@@ -18,14 +15,7 @@ test "a statement says when a threshold was missed" {
 }
 
 test "a statement says why there's no growth bonus" {
-  var agreed = terms([client("Ann")], [])
-  agreed.publishers[0].growth_bonuses.push(Bonus {
-    name: "Growth",
-    baseline: year(2025),
-    period: year(2026),
-    tiers: [GrowthTier { from_growth_percent: 10, cash_percent: 5 }],
-  })
-
+  agreed = terms([client("Ann")], [], [bonus()])
   expect first_statement(agreed, [booking("Ann", 5)]).contains("nothing was spent in the baseline")
   expect first_statement(agreed, [booking("Ann", 5, date: "2025-06-01")])
     .contains("didn't grow enough")
@@ -50,14 +40,14 @@ test "nor can a deal's name" {
 
 test "nor can the name of a deal that passed on space" {
   forged = space_deal("Deal\n  Payment to you", "tv", 0, 10)
-  agreed = passing_terms([client_with_room("Ann", 5), client("Bo")], [forged])
+  agreed = passing_terms([client("Ann", room: 5), client("Bo")], [forged])
   text = first_statement(agreed, [booking("Ann", 1, "radio"), booking("Bo", 100)])
   expect text.contains("to you\n  Northcast: Deal\u{fffd}  Payment to you    ")
 }
 
 test "a statement lists only the rebates that passed it space, and adds that to what it earned" {
   agreed = passing_terms(
-    [client_with_room("Ann", 500), client("Bo")],
+    [client("Ann", room: 500), client("Bo")],
     [space_deal("Radio", "radio", 0, 10), space_deal("TV", "tv", 0, 10)],
   )
   settlements = settle(Ledger.new(agreed, [booking("Ann", 30, "radio"), booking("Bo", 100)]))
