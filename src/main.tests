@@ -1,12 +1,8 @@
-// These tests run the real main on a simulated machine, with the files in example/.
+// These tests run the real main on a simulated machine, with the files in example/. The worked
+// cases in cases/ run it on inputs of their own, through `run_on`.
 import json
 import server/scenarios { CommandResult, run_command, write_file }
-import ./clients { Client }
-import ./growth { Bonus }
-import ./ledger { Publisher, Terms }
-import ./money { Amount }
-import ./samples { between, bonus, client, deal, passing_terms, space_deal, terms, year }
-import ./tiers { Tier }
+import ./ledger { Terms }
 
 const example_terms: Str = embed "../example/terms.json"
 const example_bookings: Str = embed "../example/bookings.csv"
@@ -18,14 +14,41 @@ const example_balances: Str = embed "../example/balances.txt"
 
 with scenarios
 
-fn with_example(scene: fn()) {
-  files = [("terms", example_terms), ("bookings", example_bookings), ("payments", example_payments)]
-  scenarios.run(main, autostart: false, files: files.map(x => (x.0, x.1.bytes)), scene)
+// ## Running the command
+
+fn with_files(terms: Str, booked: Str, moved: Str, scene: fn()) {
+  files = [("terms", terms.bytes), ("bookings", booked.bytes), ("payments", moved.bytes)]
+  scenarios.run(main, autostart: false, files: files, scene)
 }
 
-fn failure(exit_code: u8, message: Str) -> CommandResult {
+fn with_example(scene: fn()) {
+  with_files(example_terms, example_bookings, example_payments, scene)
+}
+
+// The bookings and the payments are given without their headers.
+pub fn run_on(command: Str, agreed: Terms, booked: Str, moved: Str = "") -> CommandResult {
+  run_on_files(
+    command,
+    json.encode(agreed),
+    "id,client,publisher,channel,date,amount,status\n{booked}",
+    "id,kind,party,rebate,amount\n{moved}",
+  )
+}
+
+// The same, with each file's whole text.
+pub fn run_on_files(command: Str, terms: Str, booked: Str, moved: Str = "") -> CommandResult {
+  var outcome = CommandResult {}
+  with_files(terms, booked, moved, () => { outcome = run_command(command) })
+  outcome
+}
+
+pub fn printed(report: Str) -> CommandResult { CommandResult { stdout: "{report}\n" } }
+
+pub fn failure(exit_code: u8, message: Str) -> CommandResult {
   CommandResult { exit_code, stderr: "rebates: {message}\n" }
 }
+
+// ## Reports
 
 test "the example's statements" {
   with_example(() => {
@@ -77,6 +100,8 @@ test "one client's statement names no other client" {
       == failure(1, `there's no client named "birch bank"`)
   })
 }
+
+// ## Input that's refused, and input that isn't
 
 test "the largest bookings that are accepted can be reported" {
   // With three rebates, the bookings may come to a third of the largest amount.
@@ -222,6 +247,8 @@ test "a rate that's written as 0 is accepted" {
   })
 }
 
+// ## The command line
+
 test "a wrong command line prints no report" {
   with_example(() => {
     outcome = run_command("statements terms")
@@ -329,811 +356,4 @@ test "the largest payments that are accepted can be reported" {
     expect run_command("balances terms bookings payments")
       == failure(1, "the payments are too large to be added up")
   })
-}
-
-// ## Worked cases of balances
-
-// The bookings and the payments are given without their headers.
-fn run_on(command: Str, agreed: Terms, booked: Str, moved: Str) -> CommandResult {
-  var outcome = CommandResult {}
-  with_example(() => {
-    write_file("terms", json.encode(agreed))
-    write_file("bookings", "id,client,publisher,channel,date,amount,status\n{booked}")
-    write_file("payments", "id,kind,party,rebate,amount\n{moved}")
-    outcome = run_command(command)
-  })
-
-  outcome
-}
-
-// Cedar's late cancellation took the deal from 5% down to 3%.
-fn after_cancellation(command: Str, moved: Str) -> CommandResult {
-  var volume = deal(500_000, 3, name: "Volume")
-  volume.tiers = [
-    Tier { from: 500_000, cash_percent: 3 },
-    Tier { from: 1_000_000, cash_percent: 5 },
-  ]
-  agreed = terms([client("Alder"), client("Birch", agency_percent: 10), client("Cedar")], [volume])
-  booked = """
-    B1,Alder,Northcast,tv,2026-03-01,600000.00,delivered
-    B2,Birch,Northcast,tv,2026-04-01,350000.00,delivered
-    B3,Cedar,Northcast,tv,2026-11-01,60000.00,canceled
-    """
-  run_on(command, agreed, booked, moved)
-}
-
-test "a late cancellation shows who was overpaid" {
-  moved = """
-    P1,received,Northcast,Volume,50500.00
-    P2,paid,Alder,,30000.00
-    P3,paid,Birch,,5000.00
-    P4,paid,Cedar,,3000.00
-    P5,recovered,Alder,,2000.00
-    P6,refunded,Northcast,Volume,7000.00
-    """
-  report = """
-    Rebate balances
-
-    Publisher  Rebate     Earned  Collected
-    Northcast  Volume  28,500.00  28,500.00
-
-    Publisher     Earned   Received  To collect  To refund
-    Northcast  28,500.00  43,500.00        0.00  15,000.00
-    In all     28,500.00  43,500.00        0.00  15,000.00
-
-    Client     Earned  Due so far       Paid    To pay  Advanced  To recover
-    Alder   18,000.00   18,000.00  28,000.00      0.00      0.00   10,000.00
-    Birch    9,450.00    9,450.00   5,000.00  4,450.00      0.00        0.00
-    Cedar        0.00        0.00   3,000.00      0.00      0.00    3,000.00
-    In all  27,450.00   27,450.00  36,000.00  4,450.00      0.00   13,000.00
-
-    Where the cash received belongs
-      Due to clients so far                                27,450.00
-      Kept by the agency                                    1,050.00
-      To refund to publishers                              15,000.00
-      Received in all                                      43,500.00
-    """
-  expect after_cancellation("balances terms bookings payments", moved)
-    == CommandResult { stdout: "{report}\n" }
-}
-
-test "a statement shows an advance and then a repayment, each only if there is one" {
-  moved = """
-    P1,received,Northcast,,14250.00
-    P2,paid,Alder,,30000.00
-    P3,paid,Birch,,1000.00
-    P4,paid,Cedar,,3000.00
-    """
-  report = """
-    Rebate statement for Alder
-
-    Northcast: Volume, 2026-01-01 to 2026-12-31
-      Reached the tier from 500,000.00: 3% cash
-      Combined spending that counted                      950,000.00
-      Combined spending that earned                       950,000.00
-      Cash rebate                                          28,500.00
-      Your spending that counted                          600,000.00
-      Your spending that earned                           600,000.00
-      Your share of the cash                               18,000.00
-      Payment to you                                       18,000.00
-
-    In all
-      Kept by the agency                                        0.00
-      Payment to you                                       18,000.00
-      Free space for you                                        0.00
-
-    Your balance
-      Due from what publishers have paid so far             9,000.00
-      Already paid to you                                  30,000.00
-      To pay you now                                            0.00
-      Paid to you in advance                                9,000.00
-      To be repaid by you                                  12,000.00
-
-
-    Rebate statement for Birch
-
-    Northcast: Volume, 2026-01-01 to 2026-12-31
-      Reached the tier from 500,000.00: 3% cash
-      Combined spending that counted                      950,000.00
-      Combined spending that earned                       950,000.00
-      Cash rebate                                          28,500.00
-      Your spending that counted                          350,000.00
-      Your spending that earned                           350,000.00
-      Your share of the cash                               10,500.00
-      Less the agency's 10%                                 1,050.00
-      Payment to you                                        9,450.00
-
-    In all
-      Kept by the agency                                    1,050.00
-      Payment to you                                        9,450.00
-      Free space for you                                        0.00
-
-    Your balance
-      Due from what publishers have paid so far             4,725.00
-      Already paid to you                                   1,000.00
-      To pay you now                                        3,725.00
-
-
-    Rebate statement for Cedar
-
-    You had no spending under any deal or growth bonus.
-
-    In all
-      Kept by the agency                                        0.00
-      Payment to you                                            0.00
-      Free space for you                                        0.00
-
-    Your balance
-      Due from what publishers have paid so far                 0.00
-      Already paid to you                                   3,000.00
-      To pay you now                                            0.00
-      To be repaid by you                                   3,000.00
-    """
-  expect after_cancellation("statements terms bookings --payments payments", moved)
-    == CommandResult { stdout: "{report}\n" }
-}
-
-test "a mistyped rebate is refused, and so is a refund with no receipt under its name" {
-  command = "balances terms bookings payments"
-  mistyped = "P1,received,Northcast,Volume,100.00\nP27,received,Northcast,Volum,100.00"
-  expect after_cancellation(command, mistyped)
-    == failure(1, `payment "P27" has "Volum", which isn't a deal or bonus of "Northcast"`)
-  unnamed = "P1,received,Northcast,Volume,500.00\nP2,refunded,Northcast,,100.00"
-  expect after_cancellation(command, unnamed)
-    == failure(1, `more was refunded to "Northcast" than was received from it with no rebate named`)
-}
-
-test "an excess fills the same publisher's other rebates, and no other publisher's" {
-  var agreed = terms(
-    [client("Alder"), client("Birch", agency_percent: 20)],
-    [
-      deal(0, 1, name: "All media"),
-      deal(100_000, 4, name: "TV", channels: ["tv"]),
-      deal(0, 2, :on_top, name: "Radio", channels: ["radio"]),
-    ],
-  )
-  agreed.publishers.push(Publisher { name: "Harbor", deals: [deal(0, 5, name: "Print")] })
-  booked = """
-    B1,Alder,Northcast,tv,2026-03-01,100000.00,delivered
-    B2,Birch,Northcast,radio,2026-04-01,50000.00,delivered
-    B3,Birch,Harbor,print,2026-05-01,10000.00,delivered
-    """
-  moved = """
-    P1,received,Northcast,All media,1200.00
-    P2,received,Northcast,,1800.00
-    P3,received,Harbor,,900.00
-    P4,paid,Birch,,1000.00
-    """
-  report = """
-    Rebate balances
-
-    Publisher  Rebate       Earned  Collected
-    Northcast  All media    500.00     500.00
-    Northcast  TV         4,000.00   2,000.00
-    Northcast  Radio      1,000.00     500.00
-    Harbor     Print        500.00     500.00
-
-    Publisher    Earned  Received  To collect  To refund
-    Northcast  5,500.00  3,000.00    2,500.00       0.00
-    Harbor       500.00    900.00        0.00     400.00
-    In all     6,000.00  3,900.00    2,500.00     400.00
-
-    Client    Earned  Due so far      Paid    To pay  Advanced  To recover
-    Alder   4,000.00    2,000.00      0.00  2,000.00      0.00        0.00
-    Birch   1,600.00    1,200.00  1,000.00    200.00      0.00        0.00
-    In all  5,600.00    3,200.00  1,000.00  2,200.00      0.00        0.00
-
-    Where the cash received belongs
-      Due to clients so far                                 3,200.00
-      Kept by the agency                                      300.00
-      To refund to publishers                                 400.00
-      Received in all                                       3,900.00
-    """
-  expect run_on("balances terms bookings payments", agreed, booked, moved)
-    == CommandResult { stdout: "{report}\n" }
-}
-
-test "spare cents go to the first rebate, and to the first clients in the terms" {
-  agreed = terms(
-    [client("Cedar"), client("Alder"), client("Birch")],
-    [deal(0, 1, name: "Volume"), deal(0, 1, :on_top, name: "Loyalty")],
-  )
-  booked = """
-    B1,Alder,Northcast,tv,2026-03-01,10000.00,delivered
-    B2,Birch,Northcast,tv,2026-03-01,10000.00,delivered
-    B3,Cedar,Northcast,tv,2026-03-01,10000.00,delivered
-    """
-  moved = """
-    P1,received,Northcast,,200.01
-    """
-  report = """
-    Rebate balances
-
-    Publisher  Rebate   Earned  Collected
-    Northcast  Volume   300.00     100.01
-    Northcast  Loyalty  300.00     100.00
-
-    Publisher  Earned  Received  To collect  To refund
-    Northcast  600.00    200.01      399.99       0.00
-    In all     600.00    200.01      399.99       0.00
-
-    Client  Earned  Due so far  Paid  To pay  Advanced  To recover
-    Cedar   200.00       66.68  0.00   66.68      0.00        0.00
-    Alder   200.00       66.67  0.00   66.67      0.00        0.00
-    Birch   200.00       66.66  0.00   66.66      0.00        0.00
-    In all  600.00      200.01  0.00  200.01      0.00        0.00
-
-    Where the cash received belongs
-      Due to clients so far                                   200.01
-      Kept by the agency                                        0.00
-      To refund to publishers                                   0.00
-      Received in all                                         200.01
-    """
-  expect run_on("balances terms bookings payments", agreed, booked, moved)
-    == CommandResult { stdout: "{report}\n" }
-}
-
-// ## Worked cases of spare space
-
-// Only Alder earns. Birch and Cedar spent with Northcast outside its deal, and Dune and Elm didn't.
-fn with_one_earner(command: Str) -> CommandResult {
-  all_clients = [
-    client("Alder Foods", room: 1000),
-    client("Birch Bank", room: 2000),
-    client("Cedar Motors", room: 1000),
-    client("Dune Travel", room: 5000),
-    client("Elm Books", room: 5000),
-  ]
-  booked = """
-    B1,Alder Foods,Northcast,tv,2026-03-02,100000.00,delivered
-    B2,Birch Bank,Northcast,radio,2026-04-06,500.00,delivered
-    B3,Cedar Motors,Northcast,tv,2025-11-03,40000.00,delivered
-    B4,Dune Travel,Northcast,tv,2026-05-04,30000.00,canceled
-    B5,Elm Books,Harbor Press,print,2026-06-01,8000.00,delivered
-    """
-  run_on(command, passing_terms(all_clients, [space_deal("TV volume", "tv", 5, 2)]), booked, "")
-}
-
-// Only Birch has room to spare, and its contract lets space replace cash.
-fn with_three_deals(command: Str) -> CommandResult {
-  birch = client("Birch Bank", room: 2000, agency_percent: 10, space_may_replace_percent: 100)
-  agreed = passing_terms(
-    [client("Alder Foods", room: 1000), birch, client("Cedar Motors")],
-    [
-      space_deal("TV volume", "tv", 5, 2),
-      space_deal("Radio volume", "radio", 10, 1),
-      space_deal("Web volume", "web", 2, 3),
-    ],
-  )
-  booked = """
-    B1,Alder Foods,Northcast,tv,2026-03-02,100000.00,delivered
-    B2,Birch Bank,Northcast,radio,2026-04-06,60000.00,delivered
-    B3,Cedar Motors,Northcast,web,2026-05-04,30000.00,delivered
-    """
-  run_on(command, agreed, booked, "P1,received,Northcast,Radio volume,3000.00")
-}
-
-test "a client that earned nothing is told of the space that's passed on to it" {
-  report = """
-    Rebate statement for Birch Bank
-
-    You had no spending under any deal or growth bonus.
-
-    Spare space passed on to you
-      Northcast: TV volume                                    666.67
-
-    In all
-      Kept by the agency                                        0.00
-      Payment to you                                            0.00
-      Free space for you                                      666.67
-    """
-  expect with_one_earner("statements terms bookings --client 'Birch Bank'")
-    == CommandResult { stdout: "{report}\n" }
-}
-
-test "space that's passed on replaces no cash, on a statement or in its balance" {
-  report = """
-    Rebate statement for Birch Bank
-
-    Northcast: Radio volume, 2026-01-01 to 2026-12-31
-      Reached the tier from 0.00: 10% cash, 1% space
-      Combined spending that counted                       60,000.00
-      Combined spending that earned                        60,000.00
-      Cash rebate                                           6,000.00
-      Free space earned                                       600.00
-      Your spending that counted                           60,000.00
-      Your spending that earned                            60,000.00
-      Your share of the cash                                6,000.00
-      Less the agency's 10%                                   600.00
-      Less cash replaced by free space                        600.00
-      Payment to you                                        4,800.00
-      Free space for you                                      600.00
-
-    Spare space passed on to you
-      Northcast: TV volume                                  1,000.00
-      Northcast: Web volume                                   400.00
-
-    In all
-      Kept by the agency                                    1,200.00
-      Payment to you                                        4,800.00
-      Free space for you                                    2,000.00
-
-    Your balance
-      Due from what publishers have paid so far             2,100.00
-      Already paid to you                                       0.00
-      To pay you now                                        2,100.00
-    """
-  expect with_three_deals("statements terms bookings --client 'Birch Bank' --payments payments")
-    == CommandResult { stdout: "{report}\n" }
-}
-
-test "a bonus passes on space too, with a spare cent for the first client in the terms" {
-  all_clients = [
-    client("Alder Foods", room: 300),
-    client("Cedar Motors", room: 800),
-    client("Birch Bank", room: 800),
-  ]
-  booked = """
-    B1,Alder Foods,Northcast,tv,2025-03-03,50000.00,delivered
-    B2,Alder Foods,Northcast,tv,2026-03-02,70000.20,delivered
-    B3,Birch Bank,Northcast,radio,2026-04-06,9000.00,delivered
-    B4,Cedar Motors,Northcast,radio,2026-05-04,1000.00,delivered
-    """
-  report = """
-    Rebate statement for Alder Foods
-
-    Northcast: TV growth, 2026-01-01 to 2026-12-31
-      Compared with a baseline of 2025-01-01 to 2025-12-31
-      Reached the tier from 10% growth: 4% cash, 5% space
-      Combined spending in the baseline                    50,000.00
-      Combined spending in the period                      70,000.20
-      Increases of the clients that grew                   20,000.20
-      Cash rebate                                             800.01
-      Free space earned                                     1,000.01
-      Your spending in the baseline                        50,000.00
-      Your spending in the period                          70,000.20
-      Your increase                                        20,000.20
-      Your share of the cash                                  800.01
-      Payment to you                                          800.01
-      Free space for you                                      300.00
-
-    In all
-      Kept by the agency                                        0.00
-      Payment to you                                          800.01
-      Free space for you                                      300.00
-
-
-    Rebate statement for Cedar Motors
-
-    You had no spending under any deal or growth bonus.
-
-    Spare space passed on to you
-      Northcast: TV growth                                    350.01
-
-    In all
-      Kept by the agency                                        0.00
-      Payment to you                                            0.00
-      Free space for you                                      350.01
-
-
-    Rebate statement for Birch Bank
-
-    You had no spending under any deal or growth bonus.
-
-    Spare space passed on to you
-      Northcast: TV growth                                    350.00
-
-    In all
-      Kept by the agency                                        0.00
-      Payment to you                                            0.00
-      Free space for you                                      350.00
-    """
-  expect run_on(
-    "statements terms bookings",
-    passing_terms(all_clients, [], [bonus("TV growth", 4, 5, channels: ["tv"])]),
-    booked,
-    "",
-  ) == CommandResult { stdout: "{report}\n" }
-}
-
-test "a bonus passes space to a client whose spending held, and none to one whose spending fell" {
-  all_clients = [
-    client("Alder Foods", room: 500),
-    client("Birch Bank", room: 300),
-    client("Cedar Motors", room: 5000),
-  ]
-  agreed = passing_terms(all_clients, [], [bonus("Growth 2026", 4, 2)])
-  booked = """
-    B01,Alder Foods,Northcast,tv,2025-03-03,100000.00,delivered
-    B02,Birch Bank,Northcast,tv,2025-03-03,50000.00,delivered
-    B03,Cedar Motors,Northcast,tv,2025-03-03,100000.00,delivered
-    B04,Alder Foods,Northcast,tv,2026-03-02,220000.00,delivered
-    B05,Birch Bank,Northcast,tv,2026-03-02,50000.00,delivered
-    B06,Cedar Motors,Northcast,tv,2026-03-02,80000.00,delivered
-    """
-  report = """
-    Rebate reconciliation
-
-    Northcast: Growth 2026, 2026-01-01 to 2026-12-31
-      Compared with a baseline of 2025-01-01 to 2025-12-31
-      Reached the tier from 10% growth: 4% cash, 2% space
-      Combined spending in the baseline                   250,000.00
-      Combined spending in the period                     350,000.00
-      Increases of the clients that grew                  120,000.00
-      Cash rebate                                           4,000.00
-      Free space earned                                     2,000.00
-      Paid to clients                                       4,000.00
-      Kept by the agency as fees                                0.00
-      Kept by the agency in place of free space                 0.00
-      Free space given to clients                             500.00
-      Free space that its earners couldn't use              1,500.00
-      Of that, passed on to other clients                     300.00
-      Of that, still unused                                 1,200.00
-
-    Publisher  Cash to collect
-    Northcast         4,000.00
-    In all            4,000.00
-
-    Client         Payment  Kept by the agency  Free space
-    Alder Foods   4,000.00                0.00      500.00
-    Birch Bank        0.00                0.00      300.00
-    Cedar Motors      0.00                0.00        0.00
-    In all        4,000.00                0.00      800.00
-    """
-  expect run_on("reconcile terms bookings", agreed, booked, "")
-    == CommandResult { stdout: "{report}\n" }
-}
-
-test "spare space goes by room, to the clients that spent with that publisher" {
-  report = """
-    Rebate reconciliation
-
-    Northcast: TV volume, 2026-01-01 to 2026-12-31
-      Reached the tier from 0.00: 5% cash, 2% space
-      Combined spending that counted                      100,000.00
-      Combined spending that earned                       100,000.00
-      Cash rebate                                           5,000.00
-      Free space earned                                     2,000.00
-      Paid to clients                                       5,000.00
-      Kept by the agency as fees                                0.00
-      Kept by the agency in place of free space                 0.00
-      Free space given to clients                           1,000.00
-      Free space that its earners couldn't use              1,000.00
-      Of that, passed on to other clients                   1,000.00
-      Of that, still unused                                     0.00
-
-    Publisher  Cash to collect
-    Northcast         5,000.00
-    In all            5,000.00
-
-    Client         Payment  Kept by the agency  Free space
-    Alder Foods   5,000.00                0.00    1,000.00
-    Birch Bank        0.00                0.00      666.67
-    Cedar Motors      0.00                0.00      333.33
-    Dune Travel       0.00                0.00        0.00
-    Elm Books         0.00                0.00        0.00
-    In all        5,000.00                0.00    2,000.00
-
-    Publisher     Channel  Spending outside every deal and bonus
-    Northcast     radio                                   500.00
-    Northcast     tv                                   40,000.00
-    Harbor Press  print                                 8,000.00
-    """
-  expect with_one_earner("reconcile terms bookings") == CommandResult { stdout: "{report}\n" }
-}
-
-test "every deal is shared first, and then each in turn passes on what's left" {
-  report = """
-    Rebate reconciliation
-
-    Northcast: TV volume, 2026-01-01 to 2026-12-31
-      Reached the tier from 0.00: 5% cash, 2% space
-      Combined spending that counted                      100,000.00
-      Combined spending that earned                       100,000.00
-      Cash rebate                                           5,000.00
-      Free space earned                                     2,000.00
-      Paid to clients                                       5,000.00
-      Kept by the agency as fees                                0.00
-      Kept by the agency in place of free space                 0.00
-      Free space given to clients                           1,000.00
-      Free space that its earners couldn't use              1,000.00
-      Of that, passed on to other clients                   1,000.00
-      Of that, still unused                                     0.00
-
-    Northcast: Radio volume, 2026-01-01 to 2026-12-31
-      Reached the tier from 0.00: 10% cash, 1% space
-      Combined spending that counted                       60,000.00
-      Combined spending that earned                        60,000.00
-      Cash rebate                                           6,000.00
-      Free space earned                                       600.00
-      Paid to clients                                       4,800.00
-      Kept by the agency as fees                              600.00
-      Kept by the agency in place of free space               600.00
-      Free space given to clients                             600.00
-      Free space that its earners couldn't use                  0.00
-
-    Northcast: Web volume, 2026-01-01 to 2026-12-31
-      Reached the tier from 0.00: 2% cash, 3% space
-      Combined spending that counted                       30,000.00
-      Combined spending that earned                        30,000.00
-      Cash rebate                                             600.00
-      Free space earned                                       900.00
-      Paid to clients                                         600.00
-      Kept by the agency as fees                                0.00
-      Kept by the agency in place of free space                 0.00
-      Free space given to clients                               0.00
-      Free space that its earners couldn't use                900.00
-      Of that, passed on to other clients                     400.00
-      Of that, still unused                                   500.00
-
-    Publisher  Cash to collect
-    Northcast        11,600.00
-    In all           11,600.00
-
-    Client          Payment  Kept by the agency  Free space
-    Alder Foods    5,000.00                0.00    1,000.00
-    Birch Bank     4,800.00            1,200.00    2,000.00
-    Cedar Motors     600.00                0.00        0.00
-    In all        10,400.00            1,200.00    3,000.00
-    """
-  expect with_three_deals("reconcile terms bookings") == CommandResult { stdout: "{report}\n" }
-}
-
-// Only Quay Outdoor may pass on space. Its setting is given as JSON.
-fn with_three_publishers(quay_setting: Str) -> CommandResult {
-  alder_room: Map<Text, Amount> =
-    Map.of_pairs([("Northcast", 100), ("Harbor Press", 100), ("Quay Outdoor", 100)])
-  birch_room: Map<Text, Amount> = Map.of_pairs([("Northcast", 900), ("Harbor Press", 900)])
-  agreed = Terms {
-    clients: [
-      Client { ..client("Alder Foods"), usable_space: alder_room },
-      Client { ..client("Birch Bank"), usable_space: birch_room },
-    ],
-    publishers: [
-      Publisher {
-        name: "Northcast",
-        deals: [space_deal("TV volume", "tv", 5, 2)],
-        pass_on_spare_space: false,
-      },
-      Publisher { name: "Harbor Press", deals: [space_deal("Print volume", "print", 5, 2)] },
-      Publisher {
-        name: "Quay Outdoor",
-        deals: [space_deal("Screens", "screen", 5, 2), space_deal("Posters", "poster", 5, 2)],
-        pass_on_spare_space: true,
-      },
-    ],
-  }
-
-  booked = """
-    id,client,publisher,channel,date,amount,status
-    B1,Alder Foods,Northcast,tv,2026-03-02,10000.00,delivered
-    B2,Alder Foods,Harbor Press,print,2026-03-02,10000.00,delivered
-    B3,Alder Foods,Quay Outdoor,screen,2026-03-02,2000.00,delivered
-    B4,Alder Foods,Quay Outdoor,poster,2026-03-02,10000.00,delivered
-    B5,Birch Bank,Northcast,radio,2026-04-06,500.00,delivered
-    B6,Birch Bank,Harbor Press,web,2026-04-06,500.00,delivered
-    B7,Birch Bank,Quay Outdoor,bus,2026-04-06,500.00,delivered
-    """
-  var outcome = CommandResult {}
-  with_example(() => {
-    write_file("terms", json.encode(agreed).replace("true", quay_setting))
-    write_file("bookings", booked)
-    outcome = run_command("reconcile terms bookings")
-  })
-
-  outcome
-}
-
-test "each publisher has its own setting, and a client's room is with one publisher" {
-  report = """
-    Rebate reconciliation
-
-    Northcast: TV volume, 2026-01-01 to 2026-12-31
-      Reached the tier from 0.00: 5% cash, 2% space
-      Combined spending that counted                       10,000.00
-      Combined spending that earned                        10,000.00
-      Cash rebate                                             500.00
-      Free space earned                                       200.00
-      Paid to clients                                         500.00
-      Kept by the agency as fees                                0.00
-      Kept by the agency in place of free space                 0.00
-      Free space given to clients                             100.00
-      Free space that its earners couldn't use                100.00
-
-    Harbor Press: Print volume, 2026-01-01 to 2026-12-31
-      Reached the tier from 0.00: 5% cash, 2% space
-      Combined spending that counted                       10,000.00
-      Combined spending that earned                        10,000.00
-      Cash rebate                                             500.00
-      Free space earned                                       200.00
-      Paid to clients                                         500.00
-      Kept by the agency as fees                                0.00
-      Kept by the agency in place of free space                 0.00
-      Free space given to clients                             100.00
-      Free space that its earners couldn't use                100.00
-
-    Quay Outdoor: Screens, 2026-01-01 to 2026-12-31
-      Reached the tier from 0.00: 5% cash, 2% space
-      Combined spending that counted                        2,000.00
-      Combined spending that earned                         2,000.00
-      Cash rebate                                             100.00
-      Free space earned                                        40.00
-      Paid to clients                                         100.00
-      Kept by the agency as fees                                0.00
-      Kept by the agency in place of free space                 0.00
-      Free space given to clients                              40.00
-      Free space that its earners couldn't use                  0.00
-
-    Quay Outdoor: Posters, 2026-01-01 to 2026-12-31
-      Reached the tier from 0.00: 5% cash, 2% space
-      Combined spending that counted                       10,000.00
-      Combined spending that earned                        10,000.00
-      Cash rebate                                             500.00
-      Free space earned                                       200.00
-      Paid to clients                                         500.00
-      Kept by the agency as fees                                0.00
-      Kept by the agency in place of free space                 0.00
-      Free space given to clients                              60.00
-      Free space that its earners couldn't use                140.00
-      Of that, passed on to other clients                       0.00
-      Of that, still unused                                   140.00
-
-    Publisher     Cash to collect
-    Northcast              500.00
-    Harbor Press           500.00
-    Quay Outdoor           600.00
-    In all               1,600.00
-
-    Client        Payment  Kept by the agency  Free space
-    Alder Foods  1,600.00                0.00      300.00
-    Birch Bank       0.00                0.00        0.00
-    In all       1,600.00                0.00      300.00
-
-    Publisher     Channel  Spending outside every deal and bonus
-    Northcast     radio                                   500.00
-    Harbor Press  web                                     500.00
-    Quay Outdoor  bus                                     500.00
-    """
-  expect with_three_publishers("true") == CommandResult { stdout: "{report}\n" }
-}
-
-test "a setting that isn't true or false is refused" {
-  expect with_three_publishers(`"sometimes"`)
-    == failure(1, `terms: "publishers[2].pass_on_spare_space": must be true or false`)
-}
-
-// ## Worked cases of the order in which room is used
-
-test "a new year's deal takes back nothing that was paid from last year's bonus" {
-  agreed = terms(
-    [
-      client("Alder Foods", room: 1000),
-      client("Birch Bank", room: 5000, space_may_replace_percent: 100),
-    ],
-    [deal(0, 0, :on_top, name: "Volume 2027", space_percent: 2, period: year(2027))],
-    [bonus("Growth 2026", 4, 2)],
-  )
-  booked = """
-    B01,Alder Foods,Northcast,tv,2025-03-03,50000.00,delivered
-    B02,Birch Bank,Northcast,tv,2025-03-03,50000.00,delivered
-    B03,Alder Foods,Northcast,tv,2026-03-02,100000.00,delivered
-    B04,Birch Bank,Northcast,tv,2026-03-02,100000.00,delivered
-    B05,Alder Foods,Northcast,tv,2027-01-04,50000.00,delivered
-    """
-  moved = """
-    P1,received,Northcast,Growth 2026,4000.00
-    P2,paid,Alder Foods,,2000.00
-    P3,paid,Birch Bank,,1000.00
-    """
-  report = """
-    Rebate balances
-
-    Publisher  Rebate         Earned  Collected
-    Northcast  Volume 2027      0.00       0.00
-    Northcast  Growth 2026  4,000.00   4,000.00
-
-    Publisher    Earned  Received  To collect  To refund
-    Northcast  4,000.00  4,000.00        0.00       0.00
-    In all     4,000.00  4,000.00        0.00       0.00
-
-    Client         Earned  Due so far      Paid  To pay  Advanced  To recover
-    Alder Foods  2,000.00    2,000.00  2,000.00    0.00      0.00        0.00
-    Birch Bank   1,000.00    1,000.00  1,000.00    0.00      0.00        0.00
-    In all       3,000.00    3,000.00  3,000.00    0.00      0.00        0.00
-
-    Where the cash received belongs
-      Due to clients so far                                 3,000.00
-      Kept by the agency                                    1,000.00
-      To refund to publishers                                   0.00
-      Received in all                                       4,000.00
-    """
-  expect run_on("balances terms bookings payments", agreed, booked, moved)
-    == CommandResult { stdout: "{report}\n" }
-}
-
-test "room is used by last day, and then as listed, while the statement keeps its order" {
-  (spring, second_half) = (between("2026-03-01", "2026-05-31"), between("2026-07-01", "2026-12-31"))
-  first_half_growth = Bonus {
-    ..bonus("First half growth", 4, 2),
-    baseline: between("2025-01-01", "2025-06-30"),
-    period: between("2026-01-01", "2026-06-30"),
-  }
-
-  agreed = terms(
-    [client("Birch Bank", room: 2500, space_may_replace_percent: 100)],
-    [
-      deal(0, 2, :on_top, name: "Second half", space_percent: 1, period: second_half),
-      deal(0, 1, :on_top, name: "Full year", space_percent: 0.5, period: year(2026)),
-      deal(0, 2, :on_top, name: "Spring", space_percent: 1, period: spring),
-    ],
-    [first_half_growth],
-  )
-  booked = """
-    B01,Birch Bank,Northcast,tv,2025-04-01,50000.00,delivered
-    B02,Birch Bank,Northcast,tv,2026-04-01,100000.00,delivered
-    B03,Birch Bank,Northcast,tv,2026-09-01,100000.00,delivered
-    """
-  report = """
-    Rebate statement for Birch Bank
-
-    Northcast: Second half, 2026-07-01 to 2026-12-31
-      Reached the tier from 0.00: 2% cash, 1% space
-      Combined spending that counted                      100,000.00
-      Combined spending that earned                       100,000.00
-      Cash rebate                                           2,000.00
-      Free space earned                                     1,000.00
-      Your spending that counted                          100,000.00
-      Your spending that earned                           100,000.00
-      Your share of the cash                                2,000.00
-      Less cash replaced by free space                        500.00
-      Payment to you                                        1,500.00
-      Free space for you                                      500.00
-
-    Northcast: Full year, 2026-01-01 to 2026-12-31
-      Reached the tier from 0.00: 1% cash, 0.5% space
-      Combined spending that counted                      200,000.00
-      Combined spending that earned                       200,000.00
-      Cash rebate                                           2,000.00
-      Free space earned                                     1,000.00
-      Your spending that counted                          200,000.00
-      Your spending that earned                           200,000.00
-      Your share of the cash                                2,000.00
-      Payment to you                                        2,000.00
-
-    Northcast: Spring, 2026-03-01 to 2026-05-31
-      Reached the tier from 0.00: 2% cash, 1% space
-      Combined spending that counted                      100,000.00
-      Combined spending that earned                       100,000.00
-      Cash rebate                                           2,000.00
-      Free space earned                                     1,000.00
-      Your spending that counted                          100,000.00
-      Your spending that earned                           100,000.00
-      Your share of the cash                                2,000.00
-      Less cash replaced by free space                      1,000.00
-      Payment to you                                        1,000.00
-      Free space for you                                    1,000.00
-
-    Northcast: First half growth, 2026-01-01 to 2026-06-30
-      Compared with a baseline of 2025-01-01 to 2025-06-30
-      Reached the tier from 10% growth: 4% cash, 2% space
-      Combined spending in the baseline                    50,000.00
-      Combined spending in the period                     100,000.00
-      Increases of the clients that grew                   50,000.00
-      Cash rebate                                           2,000.00
-      Free space earned                                     1,000.00
-      Your spending in the baseline                        50,000.00
-      Your spending in the period                         100,000.00
-      Your increase                                        50,000.00
-      Your share of the cash                                2,000.00
-      Less cash replaced by free space                      1,000.00
-      Payment to you                                        1,000.00
-      Free space for you                                    1,000.00
-
-    In all
-      Kept by the agency                                    2,500.00
-      Payment to you                                        5,500.00
-      Free space for you                                    2,500.00
-    """
-  expect run_on("statements terms bookings", agreed, booked, "")
-    == CommandResult { stdout: "{report}\n" }
 }

@@ -1,5 +1,6 @@
-// Compares every line of the three reports with what the model says that it should be. Spacing and
-// blank lines are ignored here, and left to the files in example/.
+// Compares every line of the statements, the reconciliation and the explanation with what the model
+// says that it should be. balance_model.tests does that for the fourth report, the balances.
+// Spacing and blank lines are ignored here, and left to the files in example/.
 import ./bookings { Booking }
 import ./clients { Client }
 import ./explanation
