@@ -211,6 +211,15 @@ test "other_publishers changes no report, even with a name that's unused or in b
   })
 }
 
+test "a null other_publishers is refused" {
+  with_example(() => {
+    write_file("terms", example_terms.replace(`["Harbor Press"]`, "null"))
+    outcome = run_command("reconcile terms bookings")
+    expect outcome.exit_code == 1 and outcome.stdout == ""
+    expect outcome.stderr.starts_with(`rebates: terms: "other_publishers": is null`)
+  })
+}
+
 test "one of the other publishers isn't listed for payments or for space" {
   with_example(() => {
     write_file("payments", example_payments + "P5,2027-01-06,received,Harbor Press,,1.00\n")
@@ -325,6 +334,14 @@ test "bad payments print a reason, and no report" {
 
     write_file("bookings", "")
     expect run_command("{command} x") == failure(2, `"x": no such file or folder`)
+  })
+}
+
+test "a payments file that can't be read is reported before a mistake in the bookings" {
+  with_example(() => {
+    write_file("bookings", example_bookings.replace("18500", "-18500"))
+    expect run_command("statements terms bookings --payments missing.csv")
+      == failure(2, `"missing.csv": no such file or folder`)
   })
 }
 

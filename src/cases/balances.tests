@@ -231,3 +231,55 @@ test "spare cents go to the first rebate, and to the first clients in the terms"
     """
   expect run_on("balances terms bookings payments", agreed, booked, moved) == printed(report)
 }
+
+// Northcast is both a publisher and a client.
+fn with_shared_name(command: Str) -> CommandResult {
+  agreed = terms(
+    [client("Alder Foods"), client("Northcast", agency_percent: 10)],
+    [deal(0, 5, name: "Volume"), deal(0, 1, :on_top, name: "Loyalty")],
+  )
+  booked = """
+    B1,Alder Foods,Northcast,tv,2026-03-02,60000.00,delivered
+    B2,Northcast,Northcast,tv,2026-04-06,40000.00,delivered
+    """
+  moved = """
+    B1,refunded,Northcast,Volume,500.00
+    P2,paid,Northcast,,1000.00
+    P3,received,Northcast,Volume,2500.00
+    P4,received,Northcast,,1200.00
+    P5,refunded,Northcast,,200.00
+    P6,recovered,Northcast,,100.00
+    """
+  run_on(command, agreed, booked, moved)
+}
+
+test "a payment's kind says whether it means the client or the publisher of that name" {
+  report = """
+    Rebate balances
+
+    Publisher  Rebate     Earned  Collected
+    Northcast  Volume   5,000.00   2,750.00
+    Northcast  Loyalty  1,000.00     250.00
+
+    Publisher    Earned  Received  To collect  To refund
+    Northcast  6,000.00  3,000.00    3,000.00       0.00
+    In all     6,000.00  3,000.00    3,000.00       0.00
+
+    Client         Earned  Due so far    Paid    To pay  Advanced  To recover
+    Alder Foods  3,600.00    1,800.00    0.00  1,800.00      0.00        0.00
+    Northcast    2,160.00    1,080.00  900.00    180.00      0.00        0.00
+    In all       5,760.00    2,880.00  900.00  1,980.00      0.00        0.00
+
+    Where the cash received belongs
+      Due to clients so far                                 2,880.00
+      Kept by the agency                                      120.00
+      To refund to publishers                                   0.00
+      Received in all                                       3,000.00
+    """
+  expect with_shared_name("balances terms bookings payments") == printed(report)
+}
+
+test "with payments too, a client's name has to match exactly" {
+  expect with_shared_name("statements terms bookings --payments payments --client 'alder foods'")
+    == failure(1, `there's no client named "alder foods"`)
+}
