@@ -40,3 +40,14 @@ pub fn Booking.is_spending_in(self, period: Period, channels: Channels) -> Bool 
     and period.from <= @date <= period.to
     and (channels is not some(listed) or listed.has(@channel))
 }
+
+// What a booking does in a deal or bonus that covers it. In a deal, it always counts toward the
+// thresholds, and the cases say whether it earns, or why it doesn't. The last two are a bonus's.
+pub type Role =
+  | earns
+  | count_only_channel
+  | below_threshold
+  | pays_nothing     // The deal reached a tier, and still wouldn't pay a cent.
+  | earns_elsewhere  // Another exclusive deal pays on it.
+  | in_baseline
+  | in_period

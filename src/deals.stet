@@ -1,7 +1,7 @@
 // Tiered deals: which spending counts toward a threshold, and which earns money.
 import big { Integer }
 import ./accounts { Account }
-import ./bookings { Booking, Channels, Period }
+import ./bookings { Booking, Channels, Period, Role }
 import ./clients { Name }
 import ./money { Amount }
 import ./payouts { Distribution, Stake, distribute }
@@ -138,15 +138,6 @@ proof fn contenders_can_be_sorted(standings: [Standing], positions: [Size]) {
   claim is_strict_weak_order(positions, (one, other) => outranks(standings, one, other))
 }
 
-// What a booking does in one deal. In every case but the first, it counts toward the thresholds.
-pub type Role =
-  | not_covered
-  | count_only_channel
-  | below_threshold
-  | pays_nothing     // The deal reached a tier, and still wouldn't pay a cent.
-  | earns_elsewhere  // Another exclusive deal pays on it.
-  | earns
-
 pub spec fn Standing.would_pay_on(self, booking: Booking) -> Bool {
   @is_paying and rules.counts(@deal, booking) and not @deal.count_only_channels.has(booking.channel)
 }
@@ -167,12 +158,12 @@ pub spec fn is_earning(standings: [Standing], at: Int, booking: Booking) -> Bool
 }
 
 // Returns the booking's role in the deal at position `at`, among all of its publisher's deals.
-// `ranking` is what `rank` returns for them.
-pub fn role(standings: [Standing], ranking: [Size], at: Size, booking: Booking) -> Role {
+// It has none if that deal doesn't cover it. `ranking` is what `rank` returns for those deals.
+pub fn role(standings: [Standing], ranking: [Size], at: Size, booking: Booking) -> Role? {
   require at < standings.size
 
-  claim if booking.status is :canceled { result is :not_covered }
-  claim (result is not :not_covered) == standings[at].deal.counts(booking)
+  claim if booking.status is :canceled { result is none }
+  claim (result is not none) == standings[at].deal.counts(booking)
   claim if standings[at].deal.count_only_channels.has(booking.channel) { result is not :earns }
   claim if is_ranking(ranking, standings) {
     (result is :earns) == is_earning(standings, at, booking)
@@ -182,11 +173,12 @@ pub fn role(standings: [Standing], ranking: [Size], at: Size, booking: Booking) 
   spec own = standings[at]
   spec has_reached_a_tier = own.deal.tiers.any(tier => tier.from <= own.counted)
   claim match result {
-    :not_covered | :earns => true
+    none | :earns => true
     :count_only_channel => own.deal.count_only_channels.has(booking.channel)
     :below_threshold => not has_reached_a_tier
     :pays_nothing => has_reached_a_tier and not own.is_paying
     :earns_elsewhere => own.deal.overlap is :exclusive
+    :in_baseline | :in_period => false
   }
 
   claim if result is :earns_elsewhere and is_ranking(ranking, standings) {
@@ -198,7 +190,7 @@ pub fn role(standings: [Standing], ranking: [Size], at: Size, booking: Booking) 
   }
 
   Standing { deal, counted, is_paying } = standings[at]
-  if not deal.counts(booking) { return :not_covered }
+  if not deal.counts(booking) { return none }
   if not deal.may_pay_on(booking) { return :count_only_channel }
   if not is_paying {
     return if counted < deal.tiers[0].from { :below_threshold } else { :pays_nothing }

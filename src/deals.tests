@@ -2,7 +2,7 @@ import ./money { Money, Percent }
 import ./samples { account, booking, canceled, deal }
 
 // Returns the roles of the first booking.
-fn roles(all_deals: [Deal], take booked: List<Booking>) -> List<Role> {
+fn roles(all_deals: [Deal], take booked: List<Booking>) -> List<Role?> {
   accounts = [account(booked)]
   standings = all_deals.map(one => standing(one, Spending.new(accounts)))
   List.filled_by(standings.size, at => role(standings, rank(standings), at, booked[0]))
@@ -11,8 +11,7 @@ fn roles(all_deals: [Deal], take booked: List<Booking>) -> List<Role> {
 test "a period includes its first and last days" {
   expect roles([deal(1, 5)], [booking("Ann", 9, date: each("2026-01-01", "2026-12-31"))])
     == [:earns]
-  expect roles([deal(1, 5)], [booking("Ann", 9, date: each("2025-12-31", "2027-01-01"))])
-    == [:not_covered]
+  expect roles([deal(1, 5)], [booking("Ann", 9, date: each("2025-12-31", "2027-01-01"))]) == [none]
 }
 
 test "a canceled booking helps nobody over a threshold" {
@@ -26,7 +25,7 @@ test "a count-only channel helps reach a threshold, and an unlisted one doesn't"
   expect roles([tv], [booking("Ann", 60), booking("Ann", 40, "barter")]) == [:earns]
   expect roles([tv], [booking("Ann", 60), booking("Ann", 40, "radio")]) == [:below_threshold]
   expect roles([tv], [booking("Ann", 100, "barter")]) == [:count_only_channel]
-  expect roles([tv], [booking("Ann", 100, "radio")]) == [:not_covered]
+  expect roles([tv], [booking("Ann", 100, "radio")]) == [none]
 }
 
 test "the best exclusive deal that pays takes the booking, and others pay on top" {

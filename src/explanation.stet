@@ -1,24 +1,24 @@
 // Says what each booking did in each deal and bonus, for someone who has to audit a rebate.
 import csv
-import ./bookings { Booking, Slot }
-import ./deals { Role, role }
-import ./growth { Bonus }
+import ./bookings { Booking, Role, Slot, Status }
+import ./deals
+import ./rebate { Rebate }
 import ./settlement { Settlement }
 
-pub data Treatment { rebate: Str, description: Str }
-
-type Effect = in_deal(Role) | in_baseline | in_period
-
-// What a booking did in the rebate at this position.
-data Finding { at: Size, effect: Effect }
+// A deal or bonus that covers a booking, and the booking's role in it.
+data Treatment { rebate: read Rebate, role: Role }
 
 // Finds a booking's publisher without searching, and if that has many rebates, goes through them
 // only once for each slot.
 pub type Explainer {
   by_publisher: Map<Str, read Settlement>,
-  by_slot: Map<(Str, Slot), List<Finding>> = Map(),
 
-  // It's quicker to go through this many rebates again than to remember what they said.
+  // This remembers roles, and not their wording, which only `write_csv` needs. Wording that was
+  // stored as a Literal would also make any project that adds this package have to trust it.
+  by_slot: Map<(Str, Slot), List<Treatment>> = Map(),
+
+  // It's quicker to go through this many rebates again than to remember what they said. This is a
+  // field so that a test can try both ways on the same input.
   most_to_repeat: Size = 16,
 }
 
@@ -28,55 +28,51 @@ pub fn Explainer.new(settlements: [Settlement]) -> Explainer {
   Explainer { by_publisher }
 }
 
-// Returns a treatment for each deal and bonus that covers the booking.
-pub fn Explainer.treatments(edit self, take booking: read Booking) -> List<Treatment> {
+// Says whether any deal or bonus covers the booking.
+pub fn Explainer.is_covered(edit self, take booking: read Booking) -> Bool {
+  not @treatments(booking).is_empty()
+}
+
+fn Explainer.treatments(edit self, take booking: read Booking) -> List<Treatment> {
   settled = @by_publisher.get(booking.publisher) else return []
-  if settled.rebates.size <= @most_to_repeat {
-    return described(findings(settled, booking), settled)
-  }
+  if settled.rebates.size <= @most_to_repeat { return treatments_in(settled, booking) }
 
   key = (booking.publisher[..], booking.slot())
-  described(@by_slot.get_or_insert_by(key, () => findings(settled, booking)), settled)
+  if @by_slot.get(key) is some(known) { return known }
+  found = treatments_in(settled, booking)
+  @by_slot[key] = found
+  found
 }
 
-fn described(found: [Finding], settled: Settlement) -> List<Treatment> {
+fn treatments_in(settled: Settlement, booking: Booking) -> List<Treatment> {
   from settled
 
-  found.filter_map(one => Treatment {
-    rebate: settled.rebates[one.at].name(),
-    description: try describe(one.effect),
-  })
-}
-
-fn findings(settled: Settlement, booking: Booking) -> List<Finding> {
-  var found = List<Finding>()
+  var found = List<Treatment>()
   for at, rebate in settled.rebates {
-    effect: Effect = match rebate {
-      :base(_) => :in_deal(role(settled.standings, settled.ranking, at, booking))
-      :growth(grown) => effect_on(grown.bonus, booking) else continue
+    role = match rebate {
+      :base(_) => deals.role(settled.standings, settled.ranking, at, booking) else continue
+      :growth(grown) => grown.bonus.role(booking) else continue
     }
 
-    if effect is not :in_deal(:not_covered) { found.push(Finding { at, effect }) }
+    found.push(Treatment { rebate, role })
   }
 
   found
 }
 
-fn effect_on(bonus: Bonus, booking: Booking) -> Effect? {
-  if booking.is_spending_in(bonus.baseline, bonus.channels) { return :in_baseline }
-  if booking.is_spending_in(bonus.period, bonus.channels) { return :in_period }
-  none
+table describe(role: Role) -> Str {
+  :earns              => "counts and earns"
+  :count_only_channel => "counts only: its channel doesn't earn"
+  :below_threshold    => "counts only: the deal's threshold wasn't passed"
+  :pays_nothing       => "counts only: the deal reached a tier but pays nothing"
+  :earns_elsewhere    => "counts only: it earns under another exclusive deal"
+  :in_baseline        => "in the growth baseline"
+  :in_period          => "in the growth period"
 }
 
-table describe(effect: Effect) -> Str? {
-  :in_deal(:not_covered)        => none
-  :in_deal(:count_only_channel) => "counts only: its channel doesn't earn"
-  :in_deal(:below_threshold)    => "counts only: the deal's threshold wasn't passed"
-  :in_deal(:pays_nothing)       => "counts only: the deal reached a tier but pays nothing"
-  :in_deal(:earns_elsewhere)    => "counts only: it earns under another exclusive deal"
-  :in_deal(:earns)              => "counts and earns"
-  :in_baseline                  => "in the growth baseline"
-  :in_period                    => "in the growth period"
+table describe_uncovered(status: Status) -> Str {
+  :canceled  => "canceled"
+  :delivered => "outside every deal and bonus"
 }
 
 // Writes CSV with a row for each treatment, or one row for a booking that has none.
@@ -86,28 +82,20 @@ pub fn write_csv<E>(booked: [Booking], settlements: [Settlement], add: fn([u8]) 
   writer.write_row(["booking", "client", "publisher", "amount", "rebate", "treatment"])
   add(writer.take_text())
   for booking in booked {
-    var found = explainer.treatments(booking)
+    found = explainer.treatments(booking)
     if found.is_empty() {
-      description: Str = if booking.status is :canceled {
-        "canceled"
-      } else {
-        "outside every deal and bonus"
-      }
-
-      found.push(Treatment { rebate: "", description })
+      write_row(edit writer, booking, "", describe_uncovered(booking.status))
     }
 
-    for Treatment { rebate, description } in found {
-      writer.write_row([
-        booking.id,
-        booking.client,
-        booking.publisher,
-        booking.amount.text(),
-        rebate,
-        description,
-      ])
+    for one in found {
+      write_row(edit writer, booking, one.rebate.name(), describe(one.role))
     }
 
     add(writer.take_text())
   }
+}
+
+fn write_row(edit writer: csv.Writer, booking: Booking, rebate: Str, description: Str) {
+  Booking { id, client, publisher, amount, .. } = booking
+  writer.write_row([id, client, publisher, amount.text(), rebate, description])
 }

@@ -1,19 +1,8 @@
 import ./deals { Deal }
 import ./ledger { Ledger }
 import ./random_input
-import ./samples { bonus, booking, canceled, client, deal, terms, year }
+import ./samples { booking, client, deal, terms }
 import ./settlement { settle }
-
-test "a booking is in a bonus's baseline or period only if it was delivered on its channels" {
-  tv = Bonus { ..bonus(channels: ["tv"]), baseline: year(2024) }
-  expect effect_on(tv, booking("Ann", 1, "tv", "2024-06-01")) == :in_baseline
-  expect effect_on(tv, booking("Ann", 1, "tv", "2026-06-01")) == :in_period
-  expect effect_on(tv, booking("Ann", 1, "tv", "2025-06-01")) is none
-
-  date = each("2024-06-01", "2026-06-01")
-  expect effect_on(tv, booking("Ann", 1, "radio", date)) is none
-  expect effect_on(tv, canceled(booking("Ann", 1, "tv", date))) is none
-}
 
 test "a deal that reached a tier isn't said to have missed its threshold" {
   exactly_on_it = Deal { ..deal(1000, 5), method: :marginal }
@@ -22,7 +11,7 @@ test "a deal that reached a tier isn't said to have missed its threshold" {
   books = Ledger.new(agreed, [booking("Ann", 1000)])
   settlements = settle(books)
   var explainer = Explainer.new(settlements)
-  expect explainer.treatments(books.bookings[0]).map(found => found.description)
+  expect explainer.treatments(books.bookings[0]).map(found => describe(found.role))
     == ["counts only: the deal reached a tier but pays nothing"]
 }
 
@@ -44,7 +33,7 @@ test "each booking earns under its own best exclusive deal, and the others say t
   var said = List<Text>()
   for one in books.bookings {
     for found in explainer.treatments(one) {
-      said.push("{one.channel}, {found.rebate}: {found.description}")
+      said.push("{one.channel}, {found.rebate.name()}: {describe(found.role)}")
     }
   }
 

@@ -1,7 +1,7 @@
 // Growth bonuses, which pay on the rise in the clients' combined spending.
 import json { Json }
 import ./accounts { Account }
-import ./bookings { Channels, Period }
+import ./bookings { Booking, Channels, Period, Role }
 import ./clients { Name }
 import ./money { Amount, Money, Percent, hundred_percent, nearest }
 import ./payouts { Distribution, Stake, distribute }
@@ -38,6 +38,13 @@ pub data Bonus {
   channels: Channels = none,
   tiers: GrowthTiers,
 } where baseline.to < period.from, "the baseline must end before the period begins"
+
+// Returns none if the bonus doesn't cover the booking.
+internal fn Bonus.role(self, booking: Booking) -> Role? {
+  if booking.is_spending_in(@baseline, @channels) { return :in_baseline }
+  if booking.is_spending_in(@period, @channels) { return :in_period }
+  none
+}
 
 // Spending in a bonus's baseline, and in its period.
 pub data Change { before: Amount, after: Amount }

@@ -1,4 +1,4 @@
-import ./samples { account, bonus, booking, canceled }
+import ./samples { account, bonus, booking, canceled, year }
 
 // It pays 5% from 10% growth, and 10% from 50%.
 fn two_tier_bonus() -> Bonus {
@@ -44,4 +44,15 @@ test "canceled bookings and other channels are left out of both periods" {
   ann.bookings.push(canceled(booking("Ann", 900, "tv", date)))
   ann.bookings.push(booking("Ann", 900, "radio", date))
   expect shares([ann]) == [1]
+}
+
+test "a booking is in a bonus's baseline or period only if it was delivered on its channels" {
+  tv = Bonus { ..bonus(channels: ["tv"]), baseline: year(2024) }
+  expect tv.role(booking("Ann", 1, "tv", "2024-06-01")) == :in_baseline
+  expect tv.role(booking("Ann", 1, "tv", "2026-06-01")) == :in_period
+  expect tv.role(booking("Ann", 1, "tv", "2025-06-01")) is none
+
+  date = each("2024-06-01", "2026-06-01")
+  expect tv.role(booking("Ann", 1, "radio", date)) is none
+  expect tv.role(canceled(booking("Ann", 1, "tv", date))) is none
 }

@@ -70,7 +70,7 @@ fn uncovered_table(booked: [Booking], settlements: [Settlement]) -> Text {
   var explainer = Explainer.new(settlements)
   var uncovered = Map<(Str, Str), Amount>()
   for booking in booked {
-    if booking.status is :delivered and explainer.treatments(booking).is_empty() {
+    if booking.status is :delivered and not explainer.is_covered(booking) {
       uncovered.get_or_insert((booking.publisher, booking.channel), 0) += booking.amount
     }
   }
