@@ -151,31 +151,34 @@ fn received_from(publisher: Publisher, rows: [Payment]) -> Receipts fails Paymen
   }
 
   by_rebate = rows.group_by(row => row.rebate)
+  prove every rebate: Text? {
+    (by_rebate.get(rebate) else []).sum(row => row.cents_received())
+      == rows.sum(row => if row.rebate == rebate { row.cents_received() } else { 0 })
+  } by {
+    prove (by_rebate.get(rebate) else []) == rows.filter(row => row.rebate == rebate)
+  }
+
   named = publisher.rebate_names().map(name => {
     received_for(publisher.name, name, by_rebate.get(name) else [])
   })
 
-  Receipts { named, unnamed: received_for(publisher.name, none, rows) }
+  Receipts { named, unnamed: received_for(publisher.name, none, by_rebate.get(none) else []) }
 }
 
+// `rows` has the publisher's payments that name this rebate, or those that name none.
 fn received_for(publisher: Str, rebate: Text?, rows: [Payment]) -> Amount fails PaymentProblem {
-  claim if succeeds {
-    result.units == rows.sum(row => if row.rebate == rebate { row.cents_received() } else { 0 })
-  }
+  claim if succeeds { result.units == rows.sum(row => row.cents_received()) }
 
-  Amount.of(total(rows, :received, rebate) - total(rows, :refunded, rebate))
+  Amount.of(total(rows, :received) - total(rows, :refunded))
     else fail :refunded_too_much(publisher, rebate)
 }
 
 fn paid_to(client: Str, rows: [Payment]) -> Amount fails PaymentProblem {
-  claim if succeeds {
-    result.units == rows.sum(row => if row.rebate is none { row.cents_paid() } else { 0 })
-  }
+  claim if succeeds { result.units == rows.sum(row => row.cents_paid()) }
 
-  Amount.of(total(rows, :paid, none) - total(rows, :recovered, none))
-    else fail :recovered_too_much(client)
+  Amount.of(total(rows, :paid) - total(rows, :recovered)) else fail :recovered_too_much(client)
 }
 
-fn total(rows: [Payment], kind: PaymentKind, rebate: Text?) -> Amount {
-  rows.sum(row => if row.kind == kind and row.rebate == rebate { row.amount } else { 0 })
+fn total(rows: [Payment], kind: PaymentKind) -> Amount {
+  rows.sum(row => if row.kind == kind { row.amount } else { 0 })
 }
