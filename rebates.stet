@@ -5,7 +5,6 @@ pub module
 import csv
 import json
 import ./src/accounts
-import ./src/balance_report
 import ./src/balances
 import ./src/bookings
 import ./src/cashbook
@@ -71,7 +70,7 @@ pub fn balances_after(books: Ledger, moved: [Payment]) -> Balances fails Payment
 }
 
 // Returns the agency's report of the balances.
-pub fn balances_text(found: Balances) -> Text { balance_report.text(found) }
+pub fn balances_text(found: Balances) -> Text { balances.report_text(found) }
 
 // ## What Finance supplies
 

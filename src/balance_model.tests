@@ -1,7 +1,6 @@
 // Compares the printed balances with a slow model, on random payments. The model counts in cents.
 import random { Rng }
-import ./balance_report
-import ./balances { work_out }
+import ./balances { report_text, work_out }
 import ./ledger { Ledger, Terms }
 import ./model { Outcome, largest_remainders, outcomes, part }
 import ./money { Money }
@@ -15,9 +14,9 @@ test "the balances match the model, whatever the order of the payments" (seed: u
   Sample { books, rebates, moved } = generate(seed, each(Scale.all))
   expected = model_balances(books.terms, rebates, moved)
   found = work_out(books, moved)
-  expect plain_lines(balance_report.text(found)) == report_lines(expected)
+  expect plain_lines(report_text(found)) == report_lines(expected)
   expect found.clients.map(one => plain_lines(one.text())) == expected.clients.map(statement_lines)
-  expect balance_report.text(work_out(books, moved.reversed())) == balance_report.text(found)
+  expect report_text(work_out(books, moved.reversed())) == report_text(found)
 }
 
 test "the random payments reach each kind of balance, at each scale" {

@@ -1,10 +1,23 @@
-// Prints the balances.
+// Prints the balances. It's a part and not a module, since callers of the library use
+// `ClientBalance.text`, and only a type's own module can give it a method.
+part of balances
+
 import unicode
-import ./balances { Balances, ClientBalance }
-import ./collection { PublisherBalance }
 import ./layout { Row, amount_line, amount_text, heading, table_with_totals }
 
-pub fn text(found: Balances) -> Text {
+// Returns the section that ends the client's statement.
+pub fn ClientBalance.text(self) -> Text {
+  var text = "\nYour balance\n"
+    + amount_line("Due from what publishers have paid so far", @due)
+    + amount_line("Already paid to you", @paid)
+    + amount_line("To pay you now", @to_pay())
+  if @advanced() > 0 { text += amount_line("Paid to you in advance", @advanced()) }
+  if @to_recover() > 0 { text += amount_line("To be repaid by you", @to_recover()) }
+  text
+}
+
+// Returns the agency's report.
+pub fn report_text(found: Balances) -> Text {
   heading("Rebate balances")
     + "\n{rebates_table(found.publishers)}"
     + "\n{publishers_table(found.publishers)}"

@@ -1,9 +1,8 @@
 // What each client and publisher should pay or be paid now, given the money that has already moved.
-part proofs/balances
+part balance_report, proofs/balances
 
 import ./cashbook { Cashbook, PaymentProblem, Receipts, is_listed }
 import ./collection { PublisherBalance, collect }
-import ./layout { amount_line }
 import ./ledger { Ledger, Publisher }
 import ./money { Amount }
 import ./payments { Payment, net_paid, net_received, net_received_for }
@@ -47,17 +46,6 @@ pub proof fn acting_on_a_balance_settles_it(balance: ClientBalance) {
 
 fn excess(amount: Amount, limit: Amount) -> Amount {
   if amount > limit { amount - limit } else { 0 }
-}
-
-// Returns the section that ends the client's statement.
-pub fn ClientBalance.text(self) -> Text {
-  var text = "\nYour balance\n"
-    + amount_line("Due from what publishers have paid so far", @due)
-    + amount_line("Already paid to you", @paid)
-    + amount_line("To pay you now", @to_pay())
-  if @advanced() > 0 { text += amount_line("Paid to you in advance", @advanced()) }
-  if @to_recover() > 0 { text += amount_line("To be repaid by you", @to_recover()) }
-  text
 }
 
 // Every publisher and client, in the order of the terms.
