@@ -69,6 +69,16 @@ pub fn balances_after(books: Ledger, moved: [Payment]) -> Balances fails Payment
   balances.work_out(books, moved)
 }
 
+// Returns what `settle` and `balances_after` do, and settles the ledger only once.
+pub fn settle_with_balances(books: Ledger, moved: [Payment]) -> (List<Settlement>, Balances)
+    fails PaymentProblem {
+  claim if succeeds and balances.settle_with_balances(books, moved) returns both {
+    identical(result, both)
+  }
+
+  balances.settle_with_balances(books, moved)
+}
+
 // Returns the agency's report of the balances.
 pub fn balances_text(found: Balances) -> Text { balances.report_text(found) }
 

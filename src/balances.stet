@@ -82,24 +82,37 @@ spec fn cents_for(paid: [Payout], client: Str, part: Part) -> Int {
 }
 
 pub fn work_out(books: Ledger, moved: [Payment]) -> Balances fails PaymentProblem {
+  claim if succeeds {
+    settle_with_balances(books, moved) returns both and identical(result, both.1)
+  }
+
+  (_, found) = settle_with_balances(books, moved)
+  found
+}
+
+// Returns the settlements too, so that a caller who needs both doesn't settle the ledger again.
+pub fn settle_with_balances(books: Ledger, moved: [Payment]) -> (List<Settlement>, Balances)
+    fails PaymentProblem {
+  claim if succeeds and settle(books) returns settlements { identical(result.0, settlements) }
+
   // Each party's row has its own payments, and no receipt is left out.
   claim if succeeds {
-    result.publishers.size == books.terms.publishers.size
+    result.1.publishers.size == books.terms.publishers.size
       and every at, publisher in books.terms.publishers {
-        result.publishers[at].publisher == publisher.name
-          and result.publishers[at].received.units == net_received(moved, publisher.name)
+        result.1.publishers[at].publisher == publisher.name
+          and result.1.publishers[at].received.units == net_received(moved, publisher.name)
       }
   }
 
   claim if succeeds {
-    result.clients.size == books.terms.clients.size and every at, client in books.terms.clients {
-      result.clients[at].client == client.name
-        and result.clients[at].paid.units == net_paid(moved, client.name)
+    result.1.clients.size == books.terms.clients.size and every at, client in books.terms.clients {
+      result.1.clients[at].client == client.name
+        and result.1.clients[at].paid.units == net_paid(moved, client.name)
     }
   }
 
   claim if succeeds {
-    result.publishers.sum(publisher => publisher.received.units)
+    result.1.publishers.sum(publisher => publisher.received.units)
       == moved.sum(payment => payment.cents_received())
   }
 
@@ -107,8 +120,8 @@ pub fn work_out(books: Ledger, moved: [Payment]) -> Balances fails PaymentProble
   claim if succeeds
       and settle(books) returns settlements
       and Cashbook.new(books.terms, moved) returns cash {
-    are_collected(result.publishers, settlements, cash.received)
-      and every client in result.clients {
+    are_collected(result.1.publishers, settlements, cash.received)
+      and every client in result.1.clients {
         client.earned.units
           == settlements.sum(settled => settled.cents_for(client.client, :payment))
       }
@@ -117,7 +130,7 @@ pub fn work_out(books: Ledger, moved: [Payment]) -> Balances fails PaymentProble
   // The publishers' balances depend on no payments but the receipts.
   claim if succeeds {
     Cashbook.new(books.terms, moved) returns cash
-      and identical(result.publishers, collect_all(settle(books), cash.received))
+      and identical(result.1.publishers, collect_all(settle(books), cash.received))
   }
 
   cash = Cashbook.new(books.terms, moved)
@@ -132,7 +145,7 @@ pub fn work_out(books: Ledger, moved: [Payment]) -> Balances fails PaymentProble
 
   proof only_clients_are_paid(publishers, settlements, cash.received, whole)
   all_clients = client_balances(whole, publishers, cash.paid)
-  Balances { publishers, clients: all_clients }
+  (settlements, Balances { publishers, clients: all_clients })
 }
 
 // What one client has been paid changes no other client's balance, and no publisher's.

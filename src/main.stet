@@ -2,7 +2,7 @@
 // It imports the library by name, so it can use only what another project could.
 import cli
 import io
-import rebates { Balances, Ledger }
+import rebates { ClientBalance, Ledger, Payment, PaymentProblem, Problem, Settlement }
 import system
 
 // Divides publishers' volume rebates among an agency's clients.
@@ -23,70 +23,70 @@ StatementOptions is cli.Cli { client as "--client NAME", payments as "--payments
 // Each case holds the message for the user.
 type Failure = refused(Text) | unreadable(Text)
 
-fn load(terms_file: cli.File, bookings_file: cli.File) -> Ledger fails Failure {
-  terms_source = io.read(terms_file.path()) catch e { fail :unreadable("{e}") }
-  bookings_source = io.read_text(bookings_file.path()) catch e { fail :unreadable("{e}") }
-  terms = rebates.read_terms(terms_source) catch e { fail :refused("{terms_file.text()}: {e}") }
-  booked = rebates.read_bookings(bookings_source) catch e {
-    fail :refused("{bookings_file.text()}: {e}")
+// `moved` is none if the command wasn't given a payments file.
+data Input { books: Ledger, moved: List<Payment>? }
+
+// Reads every file before it parses any, so one that can't be read is reported before a mistake.
+fn load(terms_file: cli.File, bookings_file: cli.File, payments_file: cli.File? = none) -> Input {
+  (payments_source, terms_source, bookings_source) = (
+    if payments_file is some(file) { io.read_text(file.path()) } else { "" },
+    io.read(terms_file.path()),
+    io.read_text(bookings_file.path()),
+  ) catch e {
+    fail Failure.unreadable("{e}")
   }
 
-  Ledger.new(terms, booked) catch problem { fail :refused("{problem}") }
+  terms = parse(terms_file, () => rebates.read_terms(terms_source))
+  books = Ledger.new(terms, parse(bookings_file, () => rebates.read_bookings(bookings_source)))
+  file = payments_file else return Input { books, moved: none }
+  Input { books, moved: parse(file, () => rebates.read_payments(payments_source)) }
 }
 
-fn load_with_payments(
-  terms_file: cli.File,
-  bookings_file: cli.File,
-  payments_file: cli.File,
-) -> (Ledger, Balances) fails Failure {
-  // As in `load`, a file that can't be read is reported before any mistake in the others.
-  source = io.read_text(payments_file.path()) catch e { fail :unreadable("{e}") }
-  books = load(terms_file, bookings_file)
-  moved = rebates.read_payments(source) catch e { fail :refused("{payments_file.text()}: {e}") }
-  found = rebates.balances_after(books, moved) catch problem { fail :refused("{problem}") }
-  (books, found)
+// Puts the file's name before any mistake that `parser` finds.
+fn parse<T, E: Shown>(file: cli.File, parser: fn() -> T fails E) -> T fails Failure {
+  parser() catch e { fail :refused("{file.text()}: {e}") }
 }
 
-fn print_statements(books: Ledger, found: Balances?, client: Text?) {
-  settlements = rebates.settle(books)
-  made = rebates.client_statements(books, settlements)
+// Returns the settlements, and if there are payments, each client's balance by its name.
+fn Input.settle(self) -> (List<Settlement>, Map<Text, ClientBalance>) {
+  moved = @moved else return (rebates.settle(@books), Map())
+  (settlements, found) = rebates.settle_with_balances(@books, moved)
+  (settlements, Map.of(found.clients, balance => (balance.client, balance)))
+}
 
-  // The statements and the balances are both in the order of the terms.
-  var chosen = List.filled_by(made.size, at => at)
+fn print_statements(input: Input, client: Text?) {
+  (settlements, balances) = input.settle()
+  var made = rebates.client_statements(input.books, settlements)
   if client is some(name) {
-    chosen.retain(at => made[at].client == name)
-    if chosen.is_empty() { fail Failure.refused("there's no client named \"{name}\"") }
+    made.retain(statement => statement.client == name)
+    if made.is_empty() { fail Failure.refused("there's no client named \"{name}\"") }
   }
 
   io.with_stdout(
-    add => for i, at in chosen {
+    add => for i, statement in made {
       if i > 0 { add("\n\n") }
-      add(made[at].text())
-      if found is some(balances) { add(balances.clients[at].text()) }
+      add(statement.text())
+      if balances.get(statement.client) is some(balance) { add(balance.text()) }
     }
   )
 }
 
-fn print_reconciliation(books: Ledger) { io.with_stdout(add => add(rebates.reconcile(books))) }
+fn print_reconciliation(input: Input) { io.with_stdout(add => add(rebates.reconcile(input.books))) }
 
-fn print_explanation(books: Ledger) { io.with_stdout(add => rebates.explain(books, add)) }
+fn print_explanation(input: Input) { io.with_stdout(add => rebates.explain(input.books, add)) }
 
-fn print_balances(found: Balances) { io.with_stdout(add => add(rebates.balances_text(found))) }
+fn print_balances(input: Input) {
+  found = rebates.balances_after(input.books, input.moved else panic("the payments were loaded"))
+  io.with_stdout(add => add(rebates.balances_text(found)))
+}
 
 fn run(command: Command) {
   match command {
-    :statements(terms, booked, options) => if options.payments is some(moved) {
-      (books, found) = load_with_payments(terms, booked, moved)
-      print_statements(books, found, options.client)
-    } else {
-      print_statements(load(terms, booked), none, options.client)
-    }
+    :statements(terms, booked, options) =>
+      print_statements(load(terms, booked, options.payments), options.client)
     :reconcile(terms, booked) => print_reconciliation(load(terms, booked))
     :explain(terms, booked) => print_explanation(load(terms, booked))
-    :balances(terms, booked, moved) => {
-      (_, found) = load_with_payments(terms, booked, moved)
-      print_balances(found)
-    }
+    :balances(terms, booked, moved) => print_balances(load(terms, booked, moved))
   }
 }
 
@@ -99,6 +99,8 @@ fn main() -> u8 {
   run(command) catch failure {
     return match failure {
       Failure(:refused(message)) => report_error(1, message)
+      Problem(problem) => report_error(1, "{problem}")
+      PaymentProblem(problem) => report_error(1, "{problem}")
       Failure(:unreadable(message)) => report_error(2, message)
       io.Error(e) => report_error(3, "the output is incomplete: {e}")
     }
