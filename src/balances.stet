@@ -4,7 +4,7 @@ part balance_report, proofs/balances
 import ./cashbook { Cashbook, PaymentProblem, Receipts, is_listed }
 import ./collection { PublisherBalance, collect }
 import ./ledger { Ledger, Publisher }
-import ./money { Amount }
+import ./money { Amount, excess }
 import ./payments { Payment, net_paid, net_received, net_received_for }
 import ./payouts { Part, Payout }
 import ./settlement { Settlement, settle }
@@ -42,10 +42,6 @@ pub proof fn acting_on_a_balance_settles_it(balance: ClientBalance) {
   claim left_with == balance.due.units + balance.advanced().units
   claim left_with <= balance.earned.units
   claim balance.to_pay() == 0 or balance.to_recover() == 0
-}
-
-fn excess(amount: Amount, limit: Amount) -> Amount {
-  if amount > limit { amount - limit } else { 0 }
 }
 
 // Every publisher and client, in the order of the terms.

@@ -4,7 +4,7 @@ import ./accounts { Account }
 import ./bookings { Booking, Channels, Period, Role }
 import ./clients { Name }
 import ./money { Amount }
-import ./payouts { Distribution, Stake, distribute }
+import ./payouts { Distribution, distribute, stakes_of }
 import ./rules { cents_if }
 import ./spending { Spending }
 import ./tiers { Form, Method, Rate, Reward, Tiers, overall_rate, owed, unrounded_rebate }
@@ -280,12 +280,7 @@ pub fn base_rebate(
   }
 
   bases = spending.by_account(booking => role(standings, ranking, at, booking) is :earns)
-  stakes = List.filled_by(bases.size, i => Stake {
-    client: spending.accounts[i].client,
-    contract: spending.accounts[i].contract,
-    basis: bases[i],
-  })
-
+  stakes = stakes_of(spending.accounts, bases)
   earning: Amount = stakes.sum(stake => stake.basis)
   prove every i, account in accounts { stakes[i].basis.units == earning_in(standings, at, account) }
 

@@ -3,10 +3,10 @@ import json { Json }
 import ./accounts { Account }
 import ./bookings { Booking, Channels, Period, Role }
 import ./clients { Name }
-import ./money { Amount, Money, Percent, hundred_percent, nearest }
-import ./payouts { Distribution, Stake, distribute }
+import ./money { Amount, Money, Percent, excess, hundred_percent, nearest }
+import ./payouts { Distribution, distribute, stakes_of }
 import ./spending { Spending }
-import ./tiers { Form, Reward }
+import ./tiers { Form, Reward, has_a_rate, rate_in }
 
 pub type GrowthPercent = Decimal(4) where it >= 0, "can't be negative"
 
@@ -14,16 +14,11 @@ pub data GrowthTier {
   from_growth_percent: GrowthPercent,
   cash_percent: Percent? = none,
   space_percent: Percent? = none,
-}
-  where cash_percent is not none or space_percent is not none,
-    "needs a cash_percent or space_percent"
+} where has_a_rate(cash_percent, space_percent), "needs a cash_percent or space_percent"
 
 pub GrowthTier is Json { null_is_none = false }
 
-// A tier pays nothing in a form that it has no rate for.
-pub fn GrowthTier.rate(self, form: Form) -> Percent {
-  if form is :cash { @cash_percent else 0 } else { @space_percent else 0 }
-}
+pub fn GrowthTier.rate(self, form: Form) -> Percent { rate_in(form, @cash_percent, @space_percent) }
 
 pub type GrowthTiers = List<GrowthTier>
   where not it.is_empty(), "must have a tier",
@@ -49,9 +44,7 @@ internal fn Bonus.role(self, booking: Booking) -> Role? {
 // Spending in a bonus's baseline, and in its period.
 pub data Change { before: Amount, after: Amount }
 
-pub fn Change.increase(self) -> Amount {
-  if @after > @before { @after - @before } else { 0 }
-}
+pub fn Change.increase(self) -> Amount { excess(@after, @before) }
 
 // The highest tier that the growth from `before` to `after` cents reaches.
 spec fn highest_tier(ladder: [GrowthTier], before: Int, after: Int) -> GrowthTier? {
@@ -175,12 +168,7 @@ pub fn growth_rebate(bonus: Bonus, spending: Spending, room: [Amount]) -> Growth
 
   tier = tier_reached(bonus.tiers, combined)
   earned = tier.map(reached => reached.reward(combined.increase())) else Reward {}
-  stakes = List.filled_by(changes.size, i => Stake {
-    client: spending.accounts[i].client,
-    contract: spending.accounts[i].contract,
-    basis: changes[i].increase(),
-  })
-
+  stakes = stakes_of(spending.accounts, changes.map(change => change.increase()))
   GrowthRebate {
     bonus,
     combined,

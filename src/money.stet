@@ -17,6 +17,11 @@ pub fn percent_of(amount: Amount, percent: Percent) -> Amount {
   Money.units(amount.units.mul_div(percent.units, hundred_percent, :floor) else never)
 }
 
+// Returns how far `amount` is above `limit`, or 0 if it isn't.
+pub fn excess(amount: Amount, limit: Amount) -> Amount {
+  if amount > limit { amount - limit } else { 0 }
+}
+
 // The whole number that's nearest to a fraction, with a half going up.
 pub spec fn nearest(numerator: Int, denominator: Int) -> Int {
   if denominator <= 0 { 0 } else { (2 * numerator + denominator) / (2 * denominator) }

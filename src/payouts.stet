@@ -1,5 +1,6 @@
 // Divides one rebate among the clients that earned it, and applies their contracts. Only this
 // module can make a Payout or a Distribution, so their claims hold of everything that's reported.
+import ./accounts { Account }
 import ./clients { Contract }
 import ./money { Amount, divide, hundred_percent, is_proportional, percent_of }
 import ./space { place }
@@ -7,6 +8,15 @@ import ./tiers { Reward }
 
 // A client's stake in a rebate. `basis` is its spending, or for a growth bonus its increase.
 pub data Stake { client: Text, contract: Contract, basis: Amount }
+
+// Returns each account's stake. `bases` has an amount for each of them.
+pub fn stakes_of(accounts: [Account], bases: [Amount]) -> List<Stake> {
+  List.filled_by(bases.size, i => Stake {
+    client: accounts[i].client,
+    contract: accounts[i].contract,
+    basis: bases[i],
+  })
+}
 
 // What one client gets from one rebate.
 pub type Payout {

@@ -5,10 +5,20 @@ import ./money { Amount, Money, Percent, hundred_percent, is_nearest, nearest }
 
 // A tier is reached when the spending that counts is at least `from`.
 pub data Tier { from: Amount, cash_percent: Percent? = none, space_percent: Percent? = none }
-  where cash_percent is not none or space_percent is not none,
-    "needs a cash_percent or space_percent"
+  where has_a_rate(cash_percent, space_percent), "needs a cash_percent or space_percent"
 
 pub Tier is Json { null_is_none = false }
+
+pub fn Tier.rate(self, form: Form) -> Percent { rate_in(form, @cash_percent, @space_percent) }
+
+// A tier must have a rate, whether it's a deal's or a bonus's. Each type has to write out the
+// message, since a `where` can't take one from a constant.
+pub fn has_a_rate(cash: Percent?, space: Percent?) -> Bool { cash is not none or space is not none }
+
+// Either kind of tier pays nothing in a form that it has no rate for.
+pub fn rate_in(form: Form, cash: Percent?, space: Percent?) -> Percent {
+  if form is :cash { cash else 0 } else { space else 0 }
+}
 
 pub type Tiers = List<Tier>
   where not it.is_empty(), "must have a tier",
@@ -52,11 +62,6 @@ pub spec fn overall_rate(tiers: [Tier], method: Method, form: Form, counted: Int
 
 pub spec fn Rate.is_above(self, other: Rate) -> Bool {
   @rebate * other.counted > other.rebate * @counted
-}
-
-// A tier pays nothing in a form that it has no rate for.
-pub fn Tier.rate(self, form: Form) -> Percent {
-  if form is :cash { @cash_percent else 0 } else { @space_percent else 0 }
 }
 
 pub fn tier_reached(tiers: Tiers, counted: Amount) -> Tier? {
