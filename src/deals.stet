@@ -43,17 +43,19 @@ pub spec fn counted_in(deal: Deal, account: Account) -> Int {
 }
 
 pub spec fn Standing.is_for(self, accounts: [Account]) -> Bool {
+  @counted.units == accounts.sum(account => counted_in(@deal, account)) and @is_paying_as_owed()
+}
+
+spec fn Standing.is_paying_as_owed(self) -> Bool {
   whole = @counted.units
   cash = owed(@deal.tiers, @deal.method, :cash, whole, whole)
   space = owed(@deal.tiers, @deal.method, :space, whole, whole)
-  whole == accounts.sum(account => counted_in(@deal, account))
-    and @is_paying == (cash != 0 or space != 0)
+  @is_paying == (cash != 0 or space != 0)
 }
 
-pub fn standing(deal: Deal, spending: Spending) -> Standing {
-  claim result.deal == deal and result.is_for(spending.accounts)
+fn standing(deal: Deal, counted: Amount) -> Standing {
+  claim result.deal == deal and result.counted == counted and result.is_paying_as_owed()
 
-  counted: Amount = spending.by_account(booking => deal.counts(booking)).sum()
   is_paying = tiers.reward(deal.tiers, deal.method, counted, counted) != Reward {}
   Standing { deal, counted, is_paying }
 }
@@ -106,7 +108,7 @@ pub spec fn is_ranking(ranking: [Size], standings: [Standing]) -> Bool {
 
 // Returns the positions of the contenders, best first: by cash rate, then by space rate, and then
 // as they're listed. Rates are compared here, so that it needn't be done for each booking.
-pub fn rank(standings: [Standing]) -> List<Size> {
+fn rank(standings: [Standing]) -> List<Size> {
   claim is_ranking(result, standings)
 
   var ranking = List<Size>()
@@ -136,6 +138,40 @@ proof fn contenders_can_be_sorted(standings: [Standing], positions: [Size]) {
   require every at in positions { at < standings.size and standings[at].is_contender() }
 
   claim is_strict_weak_order(positions, (one, other) => outranks(standings, one, other))
+}
+
+// All of one publisher's deals, measured against its spending and against each other.
+pub type RankedDeals {
+  pub readonly standings: List<Standing>,
+  pub readonly ranking: List<Size>,
+  counted: List<List<Amount>>,  // For each deal, each account's spending that counts.
+}
+  claim is_ranking(@ranking, @standings) and @counted.size == @standings.size
+
+pub spec fn RankedDeals.is_for(self, accounts: [Account]) -> Bool {
+  every at, found in @standings {
+    found.is_for(accounts) and are_counted(@counted[at], found.deal, accounts)
+  }
+}
+
+spec fn are_counted(amounts: [Amount], deal: Deal, accounts: [Account]) -> Bool {
+  amounts.size == accounts.size
+    and every i, account in accounts { amounts[i].units == counted_in(deal, account) }
+}
+
+pub fn RankedDeals.new(all_deals: [Deal], spending: Spending) -> RankedDeals {
+  claim result.standings.map(found => found.deal) == all_deals and result.is_for(spending.accounts)
+
+  counted = all_deals.map(deal => deal.counted_by_account(spending))
+  standings = List.filled_by(all_deals.size, at => standing(all_deals[at], counted[at].sum()))
+  ranking = rank(standings)
+  RankedDeals { standings, ranking, counted }
+}
+
+fn Deal.counted_by_account(self, spending: Spending) -> List<Amount> {
+  claim are_counted(result, self, spending.accounts)
+
+  spending.by_account(booking => @counts(booking))
 }
 
 pub spec fn Standing.would_pay_on(self, booking: Booking) -> Bool {
@@ -252,18 +288,17 @@ pub spec fn BaseRebate.is_for(self, standings: [Standing], at: Int, accounts: [A
 
 // Works out the rebate of the deal at position `at`, and shares it by the spending that earned it.
 pub fn base_rebate(
-  standings: [Standing],
-  ranking: [Size],
+  ranked: RankedDeals,
   at: Size,
   spending: Spending,
   room: [Amount],
 ) -> BaseRebate {
-  require at < standings.size, room.size == spending.accounts.size
-  proved require is_ranking(ranking, standings)
+  require at < ranked.standings.size, room.size == spending.accounts.size
+  proved require ranked.is_for(spending.accounts)
 
   spec accounts = spending.accounts
   spec paid = result.distribution.payouts
-  claim result.standing == standings[at] and result.is_for(standings, at, accounts)
+  claim result.standing == ranked.standings[at] and result.is_for(ranked.standings, at, accounts)
   claim every i, payout in paid { payout.space <= room[i] }
   claim result.distribution.wastes_no_space(room) and result.distribution.is_made_with(room)
 
@@ -274,6 +309,7 @@ pub fn base_rebate(
     }
   }
 
+  RankedDeals { standings, ranking, .. } = ranked
   Standing { deal, counted, .. } = standings[at]
   prove every booking: Booking {
     (role(standings, ranking, at, booking) is :earns) == is_earning(standings, at, booking)
@@ -288,7 +324,7 @@ pub fn base_rebate(
   earned = tiers.reward(deal.tiers, deal.method, counted, earning)
   BaseRebate {
     standing: standings[at],
-    counted_by_client: spending.by_account(booking => deal.counts(booking)),
+    counted_by_client: ranked.counted[at],
     earning,
     distribution: distribute(earned, stakes, room),
   }

@@ -4,8 +4,8 @@ import ./samples { account, booking, canceled, deal }
 // Returns the roles of the first booking.
 fn roles(all_deals: [Deal], take booked: List<Booking>) -> List<Role?> {
   accounts = [account(booked)]
-  standings = all_deals.map(one => standing(one, Spending.new(accounts)))
-  List.filled_by(standings.size, at => role(standings, rank(standings), at, booked[0]))
+  RankedDeals { standings, ranking, .. } = RankedDeals.new(all_deals, Spending.new(accounts))
+  List.filled_by(standings.size, at => role(standings, ranking, at, booked[0]))
 }
 
 test "a period includes its first and last days" {
@@ -84,7 +84,7 @@ test "a base rebate is shared by the spending that earned it" {
   ]
 
   spending = Spending.new(accounts)
-  rebate = base_rebate([standing(tv, spending)], [0], 0, spending, [0, 0, 0])
+  rebate = base_rebate(RankedDeals.new([tv], spending), 0, spending, [0, 0, 0])
   expect rebate.counted_by_client == [300, 300, 400]
   expect rebate.earning == 400 and rebate.distribution.earned.cash == 40
   expect rebate.distribution.payouts.map(payout => payout.payment) == [30, 10, 0]

@@ -5,7 +5,7 @@ import ./accounts { Account, open_accounts }
 import ./bookings { Booking, Channels, Period }
 import ./clients { Client }
 import ./deals {
-  BaseRebate, Deal, Standing, counted_in, earning_in, is_earning, is_ranking, rank, standing,
+  BaseRebate, Deal, RankedDeals, Standing, counted_in, earning_in, is_earning, is_ranking,
 }
 import ./growth { GrowthRebate, spent }
 import ./ledger { Ledger, Publisher, have_contracts }
@@ -161,15 +161,20 @@ fn settle_publisher(publisher: Publisher, accounts: [Account]) -> Settlement {
   )
 
   spending = Spending.new(accounts)
-  standings = publisher.deals.map(deal => standing(deal, spending))
-  ranking = rank(standings)
-  names = accounts.map(account => account.client)
-  (rebates, room) = share_rebates(standings, ranking, publisher.growth_bonuses, spending)
+  ranked = RankedDeals.new(publisher.deals, spending)
+  (rebates, room) = share_rebates(ranked, publisher.growth_bonuses, spending)
   passed_on = if publisher.pass_on_spare_space {
     spare_space.pass_on(rebates, accounts, room)
   } else {
     []
   }
 
-  Settlement { publisher: publisher.name, clients: names, standings, ranking, rebates, passed_on }
+  Settlement {
+    publisher: publisher.name,
+    clients: accounts.map(account => account.client),
+    standings: ranked.standings,
+    ranking: ranked.ranking,
+    rebates,
+    passed_on,
+  }
 }

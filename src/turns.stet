@@ -4,7 +4,7 @@ part proofs/turns
 
 import time { Date }
 import ./accounts { Account }
-import ./deals { Standing, base_rebate, is_ranking }
+import ./deals { RankedDeals, Standing, base_rebate }
 import ./growth { Bonus, growth_rebate }
 import ./money { Amount }
 import ./rebate { Rebate }
@@ -16,23 +16,23 @@ data Turn { at: Size, rebate: Rebate }
 
 // Returns the deals' rebates and then the bonuses', and the room that each account has left.
 pub fn share_rebates(
-  standings: [Standing],
-  ranking: [Size],
+  ranked: RankedDeals,
   bonuses: [Bonus],
   spending: Spending,
 ) -> (List<Rebate>, List<Amount>) {
-  proved require is_ranking(ranking, standings)
+  proved require ranked.is_for(spending.accounts)
 
   spec accounts = spending.accounts
   spec names = accounts.map(account => account.client)
   spec made = result.0
-  claim made.size == standings.size + bonuses.size
+  claim made.size == ranked.standings.size + bonuses.size
   claim every rebate in made { rebate.is_paid_to(names) }
-  claim are_base_rebates(made[..standings.size], standings, accounts)
-  claim are_bonuses(made[standings.size..], bonuses, accounts)
+  claim are_base_rebates(made[..ranked.standings.size], ranked.standings, accounts)
+  claim are_bonuses(made[ranked.standings.size..], bonuses, accounts)
   claim take_turns(made, accounts) and is_room_well_used(accounts, made)
   claim result.1.map(amount => amount.units) == room_left(accounts, made)
 
+  standings = ranked.standings
   last_days = standings.map(found => found.deal.period.to) + bonuses.map(bonus => bonus.period.to)
   order = in_order_of(last_days)
   var taken = List<Turn>()
@@ -48,7 +48,7 @@ pub fn share_rebates(
     }
 
     rebate: Rebate = if at < standings.size {
-      :base(base_rebate(standings, ranking, at, spending, room))
+      :base(base_rebate(ranked, at, spending, room))
     } else {
       :growth(growth_rebate(bonuses[at - standings.size], spending, room))
     }
