@@ -70,6 +70,7 @@ proof fn earlier_turns_go_before(taken: [Turn], rebates: [Rebate], done: Int, ac
   spec earlier = going_before(rebates, taken[done].at, rebates.size)
   claim room_left(accounts, earlier) == room_left(accounts, rebates_of(taken[..done]))
 
+  // The turns so far are those of just the rebates that go before this one.
   prove every at in 0..rebates.size {
     has_turn(taken[..done], at) == goes_before(last_days_of(rebates), at, taken[done].at)
   }
@@ -129,16 +130,5 @@ spec fn are_rising(taken: [Turn]) -> Bool {
 proof fn sorted_turns_are_in_place(taken: [Turn]) {
   require are_rising(taken), every turn in taken { turn.at < taken.size }
 
-  claim every i, turn in taken { turn.at == i } by {
-    positions_rise(taken, 0, i)
-    positions_rise(taken, i, taken.size - 1)
-  }
-}
-
-proof fn positions_rise(taken: [Turn], low: Int, high: Int) {
-  require are_rising(taken), 0 <= low <= high < taken.size
-
-  claim taken[high].at - taken[low].at >= high - low
-
-  if low < high { positions_rise(taken, low, high - 1) }
+  claim every i, turn in taken { turn.at == i }
 }
