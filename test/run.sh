@@ -9,6 +9,12 @@ diff "$example/statements.txt" out
 "$PROGRAM" balances "$example/terms.json" "$example/bookings.csv" "$example/payments.csv" > out
 diff "$example/balances.txt" out
 
+# README.md's commands run as they're shown, and print each line that it quotes.
+project=$(dirname "$0")/..
+sed -n 's/^tmp\/rebates /"$PROGRAM" /p' "$project/README.md" | (cd "$project" && sh -eu) > out
+sed -n '/^```text$/,/^```$/p' "$project/README.md" | grep -v -e '^```' -e '^\.\.\.$' > quoted
+if grep -Fxv -f out quoted; then exit 1; fi
+
 code=0
 "$PROGRAM" statements "$example/terms.json" missing 2> err || code=$?
 test "$code" = 2
