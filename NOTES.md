@@ -32,49 +32,46 @@
     `publishers`.
 
 ## Other rules
-- Names are matched exactly. Two clients, publishers or channels whose names differ only in case or
-  in surrounding spaces are refused, as a likely mistake.
-- An empty `channels` list at the top of the terms allows no channel. Two spellings of a channel may
-  both be in that list, but can't both be used.
-- Every booking needs a unique id and a listed client, even if it's canceled or only in a baseline.
-  Its publisher needn't be listed, unless the terms have `other_publishers`.
-- `other_publishers` may hold any strings, even blank or repeated ones, or two spellings of a name.
-  Bookings still can't use a second spelling.
+Neither SPEC.md nor README.md gives these.
+
+**Input**
+- Names are matched exactly, so a payment's `rebate` that holds only a space isn't empty, and is
+  refused. Two clients, publishers or channels whose names differ only in case or in surrounding
+  spaces are refused, as a likely mistake. Both spellings may be in the top-level `channels` or
+  `other_publishers`, but they can't both be used.
+- An empty top-level `channels` list allows no channel.
+- `other_publishers` may hold any strings, even blank or repeated ones.
+- A client and a publisher may have the same name. A payment's kind says which of them it means.
+- A booking's id and client are checked even if it's canceled or only in a baseline.
 - Two ids that differ only in surrounding white space, which includes tabs and no-break spaces, are
   the same id. Ids that differ in case are distinct. A lone padded id is accepted, and kept as it is.
-- Input is refused if its delivered bookings, times the most deals and bonuses that one publisher
-  has, come to over 92,233,720,368,547,758.07, since a total might then not fit.
-- An amount may have extra zeros after its two decimal places, so `450.000` is read as 450.00.
-- A bookings or payments file that isn't UTF-8 counts as one that can't be read, so the exit code
-  is 2.
+- Input is refused if a total might be over 92,233,720,368,547,758.07. That limit is on the
+  delivered bookings times the most deals and bonuses that one publisher has, and on the payments of
+  each kind.
+- A bookings or payments file that isn't UTF-8 counts as one that can't be read.
+- With `--client`, a mistake in anyone's payments is still refused.
+
+**Rebates and rounding**
 - Spending that lands exactly on a threshold passes it.
-- An exclusive deal that would pay a cent on all the spending that counts can take a booking, even
-  if that booking's part rounds to 0.00. One that wouldn't takes none, whatever its rate.
 - There's no growth bonus if nothing was spent in its baseline, since that growth has no percentage.
-- A fall in a client's spending with other publishers, or in channels that a bonus doesn't cover,
-  doesn't affect its share of that bonus.
 - A rebate is rounded once, to the nearest cent, with half a cent going up.
-- Shares are rounded down, and the spare cents go to the clients that lost the most by that. In a
-  tie, they go to the client that's listed first.
-- Free space replaces cash only if the client's contract gives a percentage for that. The agency
-  keeps the replaced cash, as part of its permitted share.
-- A client that can't use free space isn't owed cash for it. It gets its full share of the cash.
-- Free space goes first to clients that earned some of that rebate, in the same proportions as the
-  cash. What one has no room for goes to the other earners. It replaces cash only within the same
-  rebate, and never if it was passed on.
-- Once a rebate has used a client's room, space isn't moved to make more of it fit. What's left over
-  is offered to a client that didn't earn it only if the publisher has `pass_on_spare_space`.
-- `pass_on_spare_space` can't be `null`.
+- The cash that space may replace is rounded down for each rebate, as the agency's fee is.
+- Whenever cash or space is divided, among clients or among rebates, the parts are rounded down. The
+  spare cents go to those that lost the most by that, and in a tie to the first listed. They're given
+  afresh on each run, so a further receipt can move one from one client to another. If it was already
+  paid, it shows as advanced.
+
+**Free space**
+- A rebate's earners get its space in the same proportions as its cash, and what one has no room for
+  goes to the other earners before any is left over. Once a rebate has used a client's room, space
+  isn't moved to make more of it fit.
+- Space replaces cash only within the rebate that it was earned in. A client that can't use space
+  isn't owed cash for it, and gets its full share of the cash.
+
+**Reports**
 - A statement shows the clients' combined spending, so that a client can check its share. It names
   no other client, but if a deal has only two, each can work out the other's spending.
 - A statement has no section for a rebate in which its client had no spending, though it names one
   that passed it space.
 - `explain` tells a deal that missed its first threshold from one that reached a tier but wouldn't
   pay a cent, as at a rate of 0%, or exactly on a marginal deal's first threshold.
-- The agency's fee, and the cash that space may replace, are rounded down for each rebate.
-- Payments are refused if the rows of any one kind come to over 92,233,720,368,547,758.07.
-- A payment's `rebate` is matched exactly, so one that holds only a space isn't empty, and is refused.
-- A client and a publisher may have the same name. A payment's kind says which of them it means.
-- With `--client`, a mistake in anyone's payments is still refused.
-- Spare cents are given afresh on each run, so a further receipt can move one from one client to
-  another. If it was already paid, it shows as advanced.
