@@ -63,8 +63,25 @@ class Bonuses:
         return f"channel {group},{random_day(rng, rng.choice([2025, 2026, 2026]), month)}"
 
 
-def write_input(shape, publisher_of):
-    rng, rebates = random.Random(1), {}
+# Returns the bookings and the payments as CSV, with a placeholder for each group's publisher.
+def make_rows(shape):
+    rng = random.Random(1)
+    bookings = ["id,client,publisher,channel,date,amount,status\n"]
+    for n in range(BOOKINGS):
+        client, group, month = map(rng.choice, (CLIENTS, GROUPS, MONTHS))
+        place = f"{{{group}}},{shape.channel_and_date(rng, group, month)}"
+        bookings.append(f"B{n},{client},{place},{rng.randrange(10**7) / 100:.2f},delivered\n")
+
+    # No rebate is overpaid, since the excess would go to its publisher's other rebates.
+    payments = ["id,kind,party,rebate,amount\n"]
+    for n in range(BOOKINGS):
+        group, month = rng.choice(GROUPS), rng.choice(MONTHS)
+        payments.append(f"P{n},received,{{{group}}},Rebate {group}-{month},0.01\n")
+    return {"bookings.csv": "".join(bookings), "payments.csv": "".join(payments)}
+
+
+def write_input(shape, rows, publisher_of):
+    rebates = {}
     for group in GROUPS:
         own = [{"name": f"Rebate {group}-{month}", **shape.rebate(group, month)} for month in MONTHS]
         rebates.setdefault(publisher_of(group), []).extend(own)
@@ -74,19 +91,9 @@ def write_input(shape, publisher_of):
         publishers = [{"name": name, shape.field: own} for name, own in rebates.items()]
         json.dump({"clients": clients, "publishers": publishers}, file)
 
-    with open("bookings.csv", "w") as file:
-        file.write("id,client,publisher,channel,date,amount,status\n")
-        for n in range(BOOKINGS):
-            client, group, month = map(rng.choice, (CLIENTS, GROUPS, MONTHS))
-            place = f"{publisher_of(group)},{shape.channel_and_date(rng, group, month)}"
-            file.write(f"B{n},{client},{place},{rng.randrange(10**7) / 100:.2f},delivered\n")
-
-    # No rebate is overpaid, since the excess would go to its publisher's other rebates.
-    with open("payments.csv", "w") as file:
-        file.write("id,kind,party,rebate,amount\n")
-        for n in range(BOOKINGS):
-            group, month = rng.choice(GROUPS), rng.choice(MONTHS)
-            file.write(f"P{n},received,{publisher_of(group)},Rebate {group}-{month},0.01\n")
+    for name, text in rows.items():
+        with open(name, "w") as file:
+            file.write(text.format(*map(publisher_of, GROUPS)))
 
 
 # Returns what a report says, apart from its publishers, and the processor time that it took.
@@ -103,9 +110,10 @@ def run(report):
 
 # Yields the reports that are too slow.
 def compare(shape):
-    write_input(shape, lambda group: f"Publisher {group:02}")
+    rows = make_rows(shape)
+    write_input(shape, rows, lambda group: f"Publisher {group:02}")
     spread = [run(report) for report in REPORTS]
-    write_input(shape, lambda group: "Publisher 00")
+    write_input(shape, rows, lambda group: "Publisher 00")
     for report, (expected, usual) in zip(REPORTS, spread):
         text, seconds = run(report)
         print(f"{shape.__name__}, {report}: {seconds:.1f} s at one publisher, and {usual:.1f} s at 37")
