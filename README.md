@@ -176,9 +176,9 @@ The program gives no warning of any of these:
 ## Reference
 [NOTES.md](NOTES.md) has the rules that must always hold, and finer ones such as those for rounding.
 
-### The command
-It exits with 1 if it refuses the input, 2 for a wrong command line or a file that it can't read, and
-3 if output was lost. An option can be given only once.
+### The command and its files
+The command exits with 1 if it refuses the input, 2 for a wrong command line or a file that it can't
+read, and 3 if output was lost. An option can be given only once.
 
 All amounts are in one currency, have at most two decimal places apart from extra zeros, and can't be
 negative. Free space is measured by its value. Percentages have up to four decimal places. A CSV
